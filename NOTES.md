@@ -1,0 +1,16 @@
+# Notes
+
+## Open questions about the spec
+- **Does a severity that equals the failure threshold fail?** Here it does, as a sample "meets" a threshold by equaling it.
+- **What is "its uncertainty"?** Here it's a relative standard error and a 95% interval.
+- **When has severity "stopped rising"?** Here it's when a whole batch ties below the failure threshold. A severity that creeps toward a ceiling is followed until floats can't tell its values apart.
+- **May inputs depend on each other?** Here they're independent. The severity function can mix them.
+
+## Rules that must always hold
+1. Every sample in a level meets that level's threshold.
+2. Thresholds strictly rise, and never pass my failure threshold.
+3. My estimate is the product of the fractions that were counted at each level, and a tie with a threshold counts.
+4. If severity stops rising, I'm told that it stalled, and at which level. I never get a stall passed off as the odds of failure.
+5. The failing cases that I'm shown really fail.
+6. The estimate is about as close to the truth as its uncertainty says.
+7. The tail curve never calls a worse outcome more likely, and it agrees with the estimate.

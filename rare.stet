@@ -1,0 +1,3 @@
+// Estimates the odds of rare failures by subset simulation.
+
+pub module
