@@ -1,0 +1,103 @@
+// Draws batches of samples: the first one at random, and each later one by wandering from the worst
+// samples of the one before.
+
+import random { Rng }
+import ./inputs { Input }
+
+// An infinite severity is fine, but a NaN can't be ranked.
+pub type Severity = F64 where not it.is_nan()
+
+// There's one score for each input.
+pub data Sample { scores: List<F64>, severity: Severity }
+
+// A sample clears the bar if it's worse than the cut, or if it fails.
+pub data Bar { cut: Severity, fails_at: Severity }
+
+// Holds the inputs' values for which the severity function returned NaN. Guessing that those are
+// safe, or that they fail, would silently change the answer.
+pub data SeverityIsNan { values: List<F64> }
+
+SeverityIsNan is Shown {
+  fn text(self) -> Text { "the severity is NaN when the inputs are {@values}" }
+}
+
+// The share of moves that should be accepted. Bolder moves mostly repeat a sample, and more timid
+// ones hardly change it.
+const target_acceptance = 0.44
+
+pub fn Bar.is_cleared_by(self, severity: F64) -> Bool { severity > @cut or severity >= @fails_at }
+
+pub fn values_at(inputs: [Input], scores: [F64]) -> List<F64> {
+  require scores.size == inputs.size
+
+  List.filled_by(inputs.size, at => inputs[at].value_at(scores[at]))
+}
+
+pub fn measure<E>(inputs: [Input], scores: [F64], severity: fn([F64]) -> F64 fails E) -> Severity
+    fails SeverityIsNan | E {
+  values = values_at(inputs, scores)
+  Severity.of(severity(values)) else fail SeverityIsNan { values }
+}
+
+// Returns independent samples.
+pub fn draw<E>(
+  input_count: Size,
+  size: Size,
+  edit rng: Rng,
+  severity_at: fn([F64]) -> Severity fails E,
+) -> List<Sample> fails E {
+  claim if succeeds { result.size == size }
+
+  var batch = List<Sample>()
+  for _ in 0..size {
+    scores = List.filled_by(input_count, _ => rng.normal())
+    batch.push(Sample { scores, severity: severity_at(scores) })
+  }
+
+  batch
+}
+
+// Replaces the samples that don't clear the bar, by starting a Markov chain at each one that does.
+// The stride is from 0 to 1. It's tuned along the way, and is a good start for the next batch.
+pub fn wander<E>(
+  edit batch: List<Sample>,
+  bar: Bar,
+  edit stride: F64,
+  edit rng: Rng,
+  severity_at: fn([F64]) -> Severity fails E,
+) fails E {
+  require batch.any(sample => bar.is_cleared_by(sample.severity))
+
+  claim if succeeds { batch.size == old batch.size }
+  claim every sample in batch { bar.is_cleared_by(sample.severity) }
+
+  size = batch.size
+  batch.retain(sample => bar.is_cleared_by(sample.severity))
+
+  // The first chains may get one more step than the rest, so chance has to pick which they are.
+  rng.shuffle(edit batch)
+  chain_count = batch.size
+
+  // Tuning a chain by its own history skews it a little, so a larger batch is tuned more gently.
+  gain = 1.0 / F64(size).sqrt()
+
+  // The chains take turns, so each one's latest sample is chain_count places back.
+  for at in chain_count..size {
+    current = batch[at - chain_count]
+    scores = propose(current.scores, stride, edit rng)
+    severity = severity_at(scores)
+    is_accepted = bar.is_cleared_by(severity)
+
+    // A rejected move has to repeat the sample. Trying again would thin out the cases near the bar.
+    batch.push(if is_accepted { Sample { scores, severity } } else { current })
+    surplus = (if is_accepted { 1.0 } else { 0.0 }) - target_acceptance
+    stride = min(stride * (gain * surplus).exp(), 1.0)
+  }
+}
+
+// A preconditioned Crank-Nicolson move. It leaves standard normal scores standard normal, so the
+// bar is the only reason to reject it, however many inputs there are.
+fn propose(scores: [F64], stride: F64, edit rng: Rng) -> List<F64> {
+  pull = (1.0 - stride * stride).sqrt()
+  scores.map(score => pull * score + stride * rng.normal())
+}

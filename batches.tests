@@ -1,0 +1,63 @@
+import random
+
+fn first_score(scores: [F64]) -> Severity { scores[0] }
+
+fn mean(batch: [Sample], f: fn([F64]) -> F64) -> F64 {
+  var total = 0.0
+  for sample in batch { total += f(sample.scores) }
+  total / F64(batch.size)
+}
+
+test "a first batch has independent standard normal scores" {
+  var rng = random.new(1)
+  batch = draw(2, 10_000, edit rng, first_score)
+  expect mean(batch, scores => scores[0]).is_near(0.0, 0.04)
+  expect mean(batch, scores => scores[1] * scores[1]).is_near(1.0, 0.06)
+  expect mean(batch, scores => scores[0] * scores[1]).is_near(0.0, 0.04)
+}
+
+test "wandering gives the normal distribution's tail, and leaves other inputs as they were" {
+  var rng = random.new(2), stride = 0.6
+  var batch = draw(2, 40_000, edit rng, first_score)
+  wander(edit batch, Bar { cut: 1.0, fails_at: 9.0 }, edit stride, edit rng, first_score)
+
+  // These are the mean and the mean square of a standard normal number, given that it's above 1.
+  expect mean(batch, scores => scores[0]).is_near(1.5251, 0.02)
+  expect mean(batch, scores => scores[0] * scores[0]).is_near(2.5251, 0.07)
+  expect mean(batch, scores => scores[1]).is_near(0.0, 0.05)
+  expect mean(batch, scores => scores[1] * scores[1]).is_near(1.0, 0.06)
+}
+
+test "wandering keeps the worst samples, and refills the batch with ones that clear the bar" (
+  seed: u32,
+) {
+  var rng = random.new(seed), stride = 0.6
+  before = draw(2, 30, edit rng, first_score)
+  cut = before.sorted_by(sample => sample.severity)[22].severity
+  var batch = copy before
+  wander(edit batch, Bar { cut, fails_at: 99.0 }, edit stride, edit rng, first_score)
+  expect batch.size == 30
+  expect batch.all(sample => sample.severity > cut and sample.severity == sample.scores[0])
+  expect before.all(sample => batch.has(sample) == (sample.severity > cut))
+}
+
+test "the stride shrinks until a chain can move in a narrow region" {
+  var rng = random.new(3), stride = 1.0
+  var batch = List.filled(2000, Sample { scores: [1.0], severity: -1.0 })
+  batch[0] = Sample { scores: [0.0], severity: 0.0 }
+  bar = Bar { cut: -0.001, fails_at: 1.0 }
+  wander(edit batch, bar, edit stride, edit rng, scores => -scores[0].abs())
+  expect 0.0005 < stride < 0.005
+  expect Set.of(batch.map(sample => sample.severity.bits())).size > 500
+}
+
+test "a severity that's NaN is refused, with the values that caused it" {
+  inputs = [Input.normal("x", 1.0, 2.0)]
+  expect measure(inputs, [1.5], values => values[0].sqrt()) == 2.0
+  _ = measure(inputs, [-1.0], values => values[0].sqrt()) catch e {
+    expect e.values == [-1.0]
+    return
+  }
+
+  expect false
+}
