@@ -1,0 +1,87 @@
+// Keeps the levels of a climb, and decides how high the next one has to be.
+
+import ./batches { Bar, Sample, Severity }
+
+// One batch, which stands for all the cases that meet its threshold.
+pub type Level {
+  // The mildest severity in the batch, or the failure threshold if the whole batch fails.
+  pub readonly threshold: F64,
+  // How many samples of the level below meet the threshold. In the first level, it's the whole
+  // batch.
+  pub readonly counted: Size,
+  // The estimated chance of meeting the threshold.
+  pub readonly probability: F64,
+  // The worst comes first.
+  pub readonly severities: List<Severity>,
+}
+  claim not @severities.is_empty()
+  claim every severity in @severities { severity >= @threshold }
+
+pub type Ladder { pub readonly fails_at: Severity, pub readonly levels: List<Level> }
+  claim not @levels.is_empty()
+  claim @levels[0].probability == 1.0
+  claim every level in @levels { level.threshold <= @fails_at }
+  claim every at in 1..@levels.size { follows(@levels[at - 1], @levels[at]) }
+
+// The threshold rises, ties with it are counted, and the probability is multiplied by that
+// fraction.
+pub spec fn follows(below: Level, above: Level) -> Bool {
+  fraction = F64(above.counted) / F64(below.severities.size)
+  above.threshold > below.threshold
+    and above.counted == below.severities.count(severity => severity >= above.threshold)
+    and identical(above.probability, below.probability * fraction)
+}
+
+pub fn Ladder.new(batch: [Sample], fails_at: Severity) -> Ladder {
+  require not batch.is_empty()
+
+  severities = worst_first(batch)
+  threshold = threshold_of(severities, fails_at)
+  first = Level { threshold, counted: batch.size, probability: 1.0, severities }
+  Ladder { fails_at, levels: [first] }
+}
+
+pub fn Ladder.top(self) -> read Level { @levels[@levels.size - 1] }
+
+pub fn Ladder.has_reached_failure(self) -> Bool { @top().threshold >= @fails_at }
+
+// Returns the bar that keeps the worst keep_count samples of the top level, along with any that tie
+// with them or fail. If that would be every sample, it drops the mildest ones instead. It returns
+// none if they all tie, which is a stall.
+pub fn Ladder.next_bar(self, keep_count: Size) -> Bar? {
+  require 1 <= keep_count <= @top().severities.size
+
+  severities = @top().severities
+  last_kept = severities[keep_count - 1]
+  if last_kept >= @fails_at { return Bar { cut: last_kept, fails_at: @fails_at } }
+
+  // The cut is the worst severity that's dropped, and not the mildest that's kept. The kept
+  // fraction overstates the chance of reaching the latter, and by far if few samples stand above a
+  // plateau.
+  cut = severities.first_where(severity => severity < last_kept) else last_kept
+  if severities[0] > cut { Bar { cut, fails_at: @fails_at } } else { none }
+}
+
+pub fn Ladder.add(edit self, batch: [Sample]) {
+  require not batch.is_empty()
+  proved require not @has_reached_failure()
+  proved require every sample in batch { sample.severity > @top().threshold }
+
+  below = @top()
+  severities = worst_first(batch)
+  threshold = threshold_of(severities, @fails_at)
+  counted = below.severities.count(severity => severity >= threshold)
+  probability = below.probability * (F64(counted) / F64(below.severities.size))
+  @levels.push(Level { threshold, counted, probability, severities })
+}
+
+fn worst_first(batch: [Sample]) -> List<Severity> {
+  var severities: List<Severity> = batch.map(sample => sample.severity)
+  severities.sort_with((a, b) => a > b)
+  severities
+}
+
+fn threshold_of(worst_first: [Severity], fails_at: Severity) -> F64 {
+  mildest = worst_first[worst_first.size - 1]
+  if mildest < fails_at { mildest } else { fails_at }
+}
