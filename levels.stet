@@ -16,10 +16,14 @@ pub type Level {
 }
   claim not @severities.is_empty()
   claim every severity in @severities { severity >= @threshold }
+  claim every at, severity in @severities {
+    every worse in @severities[..at] { worse >= severity }
+  }
 
 pub type Ladder { pub readonly fails_at: Severity, pub readonly levels: List<Level> }
   claim not @levels.is_empty()
   claim @levels[0].probability == 1.0
+  claim @has_reached_failure() or @top().severities.has(@top().threshold)
   claim every level in @levels { level.threshold <= @fails_at }
   claim every at in 1..@levels.size { follows(@levels[at - 1], @levels[at]) }
 
@@ -51,6 +55,10 @@ pub fn Ladder.has_reached_failure(self) -> Bool { @top().threshold >= @fails_at 
 pub fn Ladder.next_bar(self, keep_count: Size) -> Bar? {
   require 1 <= keep_count <= @top().severities.size
 
+  claim if not @has_reached_failure() {
+    (result is none) == @top().severities.all(severity => severity == @top().threshold)
+  }
+
   severities = @top().severities
   last_kept = severities[keep_count - 1]
   if last_kept >= @fails_at { return Bar { cut: last_kept, fails_at: @fails_at } }
@@ -72,7 +80,9 @@ pub fn Ladder.add(edit self, batch: [Sample]) {
   threshold = threshold_of(severities, @fails_at)
   counted = below.severities.count(severity => severity >= threshold)
   probability = below.probability * (F64(counted) / F64(below.severities.size))
-  @levels.push(Level { threshold, counted, probability, severities })
+  level = Level { threshold, counted, probability, severities }
+  prove follows(below, level)
+  @levels.push(level)
 }
 
 fn worst_first(batch: [Sample]) -> List<Severity> {

@@ -1,9 +1,123 @@
 // Estimates the odds of rare failures by subset simulation.
+//
+// A rare event is a chain of likelier ones. Each level keeps the worst fraction of a batch and
+// wanders from those cases to fill a worse batch, until a whole batch fails. The probability is the
+// product of the fractions.
 
 pub module
 
-import ./inputs
+import random { Rng }
+import ./batches { Sample }
+import ./inputs as distributions
+import ./levels { Ladder }
+import ./reports
 
-pub type Input = inputs.Input
-pub type InvalidInput = inputs.InvalidInput
-pub type Rank = inputs.Rank
+pub type Severity = batches.Severity
+
+pub type Input = distributions.Input
+pub type InvalidInput = distributions.InvalidInput
+pub type Rank = distributions.Rank
+pub type SeverityIsNan = batches.SeverityIsNan
+pub type Level = levels.Level
+pub type Report = reports.Report
+
+pub data Options {
+  // The number of samples in each level. Four times as many halve the error.
+  batch_size: Int = 10_000,
+  // The share of each batch that's kept. It's rounded to a count of samples, which is at least 1.
+  keep_fraction: F64 = 0.1,
+  // The climb ends at a level that's less likely than this. The default is the limit of an F64.
+  give_up_below: F64 = F64.smallest_normal(),
+}
+
+pub type Outcome =
+  // The last level is failure, so the report gives the odds of failure.
+  | reached(Report)
+  // Severity stopped rising short of failure. There may be no worse case, or none was found.
+  | stalled(Report)
+  // The last level is short of failure, and is already less likely than `give_up_below`.
+  | too_rare(Report)
+
+pub table InvalidSetting | rule: Str {
+  fails_at               | "can't be NaN"
+  batch_size             | "has to be from 2 to 2^56"
+  keep_fraction          | "has to be above 0 and below 1"
+  give_up_below          | "has to be from F64.smallest_normal() to 1"
+}
+
+InvalidSetting is Shown {
+  fn text(self) -> Text { "{@name} {@rule}" }
+}
+
+// The first move is bold, and wandering tunes it from there.
+const first_stride = 0.6
+
+// Estimates the chance that the severity is fails_at or more.
+//
+// `severity` is given one value for each input, in their order, and should always return the same
+// number for the same values. If it fails, so does the estimate, which is a way to cancel it.
+pub fn estimate<E>(
+  inputs: [Input],
+  severity: fn([F64]) -> F64 fails E,
+  fails_at: F64,
+  edit rng: Rng,
+  options: Options = Options {},
+) -> Outcome fails InvalidSetting | SeverityIsNan | E {
+  claim if succeeds { is_truthful(result, fails_at, options) }
+
+  goal = Severity.of(fails_at) else fail InvalidSetting.fails_at
+  options.check()
+  climb(inputs, goal, options, edit rng, scores => batches.measure(inputs, scores, severity))
+}
+
+fn Options.check(self) fails InvalidSetting {
+  if @batch_size < 2 or Size.of(@batch_size) is none { fail :batch_size }
+  if not (0.0 < @keep_fraction < 1.0) { fail :keep_fraction }
+  if not (F64.smallest_normal() <= @give_up_below <= 1.0) { fail :give_up_below }
+}
+
+fn Options.keep_count(self) -> Size {
+  require @batch_size >= 1
+
+  (@keep_fraction * F64(@batch_size)).round().to_int_clamped(1, @batch_size)
+}
+
+fn climb<E>(
+  inputs: [Input],
+  fails_at: Severity,
+  options: Options,
+  edit rng: Rng,
+  severity_at: fn([F64]) -> Severity fails E,
+) -> Outcome fails E {
+  claim if succeeds { is_truthful(result, fails_at, options) }
+
+  var batch = batches.draw(inputs.size, options.batch_size, edit rng, severity_at)
+  var ladder = Ladder(batch, fails_at), stride = first_stride
+  while not ladder.has_reached_failure() {
+    invariant identical(ladder.fails_at, fails_at)
+    invariant every sample in batch { sample.severity >= ladder.top().threshold }
+
+    if ladder.top().probability < options.give_up_below {
+      return :too_rare(Report(inputs, ladder, batch))
+    }
+
+    bar = ladder.next_bar(options.keep_count()) else return :stalled(Report(inputs, ladder, batch))
+    batches.wander(edit batch, bar, edit stride, edit rng, severity_at)
+    ladder.add(batch)
+  }
+
+  :reached(Report(inputs, ladder, batch))
+}
+
+// Says what each outcome promises about the last level.
+spec fn is_truthful(outcome: Outcome, fails_at: F64, options: Options) -> Bool {
+  match outcome {
+    :reached(report) => report.last_level().threshold == fails_at
+    :stalled(report) => report.last_level().threshold < fails_at
+      and every severity in report.last_level().severities {
+        severity == report.last_level().threshold
+      }
+    :too_rare(report) => report.last_level().threshold < fails_at
+      and report.last_level().probability < options.give_up_below
+  }
+}

@@ -1,0 +1,170 @@
+import math
+import random
+
+const small = Options { batch_size: 1000 }
+
+fn normals(count: Size) -> List<Input> {
+  List.filled_by(count, at => Input.normal("x{at}", 0.0, 1.0))
+}
+
+fn run(
+  input_count: Size,
+  severity: fn([F64]) -> F64,
+  fails_at: F64,
+  options: Options = small,
+) -> Outcome {
+  var rng = random.new(1)
+  estimate(normals(input_count), severity, fails_at, edit rng, options)
+}
+
+fn Outcome.report(self) -> Report {
+  match self {
+    :reached(report) | :stalled(report) | :too_rare(report) => report
+  }
+}
+
+test "it finds a one-in-a-million chance in under 70,000 calls" {
+  var rng = random.new(1), calls = 0
+  outcome = estimate(normals(2), x => {
+    calls += 1
+    0.6 * x[0] + 0.8 * x[1]
+  }, 4.753424, edit rng)
+
+  expect outcome is :reached(_)
+  expect outcome.report().last_level().probability.is_near(1e-6, 0.3e-6)
+  expect calls < 70_000
+}
+
+test "ties are counted, so eight dice all show six as often as they should" {
+  die = Input.discrete("die", List.filled_by(6, face => (F64(face + 1), 1.0)))
+  var rng = random.new(1)
+  outcome = estimate(List.filled(8, die), dice => math.sum(dice), 48.0, edit rng)
+  expect outcome is :reached(_)
+  expect (outcome.report().last_level().probability * F64(6).powi(8)).is_near(1.0, 0.35)
+  expect outcome.report().levels().all(level => level.threshold == level.threshold.round())
+}
+
+test "a common failure takes a single step, and a certain one takes none" {
+  common = run(1, x => x[0], 0.0).report()
+  expect common.levels().size == 2 and common.last_level().probability.is_near(0.5, 0.05)
+  certain = run(1, x => x[0], each(-100.0, -F64.infinity()))
+  expect certain is :reached(_) and certain.report().levels().size == 1
+  expect certain.report().last_level().probability == 1.0
+}
+
+test "a severity that's capped stalls at the cap, with the chance of reaching it" {
+  outcome = run(1, x => min(x[0], 3.0), 4.0)
+  expect outcome is :stalled(_)
+  expect outcome.report().last_level().threshold == 3.0
+  expect outcome.report().last_level().probability.is_near(0.00135, 0.0006)
+}
+
+test "a severity that never changes stalls at the first level" {
+  outcome = run(each(0, 2), _ => 1.0, 2.0)
+  expect outcome is :stalled(_) and outcome.report().levels().size == 1
+}
+
+test "a severity that creeps up to a ceiling stalls there" {
+  outcome = run(1, x => 1.0 - x[0] * x[0], 2.0)
+  expect outcome is :stalled(_) and outcome.report().last_level().threshold == 1.0
+}
+
+test "a plateau isn't a stall if some sample stands above it" {
+  outcome = run(1, x => max(x[0] - 2.0, 0.0), 1.0)
+  expect outcome is :reached(_)
+  expect outcome.report().last_level().probability.is_near(0.00135, 0.0007)
+}
+
+test "an infinite severity is a failure like any other" {
+  outcome = run(1, x => if x[0] > 3.0 { F64.infinity() } else { x[0] }, each(50.0, F64.infinity()))
+  expect outcome is :reached(_)
+  expect outcome.report().last_level().probability.is_near(0.00135, 0.0006)
+}
+
+test "it gives up at the first level that's less likely than the limit" {
+  outcome = run(1, x => x[0], 100.0, Options { ..small, give_up_below: 5e-4 })
+  expect outcome is :too_rare(_)
+  expect outcome.report().levels().count(level => level.probability < 5e-4) == 1
+}
+
+test "the same random numbers give the same levels" {
+  expect run(2, x => x[0] * x[1], 5.0).report().levels()
+    == run(2, x => x[0] * x[1], 5.0).report().levels()
+}
+
+data OutOfBudget {}
+
+test "the severity function's own failure ends the estimate" {
+  var rng = random.new(1), calls = 0
+  expect estimate(normals(1), x => {
+    calls += 1
+    if calls == 1500 { fail OutOfBudget {} }
+    x[0]
+  }, 9.0, edit rng, small) fails OutOfBudget {}
+
+  expect calls == 1500
+}
+
+test "a NaN that's only met far out in the tail is reported" {
+  expect run(1, x => -(4.0 - x[0]).sqrt(), 1.0) fails SeverityIsNan { .. }
+}
+
+test "settings that make no sense are refused" {
+  expect run(1, x => x[0], F64.nan()) fails InvalidSetting.fails_at
+  for batch_size in [-1, 0, 1, Int.max_value()] {
+    expect run(1, x => x[0], 1.0, Options { batch_size }) fails InvalidSetting.batch_size
+  }
+
+  for keep_fraction in [0.0, 1.0, F64.nan()] {
+    expect run(1, x => x[0], 1.0, Options { keep_fraction }) fails InvalidSetting.keep_fraction
+  }
+
+  for give_up_below in [0.0, 1.5, F64.nan()] {
+    expect run(1, x => x[0], 1.0, Options { give_up_below }) fails InvalidSetting.give_up_below
+  }
+}
+
+type Shape = smooth | stepped | capped | plateau | two_sided | cliff
+type BatchSize = Int where 2 <= it <= 40
+type Percent = Int where 1 <= it <= 99
+type Goal = Int where -2 <= it <= 8
+
+fn Shape.severity(self, x: [F64]) -> F64 {
+  match self {
+    :smooth => x[0] + x[1]
+    :stepped => (x[0] + x[1]).floor()
+    :capped => min(x[0], 2.0)
+    :plateau => max(x[0] - 1.0, 0.0)
+    :two_sided => (x[0] * x[1]).abs()
+    :cliff => if x[1] < 0.0 { -F64.infinity() } else if x[0] > 2.0 { F64.infinity() } else { x[0] }
+  }
+}
+
+test "the levels follow the spec, whatever the severity and the settings" (
+  shape: Shape,
+  seed: u32,
+  batch_size: BatchSize,
+  percent: Percent,
+  goal: Goal,
+) {
+  var rng = random.new(seed)
+  options = Options { batch_size, keep_fraction: F64(percent) / 100.0, give_up_below: 1e-6 }
+  outcome = estimate(normals(2), x => shape.severity(x), F64(goal), edit rng, options)
+  climbed = outcome.report().levels()
+  var product = 1.0
+  for at, level in climbed {
+    expect level.severities.size == batch_size
+    expect level.severities.all(severity => severity >= level.threshold)
+    if at > 0 {
+      below = climbed[at - 1]
+      counted = below.severities.count(severity => severity >= level.threshold)
+      expect level.threshold > below.threshold and 0 < counted < batch_size
+      product *= F64(counted) / F64(batch_size)
+    }
+
+    expect level.probability == product
+  }
+
+  last = climbed[climbed.size - 1]
+  expect (outcome is :reached(_)) == last.severities.all(severity => severity >= F64(goal))
+}
