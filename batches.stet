@@ -7,8 +7,8 @@ import ./inputs { Input }
 // An infinite severity is fine, but a NaN can't be ranked.
 pub type Severity = F64 where not it.is_nan()
 
-// There's one score for each input.
-pub data Sample { scores: List<F64>, severity: Severity }
+// There's one score for each input. The family numbers the sample's ancestor in the first batch.
+pub data Sample { scores: List<F64>, severity: Severity, family: Size }
 
 // A sample clears the bar if it's worse than the cut, or if it fails.
 pub data Bar { cut: Severity, fails_at: Severity }
@@ -49,9 +49,9 @@ pub fn draw<E>(
   claim if succeeds { result.size == size }
 
   var batch = List<Sample>()
-  for _ in 0..size {
+  for family in 0..size {
     scores = List.filled_by(input_count, _ => rng.normal())
-    batch.push(Sample { scores, severity: severity_at(scores) })
+    batch.push(Sample { scores, severity: severity_at(scores), family })
   }
 
   batch
@@ -89,7 +89,7 @@ pub fn wander<E>(
     is_accepted = bar.is_cleared_by(severity)
 
     // A rejected move has to repeat the sample. Trying again would thin out the cases near the bar.
-    batch.push(if is_accepted { Sample { scores, severity } } else { current })
+    batch.push(if is_accepted { Sample { ..current, scores, severity } } else { current })
     surplus = (if is_accepted { 1.0 } else { 0.0 }) - target_acceptance
     stride = min(stride * (gain * surplus).exp(), 1.0)
   }

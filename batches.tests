@@ -39,12 +39,13 @@ test "wandering keeps the worst samples, and refills the batch with ones that cl
   expect batch.size == 30
   expect batch.all(sample => sample.severity > cut and sample.severity == sample.scores[0])
   expect before.all(sample => batch.has(sample) == (sample.severity > cut))
+  expect batch.all(sample => before[sample.family].severity > cut)
 }
 
 test "the stride shrinks until a chain can move in a narrow region" {
   var rng = random.new(3), stride = 1.0
-  var batch = List.filled(2000, Sample { scores: [1.0], severity: -1.0 })
-  batch[0] = Sample { scores: [0.0], severity: 0.0 }
+  var batch = List.filled(2000, Sample { scores: [1.0], severity: -1.0, family: 1 })
+  batch[0] = Sample { scores: [0.0], severity: 0.0, family: 0 }
   bar = Bar { cut: -0.001, fails_at: 1.0 }
   wander(edit batch, bar, edit stride, edit rng, scores => -scores[0].abs())
   expect 0.0005 < stride < 0.005

@@ -1,6 +1,7 @@
 // Keeps the levels of a climb, and decides how high the next one has to be.
 
 import ./batches { Bar, Sample, Severity }
+import ./odds { Odds }
 
 // One batch, which stands for all the cases that meet its threshold.
 pub type Level {
@@ -13,6 +14,8 @@ pub type Level {
   pub readonly probability: F64,
   // The worst comes first.
   pub readonly severities: List<Severity>,
+  // Item k is the kinship of the samples with the first k + 1 severities.
+  kinships: List<F64>,
 }
   claim not @severities.is_empty()
   claim every severity in @severities { severity >= @threshold }
@@ -39,9 +42,9 @@ pub spec fn follows(below: Level, above: Level) -> Bool {
 pub fn Ladder.new(batch: [Sample], fails_at: Severity) -> Ladder {
   require not batch.is_empty()
 
-  severities = worst_first(batch)
+  (severities, kinships) = rank(batch)
   threshold = threshold_of(severities, fails_at)
-  first = Level { threshold, counted: batch.size, probability: 1.0, severities }
+  first = Level { threshold, counted: batch.size, probability: 1.0, severities, kinships }
   Ladder { fails_at, levels: [first] }
 }
 
@@ -76,19 +79,27 @@ pub fn Ladder.add(edit self, batch: [Sample]) {
   proved require every sample in batch { sample.severity > @top().threshold }
 
   below = @top()
-  severities = worst_first(batch)
+  (severities, kinships) = rank(batch)
   threshold = threshold_of(severities, @fails_at)
   counted = below.severities.count(severity => severity >= threshold)
   probability = below.probability * (F64(counted) / F64(below.severities.size))
-  level = Level { threshold, counted, probability, severities }
+  level = Level { threshold, counted, probability, severities, kinships }
   prove follows(below, level)
   @levels.push(level)
 }
 
-fn worst_first(batch: [Sample]) -> List<Severity> {
-  var severities: List<Severity> = batch.map(sample => sample.severity)
-  severities.sort_with((a, b) => a > b)
-  severities
+// The chance of meeting this level's threshold.
+pub fn Level.odds(self) -> Odds {
+  claim identical(result.probability, @probability)
+
+  odds.with_uncertainty(@probability, @kinships[@severities.size - 1], @severities.size)
+}
+
+// Returns the severities with the worst first, and their running kinship.
+fn rank(batch: [Sample]) -> (List<Severity>, List<F64>) {
+  var ranked: List<(Severity, Size)> = batch.map(sample => (sample.severity, sample.family))
+  ranked.sort_with((a, b) => a.0 > b.0)
+  (ranked.map(pair => pair.0), odds.running_kinship(ranked.map(pair => pair.1)))
 }
 
 fn threshold_of(worst_first: [Severity], fails_at: Severity) -> F64 {

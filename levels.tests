@@ -1,5 +1,5 @@
 fn batch_of(severities: [F64]) -> List<Sample> {
-  severities.map(severity => Sample { scores: [], severity })
+  severities.map(severity => Sample { scores: [], severity, family: 0 })
 }
 
 // Returns the severities that go on to the next level when failure is at 10, or none for a stall.

@@ -10,6 +10,7 @@ import random { Rng }
 import ./batches { Sample }
 import ./inputs as distributions
 import ./levels { Ladder }
+import ./odds
 import ./reports
 
 pub type Severity = batches.Severity
@@ -19,6 +20,7 @@ pub type InvalidInput = distributions.InvalidInput
 pub type Rank = distributions.Rank
 pub type SeverityIsNan = batches.SeverityIsNan
 pub type Level = levels.Level
+pub type Odds = odds.Odds
 pub type Report = reports.Report
 
 pub data Options {

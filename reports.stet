@@ -3,6 +3,7 @@
 import ./batches { Sample }
 import ./inputs { Input }
 import ./levels { Ladder, Level }
+import ./odds { Odds }
 
 // Describes the last level that a climb reached. That level is failure itself only if the outcome
 // is `:reached`.
@@ -17,6 +18,13 @@ internal fn Report.new(
   proved require every sample in last_batch { sample.severity >= ladder.top().threshold }
 
   Report { inputs, ladder, last_batch }
+}
+
+// The chance of meeting the last level's threshold.
+pub fn Report.odds(self) -> Odds {
+  claim identical(result.probability, @last_level().probability)
+
+  @last_level().odds()
 }
 
 // The first level is the plain random batch, and each later one is worse.

@@ -1,0 +1,50 @@
+type Family = Size where it <= 3
+
+test "kinship is the share of pairs that are related" (families: List<Family>) {
+  kinships = running_kinship(families.map(family => Size(family)))
+  expect kinships.size == families.size
+  for at, kinship in kinships {
+    first = families[..=at]
+    related = first.sum(a => first.count(b => a == b))
+    expect kinship.is_near(F64(related) / F64(first.size * first.size), 1e-12)
+  }
+}
+
+test "unrelated samples have the binomial error" {
+  odds = with_uncertainty(0.1, 1.0 / 1000.0, 10_000)
+  expect odds.relative_error.is_near(F64(0.9 / 1000.0).sqrt(), 1e-4)
+  expect odds.low.is_near(0.0942, 3e-4) and odds.high.is_near(0.1060, 3e-4)
+}
+
+test "a batch that all fails doesn't make failure certain" {
+  odds = with_uncertainty(1.0, 1.0 / 100.0, 100)
+  expect odds.low.is_near(0.9638, 1e-4) and odds.high == 1.0
+}
+
+test "one family says nothing about the error" {
+  odds = with_uncertainty(1e-6, 1.0, 1000)
+  expect odds == Odds { probability: 1e-6, relative_error: F64.infinity(), low: 0.0, high: 1.0 }
+}
+
+test "the interval holds the estimate, and widens as families die out" {
+  probability = each(1.0, 1e-6, 1e-310)
+  var last = with_uncertainty(probability, 0.001, 1000)
+  for thousandths in 2..=1000 {
+    odds = with_uncertainty(probability, F64(thousandths) / 1000.0, 1000)
+    expect 0.0 <= odds.low <= last.low <= probability <= last.high <= odds.high <= 1.0
+    last = odds
+  }
+}
+
+test "the series for Student's t agrees with a table" {
+  expect student_t(3.0).is_near(3.182, 0.005) and student_t(30.0).is_near(2.042, 0.001)
+}
+
+test scientific {
+  1.254e-6 => "1.25e-6"
+  9.996e-7 => "1.00e-6"
+  0.1      => "1.00e-1"
+  1.0      => "1.00e0"
+  0.0      => "0"
+  5e-324   => "5.00e-324"
+}
