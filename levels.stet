@@ -95,6 +95,35 @@ pub fn Level.odds(self) -> Odds {
   odds.with_uncertainty(@probability, @kinships[@severities.size - 1], @severities.size)
 }
 
+// The chance of this severity or a worse one, or none if no sample in this level is that bad.
+fn Level.odds_of(self, severity: F64) -> Odds? {
+  count = @severities.partition_point(each => each >= severity)
+  if count == 0 { return none }
+  probability = @probability * (F64(count) / F64(@severities.size))
+  odds.with_uncertainty(probability, @kinships[count - 1], @severities.size)
+}
+
+// Asks the highest level that holds all such cases, since it has the most of them.
+pub fn Ladder.odds_of(self, severity: F64) -> Odds? {
+  at = @levels[1..].partition_point(level => level.threshold <= severity)
+  @levels[at].odds_of(severity)
+}
+
+// Returns each threshold and each severity at which odds_of steps down, in rising order.
+pub fn Ladder.steps(self) -> List<F64> {
+  var steps = List<F64>()
+  for at, level in @levels {
+    steps.push(level.threshold)
+    for severity in reverse level.severities {
+      if @levels.get(at + 1) is some(above) and severity >= above.threshold { break }
+      steps.push(severity)
+    }
+  }
+
+  steps.dedup()
+  steps
+}
+
 // Returns the severities with the worst first, and their running kinship.
 fn rank(batch: [Sample]) -> (List<Severity>, List<F64>) {
   var ranked: List<(Severity, Size)> = batch.map(sample => (sample.severity, sample.family))

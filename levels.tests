@@ -47,3 +47,13 @@ test "a first batch that all fails has reached failure" {
   ladder = Ladder(batch_of([11.0, F64.infinity()]), 10.0)
   expect ladder.has_reached_failure() and ladder.top().threshold == 10.0
 }
+
+test "the odds of a severity come from the highest level that holds it" {
+  var ladder = Ladder(batch_of([1.0, 2.0, 3.0, 7.0]), 10.0)
+  ladder.add(batch_of([3.0, 7.0, 4.0, 4.0]))
+  expect ladder.steps() == [1.0, 2.0, 3.0, 4.0, 7.0]
+  chances =
+    [-5.0, 1.0, 1.5, 2.0, 3.0, 4.0, 5.0, 7.0].filter_map(x => ladder.odds_of(x)?.probability)
+  expect chances == [1.0, 1.0, 0.75, 0.75, 0.5, 0.375, 0.125, 0.125]
+  expect ladder.odds_of(each(7.5, F64.nan())) is none
+}

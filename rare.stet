@@ -22,6 +22,7 @@ pub type SeverityIsNan = batches.SeverityIsNan
 pub type Level = levels.Level
 pub type Odds = odds.Odds
 pub type Report = reports.Report
+pub type TailPoint = reports.TailPoint
 
 pub data Options {
   // The number of samples in each level. Four times as many halve the error.

@@ -168,3 +168,42 @@ test "the levels follow the spec, whatever the severity and the settings" (
   last = climbed[climbed.size - 1]
   expect (outcome is :reached(_)) == last.severities.all(severity => severity >= F64(goal))
 }
+
+test "the tail curve falls from 1, and passes through each level's estimate" (
+  shape: Shape,
+  seed: u32,
+  batch_size: BatchSize,
+  percent: Percent,
+  goal: Goal,
+) {
+  var rng = random.new(seed)
+  options = Options { batch_size, keep_fraction: F64(percent) / 100.0, give_up_below: 1e-6 }
+  report = estimate(normals(2), x => shape.severity(x), F64(goal), edit rng, options).report()
+  curve = report.tail_curve()
+  expect curve[0].odds.probability == 1.0
+  expect curve[curve.size - 1].severity == report.last_level().severities[0]
+  expect curve.all(
+    point => 0.0 <= point.odds.low <= point.odds.probability <= point.odds.high <= 1.0
+  )
+  for at in 1..curve.size {
+    expect curve[at].severity > curve[at - 1].severity
+    expect 0.0 < curve[at].odds.probability <= curve[at - 1].odds.probability
+  }
+
+  for level in report.levels() {
+    expect curve.has(TailPoint { severity: level.threshold, odds: level.odds() })
+  }
+}
+
+test "one run traces the normal distribution's tail, even past the failure threshold" {
+  report = run(1, x => x[0], 4.5, Options {}).report()
+  for tenths in -20..=48 {
+    severity = F64(tenths) / 10.0
+    truth = 0.5 * (severity / F64(2).sqrt()).erfc()
+    expect report.odds_of(severity) is some(found)
+      and (found.probability / truth).is_near(1.0, 4.0 * found.relative_error)
+      and found.relative_error < 0.15
+  }
+
+  expect report.odds_of(9.0) is none
+}

@@ -10,6 +10,9 @@ import ./odds { Odds }
 pub type Report { inputs: List<Input>, ladder: Ladder, last_batch: List<Sample> }
   claim every sample in @last_batch { sample.severity >= @ladder.top().threshold }
 
+// The odds are those of this severity or a worse one.
+pub data TailPoint { severity: F64, odds: Odds }
+
 internal fn Report.new(
   take inputs: List<Input>,
   take ladder: Ladder,
@@ -25,6 +28,18 @@ pub fn Report.odds(self) -> Odds {
   claim identical(result.probability, @last_level().probability)
 
   @last_level().odds()
+}
+
+// The chance of this severity or a worse one. It's none if no sample was that bad, which doesn't
+// mean that the chance is 0.
+pub fn Report.odds_of(self, severity: F64) -> Odds? { @ladder.odds_of(severity) }
+
+// The whole tail, from the mildest severity that was seen to the worst.
+pub fn Report.tail_curve(self) -> List<TailPoint> {
+  @ladder.steps().map(severity => {
+    odds = @odds_of(severity) else panic("some sample meets each step")
+    TailPoint { severity, odds }
+  })
 }
 
 // The first level is the plain random batch, and each later one is worse.
