@@ -10,6 +10,7 @@ import random { Rng }
 import ./batches { Sample }
 import ./inputs as distributions
 import ./levels { Ladder }
+import ./markers
 import ./odds
 import ./reports
 
@@ -22,6 +23,8 @@ pub type SeverityIsNan = batches.SeverityIsNan
 pub type Level = levels.Level
 pub type Odds = odds.Odds
 pub type Report = reports.Report
+pub type Case = reports.Case
+pub type Marker = markers.Marker
 pub type TailPoint = reports.TailPoint
 
 pub data Options {

@@ -207,3 +207,58 @@ test "one run traces the normal distribution's tail, even past the failure thres
 
   expect report.odds_of(9.0) is none
 }
+
+test "each typical case has the severity that's shown, and fails if failure was reached" (
+  shape: Shape,
+  seed: u32,
+  batch_size: BatchSize,
+  goal: Goal,
+  count: u8,
+) {
+  var rng = random.new(seed)
+  inputs = [Input.gumbel("a", 0.0, 1.0), Input.uniform("b", -1.0, 3.0)]
+  options = Options { batch_size, give_up_below: 1e-6 }
+  outcome = estimate(inputs, x => shape.severity(x), F64(goal), edit rng, options)
+  cases = outcome.report().typical_cases(count)
+  expect cases.size == min(Int(count), batch_size)
+  for case in cases {
+    expect shape.severity(case.values) == case.severity
+    if outcome is :reached(_) { expect case.severity >= F64(goal) }
+  }
+}
+
+test "typical cases are spread evenly from mild to severe" {
+  report = run(1, x => x[0], 3.0).report()
+  mildest_first = report.last_level().severities.reversed()
+  expect report.typical_cases(1)[0].severity == mildest_first[500]
+  expect report.typical_cases(2).map(case => case.severity)
+    == [mildest_first[250], mildest_first[750]]
+}
+
+test "typical cases show each way to fail" {
+  cases = run(2, x => max(x[0], x[1]), 4.0, Options {}).report().typical_cases(100)
+  expect 30 <= cases.count(case => case.values[0] >= 4.0) <= 70
+}
+
+test "the markers rank the inputs by how much they matter, and say which way they run" {
+  marks = run(3, x => 0.6 * x[1] - 0.8 * x[2], 4.0, Options {}).report().markers()
+  expect marks.map(mark => (mark.name, mark.index)) == [("x2", 2), ("x1", 1), ("x0", 0)]
+
+  // A standard normal number averages 4.2256, given that it's above 4.
+  expect marks[0].shift.is_near(-0.8 * 4.2256, 0.15) and marks[1].shift.is_near(0.6 * 4.2256, 0.15)
+  expect marks[2].strength < 0.2
+}
+
+test "an input that's bad at both extremes is a marker, though its mean is ordinary" {
+  marks = run(2, x => x[1].abs() + 0.2 * x[0], 4.0, Options {}).report().markers()
+  expect marks[0].name == "x1" and marks[0].spread > 3.0
+  expect marks[0].low < -3.0 and marks[0].high > 3.0
+}
+
+test "a marker gives the failing range in the input's own units" {
+  var rng = random.new(1)
+  mark =
+    estimate([Input.uniform("x", 0.0, 1000.0)], x => x[0], 999.0, edit rng).report().markers()[0]
+  expect mark.usual == 500.0 and mark.median.is_near(999.5, 0.04)
+  expect mark.low.is_near(999.05, 0.02) and mark.high.is_near(999.95, 0.02)
+}

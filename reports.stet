@@ -3,6 +3,7 @@
 import ./batches { Sample }
 import ./inputs { Input }
 import ./levels { Ladder, Level }
+import ./markers { Marker }
 import ./odds { Odds }
 
 // Describes the last level that a climb reached. That level is failure itself only if the outcome
@@ -12,6 +13,9 @@ pub type Report { inputs: List<Input>, ladder: Ladder, last_batch: List<Sample> 
 
 // The odds are those of this severity or a worse one.
 pub data TailPoint { severity: F64, odds: Odds }
+
+// There's one value for each input, as the severity function was given them.
+pub data Case { values: List<F64>, severity: F64 }
 
 internal fn Report.new(
   take inputs: List<Input>,
@@ -41,6 +45,24 @@ pub fn Report.tail_curve(self) -> List<TailPoint> {
     TailPoint { severity, odds }
   })
 }
+
+// Returns this many cases from the last level, or all of them if it has fewer. They're evenly
+// spaced by rank, from mild to severe, so a single one is the median case. A case may appear more
+// than once.
+pub fn Report.typical_cases(self, count: Size) -> List<Case> {
+  claim result.size == min(count, @last_batch.size)
+  claim every case in result { case.severity >= @last_level().threshold }
+
+  ranked = @last_batch.sorted_by(sample => sample.severity)
+  size = min(count, ranked.size)
+  List.filled_by(size, at => {
+    sample = ranked[(2 * at + 1) * ranked.size / (2 * size)]
+    Case { values: batches.values_at(@inputs, sample.scores), severity: sample.severity }
+  })
+}
+
+// Says how each input looks in the last level, starting with the one that's most unusual there.
+pub fn Report.markers(self) -> List<Marker> { markers.strongest_first(@inputs, @last_batch) }
 
 // The first level is the plain random batch, and each later one is worse.
 pub fn Report.levels(self) -> [Level] { @ladder.levels }

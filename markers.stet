@@ -1,0 +1,58 @@
+// Finds the inputs that set a batch of bad cases apart from ordinary ones.
+
+import math
+import ./batches { Sample }
+import ./inputs { Input }
+
+// How one input looks in the bad cases. Shift and spread are measured on its standard normal score,
+// so they can be compared between inputs of any units and distributions.
+pub data Marker {
+  name: Text,
+  // The input's position in the list that was given.
+  index: Size,
+  // The distance of (shift, spread) from an ordinary (0, 1). It's near 0 if the input doesn't
+  // matter.
+  strength: F64,
+  // The score's mean, which is positive if the input runs high.
+  shift: F64,
+  // The score's standard deviation. It's large if both extremes are bad, and the shift then hides
+  // that.
+  spread: F64,
+  // The input's median over all cases, in its own units.
+  usual: F64,
+  // Its 5th, 50th and 95th percentiles in the bad cases.
+  low: F64,
+  median: F64,
+  high: F64,
+}
+
+pub fn strongest_first(inputs: [Input], batch: [Sample]) -> List<Marker> {
+  require not batch.is_empty()
+
+  var markers = List.filled_by(inputs.size, index => {
+    marker(inputs[index], index, batch.map(sample => sample.scores[index]))
+  })
+
+  markers.sort_by(each => -each.strength)
+  markers
+}
+
+fn marker(input: Input, index: Size, take scores: List<F64>) -> Marker {
+  require not scores.is_empty()
+
+  shift = math.sum(scores) / F64(scores.size)
+  spread = (math.sum_of(scores, score => (score - shift).powi(2)) / F64(scores.size)).sqrt()
+  scores.sort_by(score => score)
+  tail = scores.size / 20
+  Marker {
+    name: input.name,
+    index,
+    strength: shift.hypot(spread - 1.0),
+    shift,
+    spread,
+    usual: input.value_at(0.0),
+    low: input.value_at(scores[tail]),
+    median: input.value_at(scores[scores.size / 2]),
+    high: input.value_at(scores[scores.size - 1 - tail]),
+  }
+}
