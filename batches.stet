@@ -70,6 +70,9 @@ pub fn wander<E>(
 
   claim if succeeds { batch.size == old batch.size }
   claim every sample in batch { bar.is_cleared_by(sample.severity) }
+  claim any sample in batch {
+    any seed in old batch { sample.severity == seed.severity }
+  }
 
   size = batch.size
   batch.retain(sample => bar.is_cleared_by(sample.severity))

@@ -17,6 +17,8 @@ pub type Level {
   // Item k is the kinship of the samples with the first k + 1 severities.
   kinships: List<F64>,
 }
+  // A count of 0 would tell the user that something which was seen can't happen.
+  claim @counted > 0
   claim not @severities.is_empty()
   claim every severity in @severities { severity >= @threshold }
   claim every at, severity in @severities {
@@ -41,6 +43,8 @@ pub spec fn follows(below: Level, above: Level) -> Bool {
 
 pub fn Ladder.new(batch: [Sample], fails_at: Severity) -> Ladder {
   require not batch.is_empty()
+
+  claim every sample in batch { result.top().severities.has(sample.severity) }
 
   (severities, kinships) = rank(batch)
   threshold = threshold_of(severities, fails_at)
@@ -77,6 +81,9 @@ pub fn Ladder.add(edit self, batch: [Sample]) {
   require not batch.is_empty()
   proved require not @has_reached_failure()
   proved require every sample in batch { sample.severity > @top().threshold }
+  proved require any sample in batch { @top().severities.has(sample.severity) }
+
+  claim every sample in batch { @top().severities.has(sample.severity) }
 
   below = @top()
   (severities, kinships) = rank(batch)

@@ -101,7 +101,7 @@ fn climb<E>(
   var ladder = Ladder(batch, fails_at), stride = first_stride
   while not ladder.has_reached_failure() {
     invariant identical(ladder.fails_at, fails_at)
-    invariant every sample in batch { sample.severity >= ladder.top().threshold }
+    invariant every sample in batch { ladder.top().severities.has(sample.severity) }
 
     if ladder.top().probability < options.give_up_below {
       return :too_rare(Report(inputs, ladder, batch))
