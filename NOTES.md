@@ -14,3 +14,11 @@
 5. The failing cases that I'm shown really fail.
 6. The estimate is about as close to the truth as its uncertainty says.
 7. The tail curve never calls a worse outcome more likely, and it agrees with the estimate.
+
+## Other rules
+- A level's threshold is the mildest severity in its batch, or the failure threshold if the whole batch fails. The first level is the plain random batch, with a probability of 1.
+- If keeping the worst fraction and its ties would keep the whole batch, only the samples above its mildest severity are kept.
+- Every sample that fails is kept, and the last level is refilled like any other, so it's a whole batch of failures.
+- A severity or a failure threshold may be infinite.
+- A distribution's deviation, scale, shape or width has to be above 0. For a constant, use a discrete input with one value.
+- Inputs may share a name. A marker's index tells them apart.

@@ -1,0 +1,57 @@
+// Runs the largest and the longest climbs, which are too slow for an unoptimized test.
+import math
+import random
+import rare { Input, Options, Outcome }
+
+// A standard normal number is above this once in a million.
+const one_in_a_million = 4.753424
+
+data Wrong { problem: Text }
+
+fn run(input: Input, count: Size, fails_at: F64, options: Options = Options {}) -> Outcome {
+  var rng = random.new(1)
+  severity_scale = F64(count).sqrt()
+  rare.estimate(
+    List.filled(count, input),
+    x => math.sum(x) / severity_scale,
+    fails_at,
+    edit rng,
+    options,
+  )
+}
+
+fn check(problem: Str, is_right: Bool) {
+  if not is_right { fail Wrong { problem } }
+  Console.print("{problem}: ok")
+}
+
+fn main() {
+  normal = Input.normal("x", 0.0, 1.0)
+  check(
+    "a thousand inputs",
+    run(normal, 1000, one_in_a_million) is :reached(report)
+      and report.odds().probability.is_near(1e-6, 0.5e-6)
+      and report.markers().size == 1000,
+  )
+
+  check(
+    "a million samples",
+    run(normal, 2, one_in_a_million, Options { batch_size: 1_000_000 }) is :reached(report)
+      and report.odds().probability.is_near(1e-6, 0.05e-6)
+      and report.typical_cases(2_000_000).size == 1_000_000,
+  )
+
+  hopeless = run(Input.exponential("x", 1.0), 1, 1e9)
+  check(
+    "a hopeless climb",
+    hopeless is :too_rare(report)
+      and report.tail_curve()
+        .all(point => point.severity.is_finite() and point.odds.probability > 0.0),
+  )
+
+  bounded = run(Input.uniform("x", 0.0, 1.0), 4, 3.0)
+  check(
+    "bounded inputs",
+    bounded is :stalled(report) and report.last_level().threshold.is_near(2.0, 1e-12),
+  )
+}
