@@ -7,18 +7,17 @@
 pub module
 
 import random { Rng }
-import ./batches { Sample }
+import ./batches
 import ./inputs as distributions
 import ./levels { Ladder }
 import ./markers
 import ./odds
 import ./reports
 
-pub type Severity = batches.Severity
-
 pub type Input = distributions.Input
 pub type InvalidInput = distributions.InvalidInput
 pub type Rank = distributions.Rank
+pub type Severity = batches.Severity
 pub type SeverityIsNan = batches.SeverityIsNan
 pub type Level = levels.Level
 pub type Odds = odds.Odds
