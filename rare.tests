@@ -44,6 +44,28 @@ test "ties are counted, so eight dice all show six as often as they should" {
   expect outcome.report().levels().all(level => level.threshold == level.threshold.round())
 }
 
+// The first batch has no ties, and none of it fails, so only the settings decide this.
+fn kept_from_first_batch(batch_size: Int, keep_fraction: F64) -> Size {
+  options = Options { batch_size, keep_fraction, give_up_below: 1.0 }
+  run(1, x => x[0], 100.0, options).report().levels()[1].counted
+}
+
+test kept_from_first_batch {
+  1000, 0.5 => 500
+  10, 0.34  => 3
+  10, 0.36  => 4
+  10, 0.25  => 3
+  100, 0.29 => 29  // As floats, the product is just under 29.
+  100, 0.07 => 7   // This one is just over 7.
+  10, 1e-9  => 1
+  10, 0.99  => 9  // Keeping all ten would get nowhere.
+}
+
+test "by default, a thousand of ten thousand samples are kept" {
+  climbed = run(1, x => x[0], 2.0, Options {}).report().levels()
+  expect climbed[0].severities.size == 10_000 and climbed[1].counted == 1000
+}
+
 test "a common failure takes a single step, and a certain one takes none" {
   common = run(1, x => x[0], 0.0).report()
   expect common.levels().size == 2 and common.last_level().probability.is_near(0.5, 0.05)
@@ -167,6 +189,29 @@ test "the levels follow the spec, whatever the severity and the settings" (
 
   last = climbed[climbed.size - 1]
   expect (outcome is :reached(_)) == last.severities.all(severity => severity >= F64(goal))
+}
+
+// A fraction in 64ths is exact as a float, so whole numbers can say how it's rounded.
+type SixtyFourths = Int where 1 <= it <= 63
+
+test "each level counts the worst fraction of the one below, with its ties and its failures" (
+  shape: Shape,
+  seed: u32,
+  batch_size: BatchSize,
+  share: SixtyFourths,
+  goal: Goal,
+) {
+  var rng = random.new(seed)
+  options = Options { batch_size, keep_fraction: F64(share) / 64.0, give_up_below: 1e-6 }
+  report = estimate(normals(2), x => shape.severity(x), F64(goal), edit rng, options).report()
+  wanted = max((share * batch_size + 32) / 64, 1)
+  climbed = report.levels()
+  for at in 1..climbed.size {
+    below = climbed[at - 1].severities
+    kept = below.count(one => one >= F64(goal) or below.count(other => other > one) < wanted)
+    above_mildest = below.count(one => below.any(other => other < one))
+    expect climbed[at].counted == if kept < batch_size { kept } else { above_mildest }
+  }
 }
 
 test "the tail curve falls from 1, and passes through each level's estimate" (
