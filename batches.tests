@@ -42,6 +42,67 @@ test "wandering keeps the worst samples, and refills the batch with ones that cl
   expect batch.all(sample => before[sample.family].severity > cut)
 }
 
+// Only the samples with a positive score clear this.
+const above_zero = Bar { cut: 0.0, fails_at: 99.0 }
+
+// Each sample is a family of its own, and its severity is its score.
+fn batch_at(scores: [F64]) -> List<Sample> {
+  List.filled_by(scores.size, at => Sample {
+    scores: [scores[at]],
+    severity: scores[at],
+    family: at,
+  })
+}
+
+test "when the chains can't all be as long, each is as likely to get the extra step" {
+  var rng = random.new(4), extra_steps = [0, 0, 0]
+  for _ in 0..3000 {
+    var batch = batch_at([1.0, 2.0, 3.0, -1.0, -1.0, -1.0, -1.0]), stride = 0.6
+    wander(edit batch, above_zero, edit stride, edit rng, first_score)
+    for family in 0..3 {
+      length = batch.count(sample => sample.family == family)
+      expect length is 2..=3
+      extra_steps[family] += length - 2
+    }
+  }
+
+  // That's four standard deviations each way.
+  expect extra_steps.all(count => 897 <= count <= 1103)
+}
+
+test "a rejected move repeats its sample, and isn't tried again" (seed: u32) {
+  before = batch_at([1.0, -1.0, 2.0, -1.0, -1.0, -1.0])
+  var rng = random.new(seed), batch = copy before, stride = 0.6, calls = 0
+  wander(edit batch, above_zero, edit stride, edit rng, _ => {
+    calls += 1
+    -1.0
+  })
+
+  expect calls == 4
+  expect before.map(start => batch.count(sample => sample == start)) == [3, 0, 3, 0, 0, 0]
+}
+
+// The squares of the pull and the stride have to add up to 1, or the scores drift from normal.
+test "a move pulls each score toward 0 by just enough to make up for its noise" {
+  (stride, pull) = each((0.6, 0.8), (0.28, 0.96), (1.0, 0.0))
+  var rng = random.new(5)
+  moves = batch_at(propose(List.filled(40_000, 100.0), stride, edit rng))
+  expect mean(moves, scores => scores[0]).is_near(100.0 * pull, 0.02 * stride)
+  expect mean(moves, scores => ((scores[0] - 100.0 * pull) / stride).powi(2)).is_near(1.0, 0.03)
+}
+
+// How much one rejected move shrinks the stride, as a logarithm.
+fn shrinkage(batch_size: Size) -> F64 {
+  var rng = random.new(6), stride = 1.0
+  var batch = batch_at(List.filled_by(batch_size, at => F64(at)))
+  wander(edit batch, above_zero, edit stride, edit rng, _ => -1.0)
+  -stride.ln()
+}
+
+test "a batch that's a hundred times as large is tuned ten times as gently" {
+  expect (shrinkage(10) / shrinkage(1000)).is_near(10.0, 1e-6)
+}
+
 test "the stride shrinks until a chain can move in a narrow region" {
   var rng = random.new(3), stride = 1.0
   var batch = List.filled(2000, Sample { scores: [1.0], severity: -1.0, family: 1 })
