@@ -57,3 +57,14 @@ test "the odds of a severity come from the highest level that holds it" {
   expect chances == [1.0, 1.0, 0.75, 0.75, 0.5, 0.375, 0.125, 0.125]
   expect ladder.odds_of(each(7.5, F64.nan())) is none
 }
+
+test "the uncertainty of a severity comes from the families of just the samples that meet it" {
+  batch = [(1.0, 0), (6.0, 1), (2.0, 2), (4.0, 0), (5.0, 1), (3.0, 3)].map(
+    ((severity, family)) => Sample { scores: [], severity, family }
+  )
+  ladder = Ladder(batch, 10.0)
+  expect ladder.odds_of(5.0) == odds.with_uncertainty(2.0 / 6.0, 1.0, 6)
+  expect ladder.odds_of(4.0) == odds.with_uncertainty(3.0 / 6.0, 5.0 / 9.0, 6)
+  expect ladder.odds_of(3.0) == odds.with_uncertainty(4.0 / 6.0, 6.0 / 16.0, 6)
+  expect ladder.top().odds() == odds.with_uncertainty(1.0, 10.0 / 36.0, 6)
+}

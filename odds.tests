@@ -36,6 +36,34 @@ test "the interval holds the estimate, and widens as families die out" {
   }
 }
 
+// The figures were worked out separately, from a table of Student's t and a lognormal's variance.
+test "few families give the wider interval of Student's t" {
+  (families, relative_error, factor) =
+    each((4.0, 0.5762, 5.516), (6.0, 0.4459, 2.999), (11.0, 0.3145, 1.990), (101.0, 0.0948, 1.211))
+  odds = with_uncertainty(1e-6, 1.0 / families, 1000)
+  expect odds.relative_error.is_near(relative_error, 1e-4)
+  expect (odds.high / 1e-6).is_near(factor, 0.003 * factor)
+  expect (1e-6 / odds.low).is_near(factor, 0.003 * factor)
+}
+
+// In a plain random batch the count is binomial, so this adds up exact chances and draws nothing.
+test "an interval from a handful of samples misses the truth at most one time in twenty" {
+  truth = F64(each(1..=30)) / 10_000.0
+  var chance_of_count = (1.0 - truth).powi(1000), chance_of_miss = 0.0
+  for count in 1..=1000 {
+    chance_of_count *= F64(1001 - count) / F64(count) * truth / (1.0 - truth)
+    odds = with_uncertainty(F64(count) / 1000.0, 1.0 / F64(count), 1000)
+    if not (odds.low <= truth <= odds.high) { chance_of_miss += chance_of_count }
+  }
+
+  expect chance_of_miss <= 0.05
+}
+
+test "odds are shown with their interval" {
+  odds = Odds { probability: 1.25e-6, relative_error: 0.1, low: 9.5e-7, high: 1.6e-6 }
+  expect "{odds}" == "1.25e-6 (95% interval 9.50e-7 to 1.60e-6)"
+}
+
 test "the series for Student's t agrees with a table" {
   expect student_t(3.0).is_near(3.182, 0.005) and student_t(30.0).is_near(2.042, 0.001)
 }
