@@ -34,6 +34,11 @@ test "a discrete input gives each value its share, however small" {
   expect Input.discrete("x", [(7.0, 0.1)]).value_at(each(-50.0, 0.0, 50.0)) == 7.0
 }
 
+test "a value with no weight is never given, even where a tail's chance rounds to 0" {
+  input = Input.discrete("x", [(-1.0, 0.0), (0.0, 1.0), (1.0, 0.0), (2.0, 1.0), (3.0, 0.0)])
+  expect [-50.0, -1e-9, 1e-9, 50.0].map(score => input.value_at(score)) == [0.0, 0.0, 2.0, 2.0]
+}
+
 fn pareto(rank: Rank, shape: F64) -> F64 { rank.above.pow(-1.0 / shape) }
 
 test "a custom input is given the score's rank" {

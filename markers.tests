@@ -1,0 +1,25 @@
+test "a marker gives the figures of its own input's scores" {
+  inputs = [Input.normal("idle", 0.0, 1.0), Input.normal("load", 100.0, 10.0)]
+
+  // The idle scores are -1 and 1 by turns. The load's are 0 to 98 out of order, and one of 5000.
+  batch = List.filled_by(100, at => {
+    load = if at * 37 % 100 == 99 { 5000 } else { at * 37 % 100 }
+    Sample { scores: [F64(at % 2 * 2 - 1), F64(load)], severity: 0.0, family: at }
+  })
+
+  [load, idle] = strongest_first(inputs, batch) else panic("there are two inputs")
+  expect (idle.name, idle.index) == ("idle", 0) and (load.name, load.index) == ("load", 1)
+  expect (idle.shift, idle.spread, idle.strength) == (0.0, 1.0, 0.0)
+  expect load.shift.is_near(98.51, 1e-9) and load.spread.is_near(493.4382, 1e-3)
+  expect (load.usual, load.low, load.median, load.high) == (100.0, 150.0, 600.0, 1040.0)
+}
+
+test "strength is the straight distance from an ordinary input" {
+  mark = marker(Input.normal("x", 0.0, 1.0), 0, [-8.0, 2.0])
+  expect (mark.shift, mark.spread, mark.strength) == (-3.0, 5.0, 5.0)
+}
+
+test "a single case is its own range" {
+  mark = marker(Input.normal("x", 0.0, 1.0), 0, [2.0])
+  expect (mark.low, mark.median, mark.high, mark.spread) == (2.0, 2.0, 2.0, 0.0)
+}
