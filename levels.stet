@@ -28,6 +28,8 @@ pub type Level {
 pub type Ladder { pub readonly fails_at: Severity, pub readonly levels: List<Level> }
   claim not @levels.is_empty()
   claim @levels[0].probability == 1.0
+  // The first level counts its whole batch, and every later batch is as large.
+  claim every level in @levels { level.severities.size == @levels[0].counted }
   claim @has_reached_failure() or @top().severities.has(@top().threshold)
   claim every level in @levels { level.threshold <= @fails_at }
   claim every at in 1..@levels.size { follows(@levels[at - 1], @levels[at]) }
@@ -41,9 +43,17 @@ pub spec fn follows(below: Level, above: Level) -> Bool {
     and identical(above.probability, below.probability * fraction)
 }
 
+// There's one severity for each sample in the batch, and no others.
+pub spec fn are_severities_of(severities: [Severity], batch: [Sample]) -> Bool {
+  opaque
+  is_permutation(severities, batch.map(sample => sample.severity))
+}
+
 pub fn Ladder.new(batch: [Sample], fails_at: Severity) -> Ladder {
   require not batch.is_empty()
 
+  claim result.levels.size == 1 and result.levels[0].counted == batch.size
+  claim are_severities_of(result.top().severities, batch)
   claim every sample in batch { result.top().severities.has(sample.severity) }
 
   (severities, kinships) = rank(batch)
@@ -66,6 +76,10 @@ pub fn Ladder.next_bar(self, keep_count: Size) -> Bar? {
     (result is none) == @top().severities.all(severity => severity == @top().threshold)
   }
 
+  claim if result is some(bar) {
+    bar.cut >= @top().threshold and identical(bar.fails_at, @fails_at)
+  }
+
   severities = @top().severities
   last_kept = severities[keep_count - 1]
   if last_kept >= @fails_at { return Bar { cut: last_kept, fails_at: @fails_at } }
@@ -80,9 +94,12 @@ pub fn Ladder.next_bar(self, keep_count: Size) -> Bar? {
 pub fn Ladder.add(edit self, batch: [Sample]) {
   require not batch.is_empty()
   proved require not @has_reached_failure()
+  proved require batch.size == @top().severities.size
   proved require every sample in batch { sample.severity > @top().threshold }
   proved require any sample in batch { @top().severities.has(sample.severity) }
 
+  claim identical(@levels, old @levels + [@top()])
+  claim are_severities_of(@top().severities, batch)
   claim every sample in batch { @top().severities.has(sample.severity) }
 
   below = @top()
@@ -133,6 +150,16 @@ pub fn Ladder.steps(self) -> List<F64> {
 
 // Returns the severities with the worst first, and their running kinship.
 fn rank(batch: [Sample]) -> (List<Severity>, List<F64>) {
+  claim result.0.size == batch.size and are_severities_of(result.0, batch)
+  claim every sample in batch { result.0.has(sample.severity) }
+  claim every severity in result.0 {
+    any sample in batch { sample.severity == severity }
+  }
+
+  claim every at, severity in result.0 {
+    every worse in result.0[..at] { worse >= severity }
+  }
+
   var ranked: List<(Severity, Size)> = batch.map(sample => (sample.severity, sample.family))
   ranked.sort_with((a, b) => a.0 > b.0)
   (ranked.map(pair => pair.0), odds.running_kinship(ranked.map(pair => pair.1)))

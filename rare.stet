@@ -69,6 +69,7 @@ pub fn estimate<E>(
   options: Options = Options {},
 ) -> Outcome fails InvalidSetting | SeverityIsNan | E {
   claim if succeeds { is_truthful(result, fails_at, options) }
+  claim if succeeds { has_full_levels(report_of(result), options) }
 
   goal = Severity.of(fails_at) else fail InvalidSetting.fails_at
   options.check()
@@ -95,11 +96,14 @@ fn climb<E>(
   severity_at: fn([F64]) -> Severity fails E,
 ) -> Outcome fails E {
   claim if succeeds { is_truthful(result, fails_at, options) }
+  claim if succeeds { has_full_levels(report_of(result), options) }
 
   var batch = batches.draw(inputs.size, options.batch_size, edit rng, severity_at)
   var ladder = Ladder(batch, fails_at), stride = first_stride
   while not ladder.has_reached_failure() {
     invariant identical(ladder.fails_at, fails_at)
+    invariant batch.size == options.batch_size and ladder.levels[0].counted == batch.size
+    invariant levels.are_severities_of(ladder.top().severities, batch)
     invariant every sample in batch { ladder.top().severities.has(sample.severity) }
 
     if ladder.top().probability < options.give_up_below {
@@ -125,4 +129,14 @@ spec fn is_truthful(outcome: Outcome, fails_at: F64, options: Options) -> Bool {
     :too_rare(report) => report.last_level().threshold < fails_at
       and report.last_level().probability < options.give_up_below
   }
+}
+
+spec fn report_of(outcome: Outcome) -> Report {
+  match outcome {
+    :reached(report) | :stalled(report) | :too_rare(report) => report
+  }
+}
+
+spec fn has_full_levels(report: Report, options: Options) -> Bool {
+  every level in report.levels() { level.severities.size == options.batch_size }
 }

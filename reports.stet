@@ -9,6 +9,7 @@ import ./odds { Odds }
 // Describes the last level that a climb reached. That level is failure itself only if the outcome
 // is `:reached`.
 pub type Report { inputs: List<Input>, ladder: Ladder, last_batch: List<Sample> }
+  claim levels.are_severities_of(@ladder.top().severities, @last_batch)
   claim every sample in @last_batch { sample.severity >= @ladder.top().threshold }
 
 // The odds are those of this severity or a worse one.
@@ -22,6 +23,7 @@ internal fn Report.new(
   take ladder: Ladder,
   take last_batch: List<Sample>,
 ) -> Report {
+  proved require levels.are_severities_of(ladder.top().severities, last_batch)
   proved require every sample in last_batch { sample.severity >= ladder.top().threshold }
 
   Report { inputs, ladder, last_batch }
@@ -50,7 +52,7 @@ pub fn Report.tail_curve(self) -> List<TailPoint> {
 // spaced by rank, from mild to severe, so a single one is the median case. A case may appear more
 // than once.
 pub fn Report.typical_cases(self, count: Size) -> List<Case> {
-  claim result.size == min(count, @last_batch.size)
+  claim result.size == min(count, @last_level().severities.size)
   claim every case in result { case.severity >= @last_level().threshold }
 
   ranked = @last_batch.sorted_by(sample => sample.severity)
