@@ -74,6 +74,12 @@ pub fn wander<E>(
     any seed in old batch { sample.severity == seed.severity }
   }
 
+  claim every seed in old batch {
+    if bar.is_cleared_by(seed.severity) {
+      any sample in batch { identical(sample, seed) }
+    }
+  }
+
   size = batch.size
   batch.retain(sample => bar.is_cleared_by(sample.severity))
 

@@ -49,12 +49,32 @@ pub spec fn are_severities_of(severities: [Severity], batch: [Sample]) -> Bool {
   is_permutation(severities, batch.map(sample => sample.severity))
 }
 
+// A sample is kept if it fails, or if it's as bad as the last of the worst keep_count. The mildest
+// ones never are, or a plateau would keep the whole batch.
+pub spec fn is_kept(severity: F64, level: Level, keep_count: Int, fails_at: F64) -> Bool {
+  severity >= fails_at
+    or (level.severities.get(keep_count - 1) is some(last_kept)
+      and severity >= last_kept
+      and severity > level.threshold)
+}
+
+// The samples that count toward the level above are exactly the ones that should be kept.
+pub spec fn counts_the_kept(below: Level, above: Level, keep_count: Int, fails_at: F64) -> Bool {
+  opaque
+  every severity in below.severities {
+    (severity >= above.threshold) == is_kept(severity, below, keep_count, fails_at)
+  }
+}
+
 pub fn Ladder.new(batch: [Sample], fails_at: Severity) -> Ladder {
   require not batch.is_empty()
 
   claim result.levels.size == 1 and result.levels[0].counted == batch.size
   claim are_severities_of(result.top().severities, batch)
   claim every sample in batch { result.top().severities.has(sample.severity) }
+  claim every severity in result.top().severities {
+    any sample in batch { sample.severity == severity }
+  }
 
   (severities, kinships) = rank(batch)
   threshold = threshold_of(severities, fails_at)
@@ -80,6 +100,12 @@ pub fn Ladder.next_bar(self, keep_count: Size) -> Bar? {
     bar.cut >= @top().threshold and identical(bar.fails_at, @fails_at)
   }
 
+  claim if not @has_reached_failure() and result is some(bar) {
+    every severity in @top().severities {
+      bar.is_cleared_by(severity) == is_kept(severity, @top(), keep_count, @fails_at)
+    }
+  }
+
   severities = @top().severities
   last_kept = severities[keep_count - 1]
   if last_kept >= @fails_at { return Bar { cut: last_kept, fails_at: @fails_at } }
@@ -101,6 +127,9 @@ pub fn Ladder.add(edit self, batch: [Sample]) {
   claim identical(@levels, old @levels + [@top()])
   claim are_severities_of(@top().severities, batch)
   claim every sample in batch { @top().severities.has(sample.severity) }
+  claim every severity in @top().severities {
+    any sample in batch { sample.severity == severity }
+  }
 
   below = @top()
   (severities, kinships) = rank(batch)

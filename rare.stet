@@ -70,6 +70,9 @@ pub fn estimate<E>(
 ) -> Outcome fails InvalidSetting | SeverityIsNan | E {
   claim if succeeds { is_truthful(result, fails_at, options) }
   claim if succeeds { has_full_levels(report_of(result), options) }
+  claim if succeeds {
+    keeps_the_worst(report_of(result).levels(), fails_at, options)
+  }
 
   goal = Severity.of(fails_at) else fail InvalidSetting.fails_at
   options.check()
@@ -85,6 +88,13 @@ fn Options.check(self) fails InvalidSetting {
 fn Options.keep_count(self) -> Size {
   require @batch_size >= 1
 
+  claim 1 <= result <= @batch_size
+
+  // It's the nearest whole number. The prover needs the extra 0.01, and the limit, for rounding.
+  claim if 0.0 < @keep_fraction < 1.0 and @batch_size <= 1 << 40 {
+    (F64(result) - max(@keep_fraction * F64(@batch_size), 1.0)).abs() <= 0.51
+  }
+
   (@keep_fraction * F64(@batch_size)).round().to_int_clamped(1, @batch_size)
 }
 
@@ -95,8 +105,13 @@ fn climb<E>(
   edit rng: Rng,
   severity_at: fn([F64]) -> Severity fails E,
 ) -> Outcome fails E {
+  require options.batch_size >= 1
+
   claim if succeeds { is_truthful(result, fails_at, options) }
   claim if succeeds { has_full_levels(report_of(result), options) }
+  claim if succeeds {
+    keeps_the_worst(report_of(result).levels(), fails_at, options)
+  }
 
   var batch = batches.draw(inputs.size, options.batch_size, edit rng, severity_at)
   var ladder = Ladder(batch, fails_at), stride = first_stride
@@ -104,6 +119,11 @@ fn climb<E>(
     invariant identical(ladder.fails_at, fails_at)
     invariant batch.size == options.batch_size and ladder.levels[0].counted == batch.size
     invariant levels.are_severities_of(ladder.top().severities, batch)
+    invariant keeps_the_worst(ladder.levels, fails_at, options)
+    invariant every severity in ladder.top().severities {
+      any sample in batch { sample.severity == severity }
+    }
+
     invariant every sample in batch { ladder.top().severities.has(sample.severity) }
 
     if ladder.top().probability < options.give_up_below {
@@ -112,7 +132,20 @@ fn climb<E>(
 
     bar = ladder.next_bar(options.keep_count()) else return :stalled(Report(inputs, ladder, batch))
     batches.wander(edit batch, bar, edit stride, edit rng, severity_at)
+    spec below = ladder.top()
+    prove every severity in below.severities {
+      if bar.is_cleared_by(severity) {
+        any sample in batch { sample.severity == severity }
+      }
+    }
+
     ladder.add(batch)
+    prove bar.is_cleared_by(ladder.top().threshold)
+    prove every severity in below.severities {
+      (severity >= ladder.top().threshold) == bar.is_cleared_by(severity)
+    }
+
+    prove levels.counts_the_kept(below, ladder.top(), options.keep_count(), fails_at)
   }
 
   :reached(Report(inputs, ladder, batch))
@@ -139,4 +172,10 @@ spec fn report_of(outcome: Outcome) -> Report {
 
 spec fn has_full_levels(report: Report, options: Options) -> Bool {
   every level in report.levels() { level.severities.size == options.batch_size }
+}
+
+spec fn keeps_the_worst(climbed: [Level], fails_at: F64, options: Options) -> Bool {
+  options.batch_size >= 1 and every at in 1..climbed.size {
+    levels.counts_the_kept(climbed[at - 1], climbed[at], options.keep_count(), fails_at)
+  }
 }
