@@ -33,10 +33,31 @@ pub fn values_at(inputs: [Input], scores: [F64]) -> List<F64> {
   List.filled_by(inputs.size, at => inputs[at].value_at(scores[at]))
 }
 
+// The function returns this severity for these values.
+pub spec fn gives<E>(severity: fn([F64]) -> F64 fails E, values: [F64], expected: F64) -> Bool {
+  opaque
+  severity(values) returns actual and identical(actual, expected)
+}
+
 pub fn measure<E>(inputs: [Input], scores: [F64], severity: fn([F64]) -> F64 fails E) -> Severity
     fails SeverityIsNan | E {
+  claim if succeeds {
+    values_at(inputs, scores) returns _ and gives(severity, values_at(inputs, scores), result)
+  }
+
   values = values_at(inputs, scores)
   Severity.of(severity(values)) else fail SeverityIsNan { values }
+}
+
+// Each sample's severity is what the function gives for its scores.
+pub spec fn is_measured<E>(batch: [Sample], severity_at: fn([F64]) -> Severity fails E) -> Bool {
+  every sample in batch {
+    severity_at(sample.scores) returns severity and identical(severity, sample.severity)
+  }
+}
+
+pub spec fn has_score_count(batch: [Sample], count: Int) -> Bool {
+  every sample in batch { sample.scores.size == count }
 }
 
 // Returns independent samples.
@@ -47,6 +68,9 @@ pub fn draw<E>(
   severity_at: fn([F64]) -> Severity fails E,
 ) -> List<Sample> fails E {
   claim if succeeds { result.size == size }
+  claim if succeeds {
+    has_score_count(result, input_count) and is_measured(result, severity_at)
+  }
 
   var batch = List<Sample>()
   for family in 0..size {
@@ -67,6 +91,7 @@ pub fn wander<E>(
   severity_at: fn([F64]) -> Severity fails E,
 ) fails E {
   require batch.any(sample => bar.is_cleared_by(sample.severity))
+  proved require has_score_count(batch, batch[0].scores.size)
 
   claim if succeeds { batch.size == old batch.size }
   claim every sample in batch { bar.is_cleared_by(sample.severity) }
@@ -79,6 +104,9 @@ pub fn wander<E>(
       any sample in batch { identical(sample, seed) }
     }
   }
+
+  claim has_score_count(batch, (old batch)[0].scores.size)
+  claim if is_measured(old batch, severity_at) { is_measured(batch, severity_at) }
 
   size = batch.size
   batch.retain(sample => bar.is_cleared_by(sample.severity))

@@ -74,6 +74,8 @@ pub fn estimate<E>(
     keeps_the_worst(report_of(result).levels(), fails_at, options)
   }
 
+  claim if succeeds { report_of(result).has_real_cases(severity) }
+
   goal = Severity.of(fails_at) else fail InvalidSetting.fails_at
   options.check()
   climb(inputs, goal, options, edit rng, scores => batches.measure(inputs, scores, severity))
@@ -113,9 +115,13 @@ fn climb<E>(
     keeps_the_worst(report_of(result).levels(), fails_at, options)
   }
 
+  claim if succeeds { report_of(result).comes_from(inputs, severity_at) }
+
   var batch = batches.draw(inputs.size, options.batch_size, edit rng, severity_at)
   var ladder = Ladder(batch, fails_at), stride = first_stride
   while not ladder.has_reached_failure() {
+    invariant batches.has_score_count(batch, inputs.size)
+      and batches.is_measured(batch, severity_at)
     invariant identical(ladder.fails_at, fails_at)
     invariant batch.size == options.batch_size and ladder.levels[0].counted == batch.size
     invariant levels.are_severities_of(ladder.top().severities, batch)

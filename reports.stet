@@ -1,6 +1,6 @@
 // Answers questions about a finished climb.
 
-import ./batches { Sample }
+import ./batches { Sample, Severity }
 import ./inputs { Input }
 import ./levels { Ladder, Level }
 import ./markers { Marker }
@@ -9,6 +9,7 @@ import ./odds { Odds }
 // Describes the last level that a climb reached. That level is failure itself only if the outcome
 // is `:reached`.
 pub type Report { inputs: List<Input>, ladder: Ladder, last_batch: List<Sample> }
+  claim batches.has_score_count(@last_batch, @inputs.size)
   claim levels.are_severities_of(@ladder.top().severities, @last_batch)
   claim every sample in @last_batch { sample.severity >= @ladder.top().threshold }
 
@@ -23,10 +24,29 @@ internal fn Report.new(
   take ladder: Ladder,
   take last_batch: List<Sample>,
 ) -> Report {
+  proved require batches.has_score_count(last_batch, inputs.size)
   proved require levels.are_severities_of(ladder.top().severities, last_batch)
   proved require every sample in last_batch { sample.severity >= ladder.top().threshold }
 
   Report { inputs, ladder, last_batch }
+}
+
+// The cases that it shows come from these inputs, and their severities from this function.
+internal spec fn Report.comes_from<E>(
+  self,
+  inputs: [Input],
+  severity_at: fn([F64]) -> Severity fails E,
+) -> Bool {
+  identical(@inputs, inputs) and batches.is_measured(@last_batch, severity_at)
+}
+
+// Running any case that it shows again gives the severity that's shown with it.
+internal spec fn Report.has_real_cases<E>(self, severity: fn([F64]) -> F64 fails E) -> Bool {
+  every count: Size {
+    if @typical_cases(count) returns cases {
+      every case in cases { batches.gives(severity, case.values, case.severity) }
+    }
+  }
 }
 
 // The chance of meeting the last level's threshold.
@@ -54,6 +74,13 @@ pub fn Report.tail_curve(self) -> List<TailPoint> {
 pub fn Report.typical_cases(self, count: Size) -> List<Case> {
   claim result.size == min(count, @last_level().severities.size)
   claim every case in result { case.severity >= @last_level().threshold }
+  claim every case in result {
+    any sample in @last_batch {
+      identical(case.severity, sample.severity)
+        and batches.values_at(@inputs, sample.scores) returns _
+        and identical(case.values, batches.values_at(@inputs, sample.scores))
+    }
+  }
 
   ranked = @last_batch.sorted_by(sample => sample.severity)
   size = min(count, ranked.size)
