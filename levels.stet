@@ -1,5 +1,7 @@
 // Keeps the levels of a climb, and decides how high the next one has to be.
 
+part proofs/tail
+
 import ./batches { Bar, Sample, Severity }
 import ./odds { Odds }
 
@@ -19,7 +21,8 @@ pub type Level {
 }
   // A count of 0 would tell the user that something which was seen can't happen.
   claim @counted > 0
-  claim not @severities.is_empty()
+  claim 0.0 <= @probability <= 1.0
+  claim not @severities.is_empty() and @kinships.size == @severities.size
   claim every severity in @severities { severity >= @threshold }
   claim every at, severity in @severities {
     every worse in @severities[..at] { worse >= severity }
@@ -136,6 +139,7 @@ pub fn Ladder.add(edit self, batch: [Sample]) {
   threshold = threshold_of(severities, @fails_at)
   counted = below.severities.count(severity => severity >= threshold)
   probability = below.probability * (F64(counted) / F64(below.severities.size))
+  proof shares_keep_order(below.probability, counted, counted, below.severities.size)
   level = Level { threshold, counted, probability, severities, kinships }
   prove follows(below, level)
   @levels.push(level)
@@ -150,16 +154,41 @@ pub fn Level.odds(self) -> Odds {
 
 // The chance of this severity or a worse one, or none if no sample in this level is that bad.
 fn Level.odds_of(self, severity: F64) -> Odds? {
+  claim (result is not none) == (@severities[0] >= severity)
+  claim if result is some(found) { identical(found.probability, @chance_of(severity)) }
+
   count = @severities.partition_point(each => each >= severity)
+  prove @severities[..count].count(each => each >= severity) == count
+  prove @severities[count..].count(each => each >= severity) == 0
+  prove count == @severities.count(each => each >= severity)
   if count == 0 { return none }
   probability = @probability * (F64(count) / F64(@severities.size))
   odds.with_uncertainty(probability, @kinships[count - 1], @severities.size)
 }
 
-// Asks the highest level that holds all such cases, since it has the most of them.
+// The level's probability, times the share of its samples that are this bad.
+spec fn Level.chance_of(self, severity: F64) -> F64 {
+  opaque
+  @probability * (F64(@severities.count(each => each >= severity)) / F64(@severities.size))
+}
+
+// The chance of this severity or a worse one, or none if no sample was that bad.
 pub fn Ladder.odds_of(self, severity: F64) -> Odds? {
-  at = @levels[1..].partition_point(level => level.threshold <= severity)
-  @levels[at].odds_of(severity)
+  claim (result is not none) == (@top().severities[0] >= severity)
+  claim if result is some(found) {
+    identical(found.probability, @levels[@level_for(severity)].chance_of(severity))
+  }
+
+  @levels[@level_for(severity)].odds_of(severity)
+}
+
+// Finds the highest level that holds all cases of this severity, since it has the most of them.
+fn Ladder.level_for(self, severity: F64) -> Size {
+  claim result < @levels.size
+  claim every at in 1..@levels.size { (@levels[at].threshold <= severity) == (at <= result) }
+
+  proof thresholds_rise(self)
+  @levels[1..].partition_point(level => level.threshold <= severity)
 }
 
 // Returns each threshold and each severity at which odds_of steps down, in rising order.
@@ -179,7 +208,8 @@ pub fn Ladder.steps(self) -> List<F64> {
 
 // Returns the severities with the worst first, and their running kinship.
 fn rank(batch: [Sample]) -> (List<Severity>, List<F64>) {
-  claim result.0.size == batch.size and are_severities_of(result.0, batch)
+  claim result.0.size == batch.size and result.1.size == batch.size
+  claim are_severities_of(result.0, batch)
   claim every sample in batch { result.0.has(sample.severity) }
   claim every severity in result.0 {
     any sample in batch { sample.severity == severity }

@@ -23,6 +23,8 @@ Odds is Shown {
 // Takes each sample's family. Item k of the result is the kinship of the first k + 1 samples, which
 // is the chance that two random picks from them are of one family.
 pub fn running_kinship(families: [Size]) -> List<F64> {
+  claim result.size == families.size
+
   var sizes = Map<Size, F64>(), related_pairs = 0.0, kinships = List<F64>()
   for at, family in families {
     edit size = sizes.get_or_insert(family, 0.0)

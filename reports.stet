@@ -58,7 +58,31 @@ pub fn Report.odds(self) -> Odds {
 
 // The chance of this severity or a worse one. It's none if no sample was that bad, which doesn't
 // mean that the chance is 0.
-pub fn Report.odds_of(self, severity: F64) -> Odds? { @ladder.odds_of(severity) }
+pub fn Report.odds_of(self, severity: F64) -> Odds? {
+  claim (result is not none) == @last_level().severities.any(seen => seen >= severity)
+
+  @ladder.odds_of(severity)
+}
+
+pub proof fn worse_is_never_likelier(report: Report, mild: F64, severe: F64) {
+  require mild <= severe
+
+  claim if report.odds_of(severe) is some(rarer) {
+    report.odds_of(mild) is some(likelier) and rarer.probability <= likelier.probability
+  }
+
+  levels.odds_never_rise(report.ladder, mild, severe)
+}
+
+// The last level's probability is the estimate.
+pub proof fn odds_agree_with_each_level(report: Report, at: Int) {
+  require 0 <= at < report.levels().size
+
+  claim report.odds_of(report.levels()[at].threshold) is some(found)
+    and found.probability == report.levels()[at].probability
+
+  levels.odds_agree_with_level(report.ladder, at)
+}
 
 // The whole tail, from the mildest severity that was seen to the worst.
 pub fn Report.tail_curve(self) -> List<TailPoint> {
