@@ -193,10 +193,40 @@ fn Ladder.level_for(self, severity: F64) -> Size {
 
 // Returns each threshold and each severity at which odds_of steps down, in rising order.
 pub fn Ladder.steps(self) -> List<F64> {
+  claim every at in 1..result.size { result[at - 1] < result[at] }
+  claim every step in result { @levels[0].threshold <= step <= @top().severities[0] }
+  claim every level in @levels { result.has(level.threshold) }
+  claim every severity in @top().severities { result.has(severity) }
+
+  proof thresholds_rise(self)
   var steps = List<F64>()
   for at, level in @levels {
+    invariant every i in 1..steps.size { steps[i - 1] <= steps[i] }
+    invariant every step in steps { @levels[0].threshold <= step <= @top().severities[0] }
+    invariant if at < @levels.size {
+      every step in steps { step <= @levels[at].threshold }
+    }
+
+    invariant every done in @levels[..at] { steps.has(done.threshold) }
+    invariant if at == @levels.size {
+      every severity in @top().severities { steps.has(severity) }
+    }
+
     steps.push(level.threshold)
-    for severity in reverse level.severities {
+    for place, severity in reverse level.severities {
+      invariant every i in 1..steps.size { steps[i - 1] <= steps[i] }
+      invariant every step in steps { @levels[0].threshold <= step <= @top().severities[0] }
+      invariant if at + 1 < @levels.size {
+        every step in steps { step <= @levels[at + 1].threshold }
+      }
+
+      invariant if place > 0 {
+        every step in steps { step <= level.severities[place - 1] }
+      }
+
+      invariant every done in @levels[..at + 1] { steps.has(done.threshold) }
+      invariant every done in level.severities[place..] { steps.has(done) }
+
       if @levels.get(at + 1) is some(above) and severity >= above.threshold { break }
       steps.push(severity)
     }

@@ -75,21 +75,58 @@ pub proof fn worse_is_never_likelier(report: Report, mild: F64, severe: F64) {
 }
 
 // The last level's probability is the estimate.
-pub proof fn odds_agree_with_each_level(report: Report, at: Int) {
-  require 0 <= at < report.levels().size
+pub proof fn odds_agree_with_each_level(report: Report, at: Int, severity: F64) {
+  require 0 <= at < report.levels().size, severity == report.levels()[at].threshold
 
-  claim report.odds_of(report.levels()[at].threshold) is some(found)
+  claim report.odds_of(severity) is some(found)
     and found.probability == report.levels()[at].probability
 
-  levels.odds_agree_with_level(report.ladder, at)
+  levels.odds_agree_with_level(report.ladder, at, severity)
 }
 
 // The whole tail, from the mildest severity that was seen to the worst.
 pub fn Report.tail_curve(self) -> List<TailPoint> {
-  @ladder.steps().map(severity => {
-    odds = @odds_of(severity) else panic("some sample meets each step")
-    TailPoint { severity, odds }
-  })
+  claim not result.is_empty() and result[0].odds.probability == 1.0
+  claim every point in result {
+    @odds_of(point.severity) is some(odds) and identical(point.odds, odds)
+  }
+
+  claim every at in 1..result.size {
+    result[at - 1].severity < result[at].severity
+      and result[at - 1].odds.probability >= result[at].odds.probability
+  }
+
+  claim every level in @levels() {
+    any point in result {
+      point.severity == level.threshold and point.odds.probability == level.probability
+    }
+  }
+
+  claim every severity in @last_level().severities {
+    any point in result { point.severity == severity }
+  }
+
+  steps = @ladder.steps()
+  curve = steps.map(severity => TailPoint { severity, odds: @odds_of(severity) else never })
+  prove every at in 1..curve.size {
+    curve[at - 1].odds.probability >= curve[at].odds.probability
+  } by {
+    worse_is_never_likelier(self, steps[at - 1], steps[at])
+  }
+
+  prove every at, level in @levels() {
+    any point in curve {
+      point.severity == level.threshold and point.odds.probability == level.probability
+    }
+  } by {
+    spec place = steps.find_where(step => step == level.threshold) else 0
+    odds_agree_with_each_level(self, at, steps[place])
+    prove curve[place].severity == level.threshold
+      and curve[place].odds.probability == level.probability
+  }
+
+  proof odds_agree_with_each_level(self, 0, steps[0])
+  curve
 }
 
 // Returns this many cases from the last level, or all of them if it has fewer. They're evenly

@@ -70,14 +70,13 @@ pub proof fn odds_never_rise(ladder: Ladder, mild: F64, severe: F64) {
   if low < high { falls_between_levels(ladder, low, high, mild) }
 }
 
-pub proof fn odds_agree_with_level(ladder: Ladder, at: Int) {
-  require 0 <= at < ladder.levels.size
+pub proof fn odds_agree_with_level(ladder: Ladder, at: Int, severity: F64) {
+  require 0 <= at < ladder.levels.size, severity == ladder.levels[at].threshold
 
-  claim ladder.odds_of(ladder.levels[at].threshold) is some(found)
+  claim ladder.odds_of(severity) is some(found)
     and found.probability == ladder.levels[at].probability
 
-  spec level = ladder.levels[at]
   thresholds_rise(ladder)
-  prove ladder.level_for(level.threshold) == at
-  falls_within_level(level, level.threshold, level.threshold)
+  prove ladder.level_for(severity) == at
+  falls_within_level(ladder.levels[at], severity, severity)
 }
