@@ -45,6 +45,7 @@ pub fn measure<E>(inputs: [Input], scores: [F64], severity: fn([F64]) -> F64 fai
     values_at(inputs, scores) returns _ and gives(severity, values_at(inputs, scores), result)
   }
 
+  if scores.size != inputs.size { panic("there's one score for each input") }
   values = values_at(inputs, scores)
   Severity.of(severity(values)) else fail SeverityIsNan { values }
 }
@@ -90,7 +91,7 @@ pub fn wander<E>(
   edit rng: Rng,
   severity_at: fn([F64]) -> Severity fails E,
 ) fails E {
-  require batch.any(sample => bar.is_cleared_by(sample.severity))
+  proved require batch.any(sample => bar.is_cleared_by(sample.severity))
   proved require has_score_count(batch, batch[0].scores.size)
 
   claim if succeeds { batch.size == old batch.size }
@@ -118,9 +119,8 @@ pub fn wander<E>(
   // Tuning a chain by its own history skews it a little, so a larger batch is tuned more gently.
   gain = 1.0 / F64(size).sqrt()
 
-  // The chains take turns, so each one's latest sample is chain_count places back.
-  for at in chain_count..size {
-    current = batch[at - chain_count]
+  for _ in chain_count..size {
+    current = next_in_turn(batch, chain_count)
     scores = propose(current.scores, stride, edit rng)
     severity = severity_at(scores)
     is_accepted = bar.is_cleared_by(severity)
@@ -130,6 +130,13 @@ pub fn wander<E>(
     surplus = (if is_accepted { 1.0 } else { 0.0 }) - target_acceptance
     stride = min(stride * (gain * surplus).exp(), 1.0)
   }
+}
+
+// The chains take turns, so each one's latest sample is chain_count places back.
+fn next_in_turn(batch: [Sample], chain_count: Size) -> read Sample {
+  proved require 1 <= chain_count <= batch.size
+
+  batch[batch.size - chain_count]
 }
 
 // A preconditioned Crank-Nicolson move. It leaves standard normal scores standard normal, so the

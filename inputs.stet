@@ -12,8 +12,10 @@ type Distribution =
   | uniform(F64, F64)
   | weibull(F64, F64)
   | gumbel(F64, F64)
-  | discrete(List<Choice>)
+  | discrete(Choices)
   | custom(fn(Rank) -> F64)
+
+type Choices = List<Choice> where not it.is_empty()
 
 // The chances of a lower value and of a higher one. They add up to 1, but a float near 1 can't hold
 // a tiny difference, so work from whichever is smaller.
@@ -73,8 +75,14 @@ pub fn Input.discrete(name: Str, weighted: [(F64, F64)]) -> Input fails InvalidI
 
   possible = weighted.filter(pair => pair.1 > 0.0).sorted_by(pair => pair.0)
   var total = 0.0
-  for (_, weight) in possible { total += weight }
+  for at, (_, weight) in possible {
+    invariant at > 0 or total == 0.0
+
+    total += weight
+  }
+
   check_positive(name, "total weight", total)
+  prove not possible.is_empty()
 
   // Each tail is added up from its own end, so that a tiny weight isn't lost in a large sum.
   var choices = List<Choice>(), below = 0.0, above = 0.0

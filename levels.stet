@@ -93,7 +93,7 @@ pub fn Ladder.has_reached_failure(self) -> Bool { @top().threshold >= @fails_at 
 // with them or fail. If that would be every sample, it drops the mildest ones instead. It returns
 // none if they all tie, which is a stall.
 pub fn Ladder.next_bar(self, keep_count: Size) -> Bar? {
-  require 1 <= keep_count <= @top().severities.size
+  proved require 1 <= keep_count <= @top().severities.size
 
   claim if not @has_reached_failure() {
     (result is none) == @top().severities.all(severity => severity == @top().threshold)
@@ -255,6 +255,8 @@ fn rank(batch: [Sample]) -> (List<Severity>, List<F64>) {
 }
 
 fn threshold_of(worst_first: [Severity], fails_at: Severity) -> F64 {
+  require not worst_first.is_empty()
+
   mildest = worst_first[worst_first.size - 1]
   if mildest < fails_at { mildest } else { fails_at }
 }

@@ -28,6 +28,7 @@ pub data Marker {
 
 pub fn strongest_first(inputs: [Input], batch: [Sample]) -> List<Marker> {
   require not batch.is_empty()
+  proved require batches.has_score_count(batch, inputs.size)
 
   var markers = List.filled_by(inputs.size, index => {
     marker(inputs[index], index, batch.map(sample => sample.scores[index]))

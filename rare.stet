@@ -6,6 +6,9 @@
 
 pub module
 
+// A guard that isn't proved could crash a program that imports this.
+must only panic explicitly
+
 import random { Rng }
 import ./batches
 import ./inputs as distributions
@@ -82,13 +85,15 @@ pub fn estimate<E>(
 }
 
 fn Options.check(self) fails InvalidSetting {
+  claim if succeeds { 2 <= @batch_size <= 1 << 56 }
+
   if @batch_size < 2 or Size.of(@batch_size) is none { fail :batch_size }
   if not (0.0 < @keep_fraction < 1.0) { fail :keep_fraction }
   if not (F64.smallest_normal() <= @give_up_below <= 1.0) { fail :give_up_below }
 }
 
 fn Options.keep_count(self) -> Size {
-  require @batch_size >= 1
+  require 1 <= @batch_size <= 1 << 56
 
   claim 1 <= result <= @batch_size
 
@@ -107,7 +112,7 @@ fn climb<E>(
   edit rng: Rng,
   severity_at: fn([F64]) -> Severity fails E,
 ) -> Outcome fails E {
-  require options.batch_size >= 1
+  require 1 <= options.batch_size <= 1 << 56
 
   claim if succeeds { is_truthful(result, fails_at, options) }
   claim if succeeds { has_full_levels(report_of(result), options) }
@@ -181,7 +186,7 @@ spec fn has_full_levels(report: Report, options: Options) -> Bool {
 }
 
 spec fn keeps_the_worst(climbed: [Level], fails_at: F64, options: Options) -> Bool {
-  options.batch_size >= 1 and every at in 1..climbed.size {
+  1 <= options.batch_size <= 1 << 56 and every at in 1..climbed.size {
     levels.counts_the_kept(climbed[at - 1], climbed[at], options.keep_count(), fails_at)
   }
 }

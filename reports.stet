@@ -146,7 +146,7 @@ pub fn Report.typical_cases(self, count: Size) -> List<Case> {
   ranked = @last_batch.sorted_by(sample => sample.severity)
   size = min(count, ranked.size)
   List.filled_by(size, at => {
-    sample = ranked[(2 * at + 1) * ranked.size / (2 * size)]
+    sample = ranked[ranked.size.mul_div(2 * at + 1, 2 * size, :floor) else never]
     Case { values: batches.values_at(@inputs, sample.scores), severity: sample.severity }
   })
 }
