@@ -39,15 +39,27 @@ pub spec fn gives<E>(severity: fn([F64]) -> F64 fails E, values: [F64], expected
   severity(values) returns actual and identical(actual, expected)
 }
 
+// The function returns this severity for the values at these scores.
+pub spec fn gives_at<E>(
+  severity: fn([F64]) -> F64 fails E,
+  inputs: [Input],
+  scores: [F64],
+  expected: F64,
+) -> Bool {
+  scores.size == inputs.size
+    and values_at(inputs, scores) returns _
+    and gives(severity, values_at(inputs, scores), expected)
+}
+
 pub fn measure<E>(inputs: [Input], scores: [F64], severity: fn([F64]) -> F64 fails E) -> Severity
     fails SeverityIsNan | E {
-  claim if succeeds {
-    values_at(inputs, scores) returns _ and gives(severity, values_at(inputs, scores), result)
-  }
+  claim if succeeds { gives_at(severity, inputs, scores, result) }
 
   if scores.size != inputs.size { panic("there's one score for each input") }
   values = values_at(inputs, scores)
-  Severity.of(severity(values)) else fail SeverityIsNan { values }
+  actual = severity(values)
+  prove gives(severity, values, actual) by { unfold gives(severity, values, actual) }
+  Severity.of(actual) else fail SeverityIsNan { values }
 }
 
 // Each sample's severity is what the function gives for its scores.
@@ -58,6 +70,7 @@ pub spec fn is_measured<E>(batch: [Sample], severity_at: fn([F64]) -> Severity f
 }
 
 pub spec fn has_score_count(batch: [Sample], count: Int) -> Bool {
+  opaque
   every sample in batch { sample.scores.size == count }
 }
 
@@ -82,6 +95,16 @@ pub fn draw<E>(
   batch
 }
 
+// Every sample clears the bar, and none that cleared it before has been lost.
+pub spec fn keeps_the_seeds(before: [Sample], after: [Sample], bar: Bar) -> Bool {
+  opaque
+  (every sample in after { bar.is_cleared_by(sample.severity) }) and every seed in before {
+    if bar.is_cleared_by(seed.severity) {
+      any sample in after { identical(sample, seed) }
+    }
+  }
+}
+
 // Replaces the samples that don't clear the bar, by starting a Markov chain at each one that does.
 // The stride is from 0 to 1. It's tuned along the way, and is a good start for the next batch.
 pub fn wander<E>(
@@ -95,17 +118,7 @@ pub fn wander<E>(
   proved require has_score_count(batch, batch[0].scores.size)
 
   claim if succeeds { batch.size == old batch.size }
-  claim every sample in batch { bar.is_cleared_by(sample.severity) }
-  claim any sample in batch {
-    any seed in old batch { sample.severity == seed.severity }
-  }
-
-  claim every seed in old batch {
-    if bar.is_cleared_by(seed.severity) {
-      any sample in batch { identical(sample, seed) }
-    }
-  }
-
+  claim keeps_the_seeds(old batch, batch, bar)
   claim has_score_count(batch, (old batch)[0].scores.size)
   claim if is_measured(old batch, severity_at) { is_measured(batch, severity_at) }
 

@@ -1,6 +1,6 @@
 // Keeps the levels of a climb, and decides how high the next one has to be.
 
-part proofs/tail
+part proofs/rising, proofs/tail
 
 import ./batches { Bar, Sample, Severity }
 import ./odds { Odds }
@@ -47,14 +47,26 @@ pub spec fn follows(below: Level, above: Level) -> Bool {
 }
 
 // There's one severity for each sample in the batch, and no others.
-pub spec fn are_severities_of(severities: [Severity], batch: [Sample]) -> Bool {
+spec fn are_severities_of(severities: [Severity], batch: [Sample]) -> Bool {
   opaque
   is_permutation(severities, batch.map(sample => sample.severity))
 }
 
+// The top level was made from this batch. The last two parts follow from the first, but proofs need
+// them spelled out.
+pub spec fn Ladder.is_topped_by(self, batch: [Sample]) -> Bool {
+  opaque
+  severities = @top().severities
+  are_severities_of(severities, batch)
+    and (every sample in batch { severities.has(sample.severity) })
+    and every severity in severities {
+      any sample in batch { sample.severity == severity }
+    }
+}
+
 // A sample is kept if it fails, or if it's as bad as the last of the worst keep_count. The mildest
 // ones never are, or a plateau would keep the whole batch.
-pub spec fn is_kept(severity: F64, level: Level, keep_count: Int, fails_at: F64) -> Bool {
+spec fn is_kept(severity: F64, level: Level, keep_count: Int, fails_at: F64) -> Bool {
   severity >= fails_at
     or (level.severities.get(keep_count - 1) is some(last_kept)
       and severity >= last_kept
@@ -69,15 +81,22 @@ pub spec fn counts_the_kept(below: Level, above: Level, keep_count: Int, fails_a
   }
 }
 
+// The bar is cleared by just the top level's samples that should be kept, and there is one.
+pub spec fn Ladder.is_next_bar(self, bar: Bar, keep_count: Int) -> Bool {
+  opaque
+  bar.cut >= @top().threshold
+    and identical(bar.fails_at, @fails_at)
+    and bar.is_cleared_by(@top().severities[0])
+    and every severity in @top().severities {
+      bar.is_cleared_by(severity) == is_kept(severity, @top(), keep_count, @fails_at)
+    }
+}
+
 pub fn Ladder.new(batch: [Sample], fails_at: Severity) -> Ladder {
   require not batch.is_empty()
 
   claim result.levels.size == 1 and result.levels[0].counted == batch.size
-  claim are_severities_of(result.top().severities, batch)
-  claim every sample in batch { result.top().severities.has(sample.severity) }
-  claim every severity in result.top().severities {
-    any sample in batch { sample.severity == severity }
-  }
+  claim result.is_topped_by(batch)
 
   (severities, kinships) = rank(batch)
   threshold = threshold_of(severities, fails_at)
@@ -99,15 +118,7 @@ pub fn Ladder.next_bar(self, keep_count: Size) -> Bar? {
     (result is none) == @top().severities.all(severity => severity == @top().threshold)
   }
 
-  claim if result is some(bar) {
-    bar.cut >= @top().threshold and identical(bar.fails_at, @fails_at)
-  }
-
-  claim if not @has_reached_failure() and result is some(bar) {
-    every severity in @top().severities {
-      bar.is_cleared_by(severity) == is_kept(severity, @top(), keep_count, @fails_at)
-    }
-  }
+  claim if not @has_reached_failure() and result is some(bar) { @is_next_bar(bar, keep_count) }
 
   severities = @top().severities
   last_kept = severities[keep_count - 1]
@@ -128,11 +139,7 @@ pub fn Ladder.add(edit self, batch: [Sample]) {
   proved require any sample in batch { @top().severities.has(sample.severity) }
 
   claim identical(@levels, old @levels + [@top()])
-  claim are_severities_of(@top().severities, batch)
-  claim every sample in batch { @top().severities.has(sample.severity) }
-  claim every severity in @top().severities {
-    any sample in batch { sample.severity == severity }
-  }
+  claim @is_topped_by(batch)
 
   below = @top()
   (severities, kinships) = rank(batch)

@@ -77,7 +77,7 @@ pub fn estimate<E>(
     keeps_the_worst(report_of(result).levels(), fails_at, options)
   }
 
-  claim if succeeds { report_of(result).has_real_cases(severity) }
+  claim if succeeds { report_of(result).is_measured_by(severity) }
 
   goal = Severity.of(fails_at) else fail InvalidSetting.fails_at
   options.check()
@@ -129,34 +129,21 @@ fn climb<E>(
       and batches.is_measured(batch, severity_at)
     invariant identical(ladder.fails_at, fails_at)
     invariant batch.size == options.batch_size and ladder.levels[0].counted == batch.size
-    invariant levels.are_severities_of(ladder.top().severities, batch)
+    invariant ladder.is_topped_by(batch)
     invariant keeps_the_worst(ladder.levels, fails_at, options)
-    invariant every severity in ladder.top().severities {
-      any sample in batch { sample.severity == severity }
-    }
-
-    invariant every sample in batch { ladder.top().severities.has(sample.severity) }
 
     if ladder.top().probability < options.give_up_below {
       return :too_rare(Report(inputs, ladder, batch))
     }
 
     bar = ladder.next_bar(options.keep_count()) else return :stalled(Report(inputs, ladder, batch))
+    spec lower = ladder
+    spec before = batch
+    proof levels.some_sample_clears(ladder, batch, bar, options.keep_count())
     batches.wander(edit batch, bar, edit stride, edit rng, severity_at)
-    spec below = ladder.top()
-    prove every severity in below.severities {
-      if bar.is_cleared_by(severity) {
-        any sample in batch { sample.severity == severity }
-      }
-    }
-
+    proof levels.refill_is_higher(ladder, before, batch, bar, options.keep_count())
     ladder.add(batch)
-    prove bar.is_cleared_by(ladder.top().threshold)
-    prove every severity in below.severities {
-      (severity >= ladder.top().threshold) == bar.is_cleared_by(severity)
-    }
-
-    prove levels.counts_the_kept(below, ladder.top(), options.keep_count(), fails_at)
+    proof levels.seeds_are_counted(lower, ladder, before, batch, bar, options.keep_count())
   }
 
   :reached(Report(inputs, ladder, batch))

@@ -10,7 +10,7 @@ import ./odds { Odds }
 // is `:reached`.
 pub type Report { inputs: List<Input>, ladder: Ladder, last_batch: List<Sample> }
   claim batches.has_score_count(@last_batch, @inputs.size)
-  claim levels.are_severities_of(@ladder.top().severities, @last_batch)
+  claim @ladder.is_topped_by(@last_batch)
   claim every sample in @last_batch { sample.severity >= @ladder.top().threshold }
 
 // The odds are those of this severity or a worse one.
@@ -25,8 +25,7 @@ internal fn Report.new(
   take last_batch: List<Sample>,
 ) -> Report {
   proved require batches.has_score_count(last_batch, inputs.size)
-  proved require levels.are_severities_of(ladder.top().severities, last_batch)
-  proved require every sample in last_batch { sample.severity >= ladder.top().threshold }
+  proved require ladder.is_topped_by(last_batch)
 
   Report { inputs, ladder, last_batch }
 }
@@ -40,12 +39,10 @@ internal spec fn Report.comes_from<E>(
   identical(@inputs, inputs) and batches.is_measured(@last_batch, severity_at)
 }
 
-// Running any case that it shows again gives the severity that's shown with it.
-internal spec fn Report.has_real_cases<E>(self, severity: fn([F64]) -> F64 fails E) -> Bool {
-  every count: Size {
-    if @typical_cases(count) returns cases {
-      every case in cases { batches.gives(severity, case.values, case.severity) }
-    }
+// Each sample behind its cases has the severity that this function gives for its values.
+internal spec fn Report.is_measured_by<E>(self, severity: fn([F64]) -> F64 fails E) -> Bool {
+  every sample in @last_batch {
+    batches.gives_at(severity, @inputs, sample.scores, sample.severity)
   }
 }
 

@@ -1,0 +1,32 @@
+// Proves a rule about two calls, for any severity function that edits nothing and uses no port.
+// Nothing imports this, so no importer has to prove it again for its own function.
+
+import random { Rng }
+import ./rare { Case, Input, InvalidSetting, Options, Outcome, SeverityIsNan }
+
+// Running a case again gives the severity that's shown, and fails if failure was reached.
+pub fn cases_are_real<E>(
+  inputs: [Input],
+  severity: fn([F64]) -> F64 fails E,
+  fails_at: F64,
+  edit rng: Rng,
+  options: Options,
+  count: Size,
+) -> (Outcome, List<Case>) fails InvalidSetting | SeverityIsNan | E {
+  claim if succeeds {
+    every case in result.1 {
+      severity(case.values) returns actual
+        and identical(actual, case.severity)
+        and (result.0 is not :reached(_) or actual >= fails_at)
+    }
+  }
+
+  claim if succeeds { result.1.size == min(count, options.batch_size) }
+
+  outcome = rare.estimate(inputs, severity, fails_at, edit rng, options)
+  cases = match outcome {
+    :reached(report) | :stalled(report) | :too_rare(report) => report.typical_cases(count)
+  }
+
+  (outcome, cases)
+}
