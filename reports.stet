@@ -152,6 +152,12 @@ pub fn Report.typical_cases(self, count: Size) -> List<Case> {
 pub fn Report.markers(self) -> List<Marker> { markers.strongest_first(@inputs, @last_batch) }
 
 // The first level is the plain random batch, and each later one is worse.
-pub fn Report.levels(self) -> [Level] { @ladder.levels }
+pub fn Report.levels(self) -> [Level] {
+  claim not result.is_empty() and result[0].probability == 1.0
+  claim every at in 1..result.size { levels.follows(result[at - 1], result[at]) }
+  claim identical(result[result.size - 1], @last_level())
+
+  @ladder.levels
+}
 
 pub fn Report.last_level(self) -> read Level { @ladder.top() }
