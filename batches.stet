@@ -82,9 +82,10 @@ pub fn draw<E>(
   severity_at: fn([F64]) -> Severity fails E,
 ) -> List<Sample> fails E {
   claim if succeeds { result.size == size }
-  claim if succeeds {
-    has_score_count(result, input_count) and is_measured(result, severity_at)
-  }
+  claim if succeeds { has_score_count(result, input_count) }
+
+  // This has to stand alone, since a claim that calls severity_at is dropped if that has effects.
+  claim if succeeds { is_measured(result, severity_at) }
 
   var batch = List<Sample>()
   for family in 0..size {

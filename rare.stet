@@ -126,7 +126,7 @@ fn climb<E>(
   var ladder = Ladder(batch, fails_at), stride = first_stride
   while not ladder.has_reached_failure() {
     invariant batches.has_score_count(batch, inputs.size)
-      and batches.is_measured(batch, severity_at)
+    invariant batches.is_measured(batch, severity_at)
     invariant identical(ladder.fails_at, fails_at)
     invariant batch.size == options.batch_size and ladder.levels[0].counted == batch.size
     invariant ladder.is_topped_by(batch)

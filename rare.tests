@@ -141,9 +141,19 @@ test "settings that make no sense are refused" {
     expect run(1, x => x[0], 1.0, Options { keep_fraction }) fails InvalidSetting.keep_fraction
   }
 
-  for give_up_below in [0.0, 1.5, F64.nan()] {
+  for give_up_below in [0.0, 1e-310, 1.5, F64.nan()] {
     expect run(1, x => x[0], 1.0, Options { give_up_below }) fails InvalidSetting.give_up_below
   }
+}
+
+test "settings at their limits are accepted" {
+  options = Options {
+    batch_size: 2,
+    keep_fraction: each(5e-324, 1.0 - F64.epsilon()),
+    give_up_below: each(F64.smallest_normal(), 1.0),
+  }
+
+  expect run(1, x => x[0], each(-F64.infinity(), 3.0, F64.infinity()), options) succeeds
 }
 
 type Shape = smooth | stepped | capped | plateau | two_sided | cliff

@@ -41,6 +41,17 @@ fn main() {
       and report.typical_cases(2_000_000).size == 1_000_000,
   )
 
+  // An importer proves some of the claims again for its own function, so this one has effects.
+  var rng = random.new(1), calls = 0
+  counted = rare.estimate([normal], x => {
+    calls += 1
+    if calls == 1 { Console.print("The first value is {x[0]}.") }
+    if calls > 70_000 { fail Wrong { problem: "too many calls" } }
+    x[0]
+  }, one_in_a_million, edit rng)
+
+  check("a function that counts, prints and may fail", counted is :reached(_))
+
   hopeless = run(Input.exponential("x", 1.0), 1, 1e9)
   check(
     "a hopeless climb",
