@@ -58,6 +58,8 @@ pub fn measure<E>(inputs: [Input], scores: [F64], severity: fn([F64]) -> F64 fai
   if scores.size != inputs.size { panic("there's one score for each input") }
   values = values_at(inputs, scores)
   actual = severity(values)
+
+  // This spares the prover from reading a caller's function.
   prove gives(severity, values, actual) by { unfold gives(severity, values, actual) }
   Severity.of(actual) else fail SeverityIsNan { values }
 }

@@ -75,11 +75,7 @@ pub fn Input.discrete(name: Str, weighted: [(F64, F64)]) -> Input fails InvalidI
 
   possible = weighted.filter(pair => pair.1 > 0.0).sorted_by(pair => pair.0)
   var total = 0.0
-  for at, (_, weight) in possible {
-    invariant at > 0 or total == 0.0
-
-    total += weight
-  }
+  for (_, weight) in possible { total += weight }
 
   check_positive(name, "total weight", total)
   prove not possible.is_empty()

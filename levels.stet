@@ -166,8 +166,6 @@ fn Level.odds_of(self, severity: F64) -> Odds? {
 
   count = @severities.partition_point(each => each >= severity)
   prove @severities[..count].count(each => each >= severity) == count
-  prove @severities[count..].count(each => each >= severity) == 0
-  prove count == @severities.count(each => each >= severity)
   if count == 0 { return none }
   probability = @probability * (F64(count) / F64(@severities.size))
   odds.with_uncertainty(probability, @kinships[count - 1], @severities.size)

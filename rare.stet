@@ -139,8 +139,12 @@ fn climb<E>(
     bar = ladder.next_bar(options.keep_count()) else return :stalled(Report(inputs, ladder, batch))
     spec lower = ladder
     spec before = batch
+
+    // The worst sample clears the bar, so there's one to wander from.
     proof levels.some_sample_clears(ladder, batch, bar, options.keep_count())
     batches.wander(edit batch, bar, edit stride, edit rng, severity_at)
+
+    // The new batch is all above the top threshold, and has some of the old samples.
     proof levels.refill_is_higher(ladder, before, batch, bar, options.keep_count())
     ladder.add(batch)
     proof levels.seeds_are_counted(lower, ladder, before, batch, bar, options.keep_count())

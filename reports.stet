@@ -118,8 +118,6 @@ pub fn Report.tail_curve(self) -> List<TailPoint> {
   } by {
     spec place = steps.find_where(step => step == level.threshold) else 0
     odds_agree_with_each_level(self, at, steps[place])
-    prove curve[place].severity == level.threshold
-      and curve[place].odds.probability == level.probability
   }
 
   proof odds_agree_with_each_level(self, 0, steps[0])

@@ -9,9 +9,6 @@ pub proof fn some_sample_clears(ladder: Ladder, batch: [Sample], bar: Bar, keep_
   require ladder.is_topped_by(batch), ladder.is_next_bar(bar, keep_count)
 
   claim batch.any(sample => bar.is_cleared_by(sample.severity))
-
-  unfold ladder.is_topped_by(batch)
-  unfold ladder.is_next_bar(bar, keep_count)
 }
 
 pub proof fn refill_is_higher(
@@ -26,11 +23,6 @@ pub proof fn refill_is_higher(
 
   claim every sample in after { sample.severity > ladder.top().threshold }
   claim any sample in after { ladder.top().severities.has(sample.severity) }
-
-  some_sample_clears(ladder, before, bar, keep_count)
-  unfold ladder.is_topped_by(before)
-  unfold ladder.is_next_bar(bar, keep_count)
-  unfold batches.keeps_the_seeds(before, after, bar)
 }
 
 pub proof fn seeds_are_counted(
@@ -47,18 +39,5 @@ pub proof fn seeds_are_counted(
 
   claim counts_the_kept(lower.top(), higher.top(), keep_count, lower.fails_at)
 
-  unfold lower.is_topped_by(before)
-  unfold higher.is_topped_by(after)
-  unfold lower.is_next_bar(bar, keep_count)
   unfold batches.keeps_the_seeds(before, after, bar)
-  prove every severity in lower.top().severities {
-    if bar.is_cleared_by(severity) {
-      any sample in after { sample.severity == severity }
-    }
-  }
-
-  prove bar.is_cleared_by(higher.top().threshold)
-  prove every severity in lower.top().severities {
-    (severity >= higher.top().threshold) == bar.is_cleared_by(severity)
-  }
 }

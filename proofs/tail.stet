@@ -16,7 +16,6 @@ proof fn shares_keep_order(probability: F64, fewer: Int, more: Int, size: Int) {
   claim if more == size { probability * (F64(more) / F64(size)) == probability }
 
   prove 0.0 <= F64(fewer) / F64(size) <= F64(more) / F64(size) <= 1.0
-  prove F64(size) / F64(size) == 1.0
 }
 
 proof fn falls_within_level(level: Level, mild: F64, severe: F64) {
@@ -27,11 +26,7 @@ proof fn falls_within_level(level: Level, mild: F64, severe: F64) {
 
   spec fewer = level.severities.count(each => each >= severe)
   spec more = level.severities.count(each => each >= mild)
-  prove fewer <= more
-  prove if mild <= level.threshold { more == level.severities.size }
   shares_keep_order(level.probability, fewer, more, level.severities.size)
-  unfold level.chance_of(mild)
-  unfold level.chance_of(severe)
 }
 
 // A severity that's short of the next level is at least as likely as any later level.
@@ -43,10 +38,7 @@ proof fn falls_between_levels(ladder: Ladder, low: Int, high: Int, severity: F64
 
   spec below = ladder.levels[high - 1]
   spec above = ladder.levels[high]
-  prove follows(below, above)
-  prove above.probability == below.chance_of(above.threshold) by {
-    unfold below.chance_of(above.threshold)
-  }
+  prove above.probability == below.chance_of(above.threshold)
 
   if high == low + 1 {
     falls_within_level(below, severity, above.threshold)
@@ -65,7 +57,6 @@ pub proof fn odds_never_rise(ladder: Ladder, mild: F64, severe: F64) {
 
   spec low = ladder.level_for(mild)
   spec high = ladder.level_for(severe)
-  prove low <= high
   falls_within_level(ladder.levels[high], mild, severe)
   if low < high { falls_between_levels(ladder, low, high, mild) }
 }
@@ -76,7 +67,5 @@ pub proof fn odds_agree_with_level(ladder: Ladder, at: Int, severity: F64) {
   claim ladder.odds_of(severity) is some(found)
     and found.probability == ladder.levels[at].probability
 
-  thresholds_rise(ladder)
-  prove ladder.level_for(severity) == at
   falls_within_level(ladder.levels[at], severity, severity)
 }
