@@ -17,6 +17,7 @@
 
 ## Other rules
 - A level's threshold is the mildest severity in its batch, or the failure threshold if the whole batch fails. The first level is the plain random batch, with a probability of 1.
+- The kept share of a batch is rounded to the nearest count, with a half going up, and is at least 1.
 - If keeping the worst fraction and its ties would keep the whole batch, only the samples above its mildest severity are kept.
 - Every sample that fails is kept, and the last level is refilled like any other, so it's a whole batch of failures.
 - A severity or a failure threshold may be infinite.
