@@ -295,6 +295,16 @@ test "typical cases show each way to fail" {
   expect 30 <= cases.count(case => case.values[0] >= 4.0) <= 70
 }
 
+test "typical cases show each way to fail, even if every failure is as severe" {
+  pump = Input.discrete("is broken", [(0.0, 0.99), (1.0, 0.01)])
+  var rng = random.new(15)
+
+  // The plant stops if both pumps of either pair are broken.
+  outcome = estimate(List.filled(4, pump), x => max(x[0] + x[1], x[2] + x[3]), 2.0, edit rng)
+  cases = outcome.report().typical_cases(100)
+  expect 30 <= cases.count(case => case.values[0] + case.values[1] == 2.0) <= 70
+}
+
 test "the markers rank the inputs by how much they matter, and say which way they run" {
   marks = run(3, x => 0.6 * x[1] - 0.8 * x[2], 4.0, Options {}).report().markers()
   expect marks.map(mark => (mark.name, mark.index)) == [("x2", 2), ("x1", 1), ("x0", 0)]
