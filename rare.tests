@@ -305,6 +305,41 @@ test "typical cases show each way to fail, even if every failure is as severe" {
   expect 30 <= cases.count(case => case.values[0] + case.values[1] == 2.0) <= 70
 }
 
+// Ways to score a distance that fails at 2.6. With all but the last, many failures tie.
+type Verdict = pass_or_fail | collapse | whole_number | capped | exact
+
+fn Verdict.severity(self, distance: F64) -> F64 {
+  match self {
+    :pass_or_fail => if distance >= 2.6 { 2.6 } else { 0.0 }
+    :collapse => if distance >= 2.6 { F64.infinity() } else { 0.0 }
+    :whole_number => (distance + 0.4).floor()
+    :capped => min(distance, 2.6)
+    :exact => distance
+  }
+}
+
+type InputIndex = Int where 0 <= it <= 1
+type Spacing = Int where 2 <= it <= 6
+
+test "each way to fail has about the same share of the typical cases as of all that were found" (
+  verdict: Verdict,
+  culprit: InputIndex,
+  spacing: Spacing,
+  seed: u32,
+) {
+  var rng = random.new(seed)
+  options = Options { batch_size: 200 * spacing }
+  outcome = estimate(normals(2), x => verdict.severity(x[culprit].abs()), 2.6, edit rng, options)
+  report = outcome.report()
+  for input in 0..2 {
+    found = report.typical_cases(200 * spacing).count(case => case.values[input] > 0.0)
+    shown = report.typical_cases(200).count(case => case.values[input] > 0.0)
+
+    // By Hoeffding's bound, a fair pick is this far out less than once in ten million times.
+    expect F64(shown).is_near(F64(found) / F64(spacing), 42.0)
+  }
+}
+
 test "the markers rank the inputs by how much they matter, and say which way they run" {
   marks = run(3, x => 0.6 * x[1] - 0.8 * x[2], 4.0, Options {}).report().markers()
   expect marks.map(mark => (mark.name, mark.index)) == [("x2", 2), ("x1", 1), ("x0", 0)]
