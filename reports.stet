@@ -138,7 +138,9 @@ pub fn Report.typical_cases(self, count: Size) -> List<Case> {
     }
   }
 
-  ranked = @last_batch.sorted_by(sample => sample.severity)
+  // The chains take turns in the batch, so if ties stayed in its order, evenly spaced picks could
+  // all land on one chain.
+  ranked = @last_batch.sorted_by(sample => (sample.severity, sample.scores[..]))
   size = min(count, ranked.size)
   List.filled_by(size, at => {
     sample = ranked[ranked.size.mul_div(2 * at + 1, 2 * size, :floor) else never]
