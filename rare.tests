@@ -355,6 +355,11 @@ test "an input that's bad at both extremes is a marker, though its mean is ordin
   expect marks[0].low < -3.0 and marks[0].high > 3.0
 }
 
+test "an input that fails in a narrow band at its usual value outranks those that are ignored" {
+  marks = run(20, x => -x[0].abs(), -1e-6).report().markers()
+  expect marks[0].name == "x0"
+}
+
 test "a marker gives the failing range in the input's own units" {
   var rng = random.new(1)
   mark =
