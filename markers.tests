@@ -23,3 +23,35 @@ test "a single case is its own range" {
   mark = marker(Input.normal("x", 0.0, 1.0), 0, [2.0])
   expect (mark.low, mark.median, mark.high, mark.spread) == (2.0, 2.0, 2.0, 0.0)
 }
+
+// Finds by bisection the score that has this chance of a lower one.
+fn score_at(chance_below: F64) -> F64 {
+  var low = -10.0, high = 10.0
+  for _ in 0..60 {
+    middle = (low + high) / 2.0
+    if 0.5 * (-middle / F64(2).sqrt()).erfc() < chance_below { low = middle } else { high = middle }
+  }
+
+  low
+}
+
+// A range that an input falls in with a chance of 10^-rarity. Place 0 is its low tail, 5 is around
+// its median and 10 is its high tail.
+data Band { rarity: Rarity, place: Place }
+type Rarity = Int where 0 <= it <= 9
+type Place = Int where 0 <= it <= 10
+
+// The strength of an input whose bad cases are spread fairly over the band.
+fn Band.strength(self) -> F64 {
+  chance = F64(10).powi(-@rarity)
+  start = (1.0 - chance) * F64(@place) / 10.0
+  scores = List.filled_by(50, at => score_at(start + chance * (F64(at) + 0.5) / 50.0))
+  marker(Input.normal("x", 0.0, 1.0), 0, scores).strength
+}
+
+test "an input that's held to a rarer range is a stronger marker, wherever the ranges lie" (
+  one: Band,
+  other: Band,
+) {
+  if one.rarity > other.rarity { expect one.strength() > other.strength() }
+}
