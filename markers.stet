@@ -10,8 +10,8 @@ pub data Marker {
   name: Text,
   // The input's position in the list that was given.
   index: Size,
-  // The distance of (shift, spread) from an ordinary (0, 1). It's near 0 if the input doesn't
-  // matter.
+  // How unusual the shift and spread are, given as the shift that would be as unusual by itself.
+  // It's near 0 if the input doesn't matter, and infinite if the spread is 0.
   strength: F64,
   // The score's mean, which is positive if the input runs high.
   shift: F64,
@@ -48,7 +48,7 @@ fn marker(input: Input, index: Size, take scores: List<F64>) -> Marker {
   Marker {
     name: input.name,
     index,
-    strength: shift.hypot(spread - 1.0),
+    strength: strength_of(shift, spread),
     shift,
     spread,
     usual: input.value_at(0.0),
@@ -56,4 +56,12 @@ fn marker(input: Input, index: Size, take scores: List<F64>) -> Marker {
     median: input.value_at(scores[scores.size / 2]),
     high: input.value_at(scores[scores.size - 1 - tail]),
   }
+}
+
+// Half its square is the Kullback-Leibler divergence of such normal scores from standard ones. That
+// grows without limit as the spread narrows, so a narrow band counts even at the usual value.
+fn strength_of(shift: F64, spread: F64) -> F64 {
+  // Only rounding could take this below 0.
+  from_spread = max(spread * spread - 1.0 - 2.0 * spread.ln(), 0.0)
+  (shift * shift + from_spread).sqrt()
 }

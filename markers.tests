@@ -14,14 +14,18 @@ test "a marker gives the figures of its own input's scores" {
   expect (load.usual, load.low, load.median, load.high) == (100.0, 150.0, 600.0, 1040.0)
 }
 
-test "strength is the straight distance from an ordinary input" {
-  mark = marker(Input.normal("x", 0.0, 1.0), 0, [-8.0, 2.0])
-  expect (mark.shift, mark.spread, mark.strength) == (-3.0, 5.0, 5.0)
+// The figures come from integrating the divergence numerically.
+test "strength is the shift that would be as unusual by itself" {
+  (shift, spread, strength) =
+    each((-3.0, 1.0, 3.0), (-3.0, 5.0, 5.457208460), (0.0, 0.125, 1.781714928))
+  mark = marker(Input.normal("x", 0.0, 1.0), 0, [shift - spread, shift + spread])
+  expect (mark.shift, mark.spread) == (shift, spread) and mark.strength.is_near(strength, 1e-9)
 }
 
 test "a single case is its own range" {
   mark = marker(Input.normal("x", 0.0, 1.0), 0, [2.0])
   expect (mark.low, mark.median, mark.high, mark.spread) == (2.0, 2.0, 2.0, 0.0)
+  expect mark.strength == F64.infinity()
 }
 
 // Finds by bisection the score that has this chance of a lower one.
