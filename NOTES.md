@@ -5,6 +5,10 @@
 - **What is "its uncertainty"?** Here it's a relative standard error and a 95% interval.
 - **When has severity "stopped rising"?** Here it's when a whole batch ties below the failure threshold. A severity that creeps toward a ceiling is followed until floats can't tell its values apart.
 - **May inputs depend on each other?** Here they're independent. The severity function can mix them.
+- **Should the package look for ways to fail that severity doesn't point toward?** Here it doesn't, and rule 6 fails for them. For standard normal a and b, `max(a - 5.5, 10 * (b - 4.75))` reaches 0 once in a million. Most runs give a fiftieth of that, with a tight interval. The alternative is to take a severity for each way to fail, and climb each.
+- **Should each input have a stride of its own?** Here they share one, so an input that's held to a narrow band freezes the rest. If failure needs `|a| < 0.001` and `b > 3`, also once in a million, over half of the default runs give less than 1e-9, nearly always with an interval of 0 to 1. A million samples get it right. Separate strides might too, but would change every seed's results.
+- **Should an estimate whose interval is 0 to 1 be an outcome of its own?** Here it's `:reached` or `:too_rare` like any other, so a caller who only reads the probability gets no warning.
+- **Must every level keep its severities?** Here it does, so a `keep_fraction` near 1 is accepted and can fill memory. The alternative is to limit the fraction, or keep just the tail curve.
 
 ## Rules that must always hold
 1. Every sample in a level meets that level's threshold.
@@ -23,4 +27,5 @@
 - Typical cases that tie in severity are spaced by the rank of their first input.
 - A severity or a failure threshold may be infinite.
 - A distribution's deviation, scale, shape or width has to be above 0. For a constant, use a discrete input with one value.
+- Markers are ranked by how unlikely each input's range is, so a narrow band counts even at the input's usual value.
 - Inputs may share a name. A marker's index tells them apart.
