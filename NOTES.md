@@ -1,14 +1,8 @@
 # Notes
 
 ## Open questions about the spec
-- **Does a severity that equals the failure threshold fail?** Here it does, as a sample "meets" a threshold by equaling it.
-- **What is "its uncertainty"?** Here it's a relative standard error and a 95% interval.
-- **When has severity "stopped rising"?** Here it's when a whole batch ties below the failure threshold. A severity that creeps toward a ceiling is followed until floats can't tell its values apart.
-- **May inputs depend on each other?** Here they're independent. The severity function can mix them.
-- **Should the package look for ways to fail that severity doesn't point toward?** Here it doesn't, and rule 6 fails for them. For standard normal a and b, `max(a - 5.5, 10 * (b - 4.75))` reaches 0 once in a million. Most runs give a fiftieth of that, with a tight interval. The alternative is to take a severity for each way to fail, and climb each.
 - **Should each input have a stride of its own?** Here they share one, so an input that's held to a narrow band freezes the rest. If failure needs `|a| < 0.001` and `b > 3`, also once in a million, over half of the default runs give less than 1e-9, nearly always with an interval of 0 to 1. A million samples get it right. Separate strides might too, but would change every seed's results.
 - **Should an estimate whose interval is 0 to 1 be an outcome of its own?** Here it's `:reached` or `:too_rare` like any other, so a caller who only reads the probability gets no warning.
-- **Must every level keep its severities?** Here it does, so a `keep_fraction` near 1 is accepted and can fill memory. The alternative is to limit the fraction, or keep just the tail curve.
 
 ## Rules that must always hold
 1. Every sample in a level meets that level's threshold.
@@ -16,10 +10,15 @@
 3. My estimate is the product of the fractions that were counted at each level, and a tie with a threshold counts.
 4. If severity stops rising, I'm told that it stalled, and at which level. I never get a stall passed off as the odds of failure.
 5. The failing cases that I'm shown really fail, and are a fair pick of those that were found.
-6. The estimate is about as close to the truth as its uncertainty says.
+6. The estimate is about as close to the truth as its uncertainty says, so long as severity points toward each way to fail. It's climbed only where it points, so any other way can be missed, even with a tight interval.
 7. The tail curve never calls a worse outcome more likely, and it agrees with the estimate.
 
 ## Other rules
+- A severity that equals the failure threshold fails.
+- Uncertainty is a relative standard error and a 95% interval.
+- A stall is a whole batch tying below the failure threshold. A severity that creeps toward a ceiling is followed until floats can't tell its values apart.
+- Inputs are independent. The severity function can mix them.
+- Every level keeps its severities, and `keep_fraction` may be anything above 0 and below 1, though one near 1 can fill memory.
 - A level's threshold is the mildest severity in its batch, or the failure threshold if the whole batch fails. The first level is the plain random batch, with a probability of 1.
 - The kept share of a batch is rounded to the nearest count, with a half going up, and is at least 1.
 - If keeping the worst fraction and its ties would keep the whole batch, only the samples above its mildest severity are kept.
