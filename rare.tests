@@ -44,6 +44,12 @@ test "ties are counted, so eight dice all show six as often as they should" {
   expect outcome.report().levels().all(level => level.threshold == level.threshold.round())
 }
 
+test "a narrow band together with a tail gets the right answer" {
+  outcome = run(2, x => min(1.0 - 1000.0 * x[0].abs(), x[1] - 3.0), 0.0, Options {})
+  expect 0.5 <= outcome.report().odds().probability / 1.077e-6 <= 2.0
+  expect outcome is :reached(_)
+}
+
 // The first batch has no ties, and none of it fails, so only the settings decide this.
 fn kept_from_first_batch(batch_size: Int, keep_fraction: F64) -> Size {
   options = Options { batch_size, keep_fraction, give_up_below: 1.0 }
