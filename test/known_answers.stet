@@ -8,11 +8,11 @@ const runs = 200
 
 type Miscalibrated = stalled | off_center | wrong_error | interval_misses
 
-fn normals(count: Size) -> List<Input> {
+pub fn normals(count: Size) -> List<Input> {
   List.filled_by(count, at => Input.normal("x{at}", 0.0, 1.0))
 }
 
-fn chance_above(score: F64) -> F64 { 0.5 * (score / F64(2).sqrt()).erfc() }
+pub fn chance_above(score: F64) -> F64 { 0.5 * (score / F64(2).sqrt()).erfc() }
 
 fn check(
   problem: Str,
