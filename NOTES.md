@@ -1,7 +1,6 @@
 # Notes
 
 ## Open questions about the spec
-- **Should each input have a stride of its own?** Here they share one, so an input that's held to a narrow band freezes the rest. If failure needs `|a| < 0.001` and `b > 3`, also once in a million, over half of the default runs give less than 1e-9, nearly always with an interval of 0 to 1. A million samples get it right. Separate strides might too, but would change every seed's results.
 - **Should an estimate whose interval is 0 to 1 be an outcome of its own?** Here it's `:reached` or `:too_rare` like any other, so a caller who only reads the probability gets no warning.
 
 ## Rules that must always hold
@@ -12,6 +11,7 @@
 5. The failing cases that I'm shown really fail, and are a fair pick of those that were found.
 6. The estimate is about as close to the truth as its uncertainty says, so long as severity points toward each way to fail. It's climbed only where it points, so any other way can be missed, even with a tight interval.
 7. The tail curve never calls a worse outcome more likely, and it agrees with the estimate.
+8. An input that failure holds to one narrow range doesn't spoil my estimate, wherever it is in the list and wherever the range lies.
 
 ## Other rules
 - A severity that equals the failure threshold fails.

@@ -3,6 +3,7 @@
 
 import random { Rng }
 import ./inputs { Input }
+import ./strides { Strides }
 
 // An infinite severity is fine, but a NaN can't be ranked.
 pub type Severity = F64 where not it.is_nan()
@@ -20,10 +21,6 @@ pub data SeverityIsNan { values: List<F64> }
 SeverityIsNan is Shown {
   fn text(self) -> Text { "the severity is NaN when the inputs are {@values}" }
 }
-
-// The share of moves that should be accepted. Bolder moves mostly repeat a sample, and more timid
-// ones hardly change it.
-const target_acceptance = 0.44
 
 pub fn Bar.is_cleared_by(self, severity: F64) -> Bool { severity > @cut or severity >= @fails_at }
 
@@ -109,20 +106,21 @@ pub spec fn keeps_the_seeds(before: [Sample], after: [Sample], bar: Bar) -> Bool
 }
 
 // Replaces the samples that don't clear the bar, by starting a Markov chain at each one that does.
-// The stride is from 0 to 1. It's tuned along the way, and is a good start for the next batch.
+// The strides are tuned along the way, and are a good start for the next batch.
 pub fn wander<E>(
   edit batch: List<Sample>,
   bar: Bar,
-  edit stride: F64,
+  edit strides: Strides,
   edit rng: Rng,
   severity_at: fn([F64]) -> Severity fails E,
 ) fails E {
   proved require batch.any(sample => bar.is_cleared_by(sample.severity))
-  proved require has_score_count(batch, batch[0].scores.size)
+  proved require has_score_count(batch, strides.shares.size)
 
   claim if succeeds { batch.size == old batch.size }
   claim keeps_the_seeds(old batch, batch, bar)
-  claim has_score_count(batch, (old batch)[0].scores.size)
+  claim strides.shares.size == old strides.shares.size
+  claim has_score_count(batch, strides.shares.size)
   claim if is_measured(old batch, severity_at) { is_measured(batch, severity_at) }
 
   size = batch.size
@@ -131,20 +129,20 @@ pub fn wander<E>(
   // The first chains may get one more step than the rest, so chance has to pick which they are.
   rng.shuffle(edit batch)
   chain_count = batch.size
+  strides.fit(batch)
 
   // Tuning a chain by its own history skews it a little, so a larger batch is tuned more gently.
   gain = 1.0 / F64(size).sqrt()
 
   for _ in chain_count..size {
     current = next_in_turn(batch, chain_count)
-    scores = propose(current.scores, stride, edit rng)
+    scores = propose(current.scores, strides, edit rng)
     severity = severity_at(scores)
     is_accepted = bar.is_cleared_by(severity)
 
     // A rejected move has to repeat the sample. Trying again would thin out the cases near the bar.
     batch.push(if is_accepted { Sample { ..current, scores, severity } } else { current })
-    surplus = (if is_accepted { 1.0 } else { 0.0 }) - target_acceptance
-    stride = min(stride * (gain * surplus).exp(), 1.0)
+    strides.tune(is_accepted, gain)
   }
 }
 
@@ -157,7 +155,12 @@ fn next_in_turn(batch: [Sample], chain_count: Size) -> read Sample {
 
 // A preconditioned Crank-Nicolson move. It leaves standard normal scores standard normal, so the
 // bar is the only reason to reject it, however many inputs there are.
-fn propose(scores: [F64], stride: F64, edit rng: Rng) -> List<F64> {
-  pull = (1.0 - stride * stride).sqrt()
-  scores.map(score => pull * score + stride * rng.normal())
+fn propose(scores: [F64], strides: Strides, edit rng: Rng) -> List<F64> {
+  require scores.size == strides.shares.size
+
+  List.filled_by(scores.size, at => {
+    stride = strides.of_input(at)
+    pull = (1.0 - stride * stride).sqrt()
+    pull * scores[at] + stride * rng.normal()
+  })
 }

@@ -16,6 +16,7 @@ import ./levels { Ladder }
 import ./markers
 import ./odds
 import ./reports
+import ./strides { Strides }
 
 pub type Input = distributions.Input
 pub type InvalidInput = distributions.InvalidInput
@@ -56,9 +57,6 @@ pub table InvalidSetting | rule: Str {
 InvalidSetting is Shown {
   fn text(self) -> Text { "{@name} {@rule}" }
 }
-
-// The first move is bold, and wandering tunes it from there.
-const first_stride = 0.6
 
 // Estimates the chance that the severity is fails_at or more.
 //
@@ -123,9 +121,9 @@ fn climb<E>(
   claim if succeeds { report_of(result).comes_from(inputs, severity_at) }
 
   var batch = batches.draw(inputs.size, options.batch_size, edit rng, severity_at)
-  var ladder = Ladder(batch, fails_at), stride = first_stride
+  var ladder = Ladder(batch, fails_at), strides = Strides(inputs.size)
   while not ladder.has_reached_failure() {
-    invariant batches.has_score_count(batch, inputs.size)
+    invariant batches.has_score_count(batch, inputs.size) and strides.shares.size == inputs.size
     invariant batches.is_measured(batch, severity_at)
     invariant identical(ladder.fails_at, fails_at)
     invariant batch.size == options.batch_size and ladder.levels[0].counted == batch.size
@@ -142,7 +140,7 @@ fn climb<E>(
 
     // The worst sample clears the bar, so there's one to wander from.
     proof levels.some_sample_clears(ladder, batch, bar, options.keep_count())
-    batches.wander(edit batch, bar, edit stride, edit rng, severity_at)
+    batches.wander(edit batch, bar, edit strides, edit rng, severity_at)
 
     // The new batch is all above the top threshold, and has some of the old samples.
     proof levels.refill_is_higher(ladder, before, batch, bar, options.keep_count())

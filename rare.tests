@@ -366,6 +366,11 @@ test "an input that fails in a narrow band at its usual value outranks those tha
   expect marks[0].name == "x0"
 }
 
+test "a narrow band and a tail are the first two markers of ten" {
+  outcome = run(10, x => min(1.0 - 1000.0 * (x[7] - 1.0).abs(), x[2] - 3.0), 0.0, Options {})
+  expect outcome.report().markers()[..2].map(mark => mark.index).sorted() == [2, 7]
+}
+
 test "a marker gives the failing range in the input's own units" {
   var rng = random.new(1)
   mark =
