@@ -115,6 +115,21 @@ test "it gives up at the first level that's less likely than the limit" {
   expect outcome.report().levels().count(level => level.probability < 5e-4) == 1
 }
 
+// The band is between two inputs, and the tail runs along it, so the chains can hardly move.
+// The true chance is 7.6e-7.
+fn slanted_band(x: [F64]) -> F64 {
+  min(1.0 - 1000.0 * (x[0] - x[1]).abs(), (x[0] + x[1]) / F64(2).sqrt() - 3.0)
+}
+
+test "an estimate that says nothing isn't passed off as an answer" {
+  var rng = random.new(3)
+  options = Options { give_up_below: each(1e-12, 1e-300) }
+  outcome = estimate(normals(2), slanted_band, 0.0, edit rng, options)
+  odds = outcome.report().odds()
+  expect odds.low == 0.0 and odds.high == 1.0
+  expect outcome is not :reached(_) and outcome is not :too_rare(_)
+}
+
 test "the same random numbers give the same levels" {
   expect run(2, x => x[0] * x[1], 5.0).report().levels()
     == run(2, x => x[0] * x[1], 5.0).report().levels()
