@@ -70,6 +70,7 @@ pub fn estimate<E>(
   options: Options = Options {},
 ) -> Outcome fails InvalidSetting | SeverityIsNan | E {
   claim if succeeds { is_truthful(result, fails_at, options) }
+  claim if succeeds { can_be_relied_on(result) }
   claim if succeeds { has_full_levels(report_of(result), options) }
   claim if succeeds {
     keeps_the_worst(report_of(result).levels(), fails_at, options)
@@ -113,6 +114,7 @@ fn climb<E>(
   require 1 <= options.batch_size <= 1 << 56
 
   claim if succeeds { is_truthful(result, fails_at, options) }
+  claim if succeeds { can_be_relied_on(result) }
   claim if succeeds { has_full_levels(report_of(result), options) }
   claim if succeeds {
     keeps_the_worst(report_of(result).levels(), fails_at, options)
@@ -162,6 +164,23 @@ spec fn is_truthful(outcome: Outcome, fails_at: F64, options: Options) -> Bool {
     :too_rare(report) => report.last_level().threshold < fails_at
       and report.last_level().probability < options.give_up_below
   }
+}
+
+// An outcome that could get a design signed off is backed by an interval that says something.
+spec fn can_be_relied_on(outcome: Outcome) -> Bool {
+  match outcome {
+    :reached(report) => has_tight_interval(report)
+    :too_rare(report) => has_tight_interval(report) or has_very_safe_level(report)
+    else => true
+  }
+}
+
+spec fn has_tight_interval(report: Report) -> Bool {
+  report.odds().low > 0.0 and report.odds().high <= 1000.0 * report.odds().low
+}
+
+spec fn has_very_safe_level(report: Report) -> Bool {
+  any level in report.levels() { level.odds().high < 1e-12 }
 }
 
 spec fn report_of(outcome: Outcome) -> Report {
