@@ -1,7 +1,7 @@
 # Notes
 
 ## Open questions about the spec
-- **Should an estimate whose interval is 0 to 1 be an outcome of its own?** Here it's `:reached` or `:too_rare` like any other, so a caller who only reads the probability gets no warning.
+None.
 
 ## Rules that must always hold
 1. Every sample in a level meets that level's threshold.
@@ -12,6 +12,8 @@
 6. The estimate is about as close to the truth as its uncertainty says, so long as severity points toward each way to fail. It's climbed only where it points, so any other way can be missed, even with a tight interval.
 7. The tail curve never calls a worse outcome more likely, and it agrees with the estimate.
 8. An input that failure holds to one narrow range doesn't spoil my estimate, wherever it is in the list and wherever the range lies.
+9. When I'm told `:reached`, the top of my interval is at most 1,000 times its bottom, which is above 0. The same goes for `:too_rare`, unless the top of some level's interval is below 1e-12.
+10. I'm told `:unsure` only in place of a `:reached` or a `:too_rare` that would break rule 9. It changes neither when the climb ends nor any figure, and these rules hold of its report too.
 
 ## Other rules
 - A severity that equals the failure threshold fails.

@@ -4,7 +4,7 @@
 import random { Rng }
 import ./rare { Case, Input, InvalidSetting, Options, Outcome, SeverityIsNan }
 
-// Running a case again gives the severity that's shown, and fails if failure was reached.
+// Running a case again gives the severity that's shown, and fails if the report is about failures.
 pub fn cases_are_real<E>(
   inputs: [Input],
   severity: fn([F64]) -> F64 fails E,
@@ -17,7 +17,7 @@ pub fn cases_are_real<E>(
     every case in result.1 {
       severity(case.values) returns actual
         and identical(actual, case.severity)
-        and (result.0 is not :reached(_) or actual >= fails_at)
+        and (not is_about_failures(result.0, fails_at) or actual >= fails_at)
     }
   }
 
@@ -25,8 +25,14 @@ pub fn cases_are_real<E>(
 
   outcome = rare.estimate(inputs, severity, fails_at, edit rng, options)
   cases = match outcome {
-    :reached(report) | :stalled(report) | :too_rare(report) => report.typical_cases(count)
+    :reached(report) | :stalled(report) | :too_rare(report) | :unsure(report) =>
+      report.typical_cases(count)
   }
 
   (outcome, cases)
+}
+
+spec fn is_about_failures(outcome: Outcome, fails_at: F64) -> Bool {
+  outcome is :reached(_)
+    or (outcome is :unsure(report) and report.last_level().threshold == fails_at)
 }

@@ -46,6 +46,9 @@ pub type Outcome =
   | stalled(Report)
   // The last level is short of failure, and is already less likely than `give_up_below`.
   | too_rare(Report)
+  // It would be `reached` or `too_rare`, but the interval is too wide to go by. The report is about
+  // failures just if its last level's threshold is the failure threshold.
+  | unsure(Report)
 
 pub table InvalidSetting | rule: Str {
   fails_at               | "can't be NaN"
@@ -57,6 +60,12 @@ pub table InvalidSetting | rule: Str {
 InvalidSetting is Shown {
   fn text(self) -> Text { "{@name} {@rule}" }
 }
+
+// An estimate is unsure if the top of its interval is more than this many times the bottom.
+const widest_ratio = 1000.0
+
+// A design that surely fails less often than this is safe, however rough the estimate.
+const negligible_chance = 1e-12
 
 // Estimates the chance that the severity is fails_at or more.
 //
@@ -133,7 +142,7 @@ fn climb<E>(
     invariant keeps_the_worst(ladder.levels, fails_at, options)
 
     if ladder.top().probability < options.give_up_below {
-      return :too_rare(Report(inputs, ladder, batch))
+      return outcome_of_giving_up(Report(inputs, ladder, batch))
     }
 
     bar = ladder.next_bar(options.keep_count()) else return :stalled(Report(inputs, ladder, batch))
@@ -150,7 +159,18 @@ fn climb<E>(
     proof levels.seeds_are_counted(lower, ladder, before, batch, bar, options.keep_count())
   }
 
-  :reached(Report(inputs, ladder, batch))
+  report = Report(inputs, ladder, batch)
+  if is_too_wide(report.odds()) { :unsure(report) } else { :reached(report) }
+}
+
+fn outcome_of_giving_up(take report: Report) -> Outcome {
+  // Failure is rarer than every level, and the earlier ones have tighter intervals than the last.
+  is_safe = report.levels().any(level => level.odds().high < negligible_chance)
+  if is_too_wide(report.odds()) and not is_safe { :unsure(report) } else { :too_rare(report) }
+}
+
+fn is_too_wide(estimate: Odds) -> Bool {
+  not (estimate.low > 0.0 and estimate.high <= widest_ratio * estimate.low)
 }
 
 // Says what each outcome promises about the last level.
@@ -161,9 +181,16 @@ spec fn is_truthful(outcome: Outcome, fails_at: F64, options: Options) -> Bool {
       and every severity in report.last_level().severities {
         severity == report.last_level().threshold
       }
-    :too_rare(report) => report.last_level().threshold < fails_at
-      and report.last_level().probability < options.give_up_below
+    :too_rare(report) => has_given_up(report, fails_at, options)
+    :unsure(report) => not has_tight_interval(report)
+      and (report.last_level().threshold == fails_at
+        or (has_given_up(report, fails_at, options) and not has_very_safe_level(report)))
   }
+}
+
+spec fn has_given_up(report: Report, fails_at: F64, options: Options) -> Bool {
+  report.last_level().threshold < fails_at
+    and report.last_level().probability < options.give_up_below
 }
 
 // An outcome that could get a design signed off is backed by an interval that says something.
@@ -171,7 +198,7 @@ spec fn can_be_relied_on(outcome: Outcome) -> Bool {
   match outcome {
     :reached(report) => has_tight_interval(report)
     :too_rare(report) => has_tight_interval(report) or has_very_safe_level(report)
-    else => true
+    :stalled(_) | :unsure(_) => true
   }
 }
 
@@ -185,7 +212,7 @@ spec fn has_very_safe_level(report: Report) -> Bool {
 
 spec fn report_of(outcome: Outcome) -> Report {
   match outcome {
-    :reached(report) | :stalled(report) | :too_rare(report) => report
+    :reached(report) | :stalled(report) | :too_rare(report) | :unsure(report) => report
   }
 }
 

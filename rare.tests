@@ -19,8 +19,12 @@ fn run(
 
 fn Outcome.report(self) -> Report {
   match self {
-    :reached(report) | :stalled(report) | :too_rare(report) => report
+    :reached(report) | :stalled(report) | :too_rare(report) | :unsure(report) => report
   }
+}
+
+fn Outcome.is_about_failures(self, fails_at: F64) -> Bool {
+  self is :reached(_) or (self is :unsure(report) and report.last_level().threshold == fails_at)
 }
 
 test "it finds a one-in-a-million chance in under 70,000 calls" {
@@ -127,7 +131,19 @@ test "an estimate that says nothing isn't passed off as an answer" {
   outcome = estimate(normals(2), slanted_band, 0.0, edit rng, options)
   odds = outcome.report().odds()
   expect odds.low == 0.0 and odds.high == 1.0
-  expect outcome is not :reached(_) and outcome is not :too_rare(_)
+  expect outcome is :unsure(_)
+}
+
+fn is_too_wide_between(low: F64, high: F64) -> Bool {
+  is_too_wide(Odds { probability: high, relative_error: 1.0, low, high })
+}
+
+test is_too_wide_between {
+  0.0009765625, 0.9765625 => false  // That's exactly 1,000 times.
+  0.0009765625, 0.9765626 => true
+  1.0, 1.0                => false
+  0.0, 1e-300             => true
+  0.0, 0.0                => true
 }
 
 test "the same random numbers give the same levels" {
@@ -219,7 +235,8 @@ test "the levels follow the spec, whatever the severity and the settings" (
   }
 
   last = climbed[climbed.size - 1]
-  expect (outcome is :reached(_)) == last.severities.all(severity => severity >= F64(goal))
+  expect outcome.is_about_failures(F64(goal))
+    == last.severities.all(severity => severity >= F64(goal))
 }
 
 // A fraction in 64ths is exact as a float, so whole numbers can say how it's rounded.
@@ -299,7 +316,7 @@ test "each typical case has the severity that's shown, and fails if failure was 
   expect cases.size == min(Int(count), batch_size)
   for case in cases {
     expect shape.severity(case.values) == case.severity
-    if outcome is :reached(_) { expect case.severity >= F64(goal) }
+    if outcome.is_about_failures(F64(goal)) { expect case.severity >= F64(goal) }
   }
 }
 

@@ -6,8 +6,8 @@ import ./levels { Ladder, Level }
 import ./markers { Marker }
 import ./odds { Odds }
 
-// Describes the last level that a climb reached. That level is failure itself only if the outcome
-// is `:reached`.
+// Describes the last level that a climb reached. That level is failure itself only if its threshold
+// is the failure threshold, as it always is after `:reached`.
 pub type Report { inputs: List<Input>, ladder: Ladder, last_batch: List<Sample> }
   claim batches.has_score_count(@last_batch, @inputs.size)
   claim @ladder.is_topped_by(@last_batch)

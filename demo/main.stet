@@ -54,5 +54,7 @@ fn main() {
     :stalled(report) =>
       Console.print("The water stopped rising at {report.last_level().threshold} m.")
     :too_rare(report) => Console.print("A flood is less likely than {report.odds()}.")
+    :unsure(_) =>
+      Console.print("The chance of a flood is too uncertain to give. Try a larger batch.")
   }
 }

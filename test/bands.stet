@@ -24,6 +24,8 @@ fn Tally.run(
 
   @runs += 1
   @calls += calls
+
+  // Every run is counted, so one that's unsure counts against both shares.
   if outcome is :reached(report) {
     odds = report.odds()
     if 0.5 <= odds.probability / truth <= 2.0 { @close += 1 }

@@ -6,7 +6,7 @@ import rare { Input, Odds, Options }
 
 const runs = 200
 
-type Miscalibrated = stalled | off_center | wrong_error | interval_misses
+type Miscalibrated = stopped_short | off_center | wrong_error | interval_misses
 
 pub fn normals(count: Size) -> List<Input> {
   List.filled_by(count, at => Input.normal("x{at}", 0.0, 1.0))
@@ -26,8 +26,13 @@ fn check(
   for run in 0..runs {
     var rng = random.stream(2027, run)
     outcome = rare.estimate(inputs, severity, fails_at, edit rng, options)
-    :reached(report) = outcome else fail Miscalibrated.stalled
-    estimates.push(report.odds())
+
+    // Leaving out the unsure runs would flatter the rest.
+    match outcome {
+      :reached(report) | :unsure(report) if report.last_level().threshold == fails_at =>
+        estimates.push(report.odds())
+      else => fail Miscalibrated.stopped_short
+    }
   }
 
   judge("{problem}, keeping {options.keep_fraction} of {options.batch_size}", estimates, truth)
