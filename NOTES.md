@@ -1,7 +1,7 @@
 # Notes
 
 ## Open questions about the spec
-None.
+- **Is a batch that ties a stall, if it's also less likely than `give_up_below`?** Here it is, since "a stall is always `:stalled`". The alternative is to count it as giving up, which would make it `:too_rare` or `:unsure`.
 
 ## Rules that must always hold
 1. Every sample in a level meets that level's threshold.

@@ -141,11 +141,11 @@ fn climb<E>(
     invariant ladder.is_topped_by(batch)
     invariant keeps_the_worst(ladder.levels, fails_at, options)
 
+    bar = ladder.next_bar(options.keep_count()) else return :stalled(Report(inputs, ladder, batch))
     if ladder.top().probability < options.give_up_below {
       return outcome_of_giving_up(Report(inputs, ladder, batch))
     }
 
-    bar = ladder.next_bar(options.keep_count()) else return :stalled(Report(inputs, ladder, batch))
     spec lower = ladder
     spec before = batch
 
@@ -191,6 +191,7 @@ spec fn is_truthful(outcome: Outcome, fails_at: F64, options: Options) -> Bool {
 spec fn has_given_up(report: Report, fails_at: F64, options: Options) -> Bool {
   report.last_level().threshold < fails_at
     and report.last_level().probability < options.give_up_below
+    and report.last_level().severities.any(severity => severity != report.last_level().threshold)
 }
 
 // An outcome that could get a design signed off is backed by an interval that says something.

@@ -91,6 +91,13 @@ test "a severity that's capped stalls at the cap, with the chance of reaching it
   expect outcome.report().last_level().probability.is_near(0.00135, 0.0006)
 }
 
+test "a stall is a stall, even at a level that's rare enough to give up at" {
+  outcome = run(1, x => min(x[0].floor(), 3.0), 4.0, Options { ..small, give_up_below: 0.005 })
+  last = outcome.report().last_level()
+  expect last.probability < 0.005 and last.severities.all(severity => severity == 3.0)
+  expect outcome is :stalled(_)
+}
+
 test "a severity that never changes stalls at the first level" {
   outcome = run(each(0, 2), _ => 1.0, 2.0)
   expect outcome is :stalled(_) and outcome.report().levels().size == 1
@@ -237,6 +244,34 @@ test "the levels follow the spec, whatever the severity and the settings" (
   last = climbed[climbed.size - 1]
   expect outcome.is_about_failures(F64(goal))
     == last.severities.all(severity => severity >= F64(goal))
+}
+
+type Rarity = Int where 0 <= it <= 16
+
+test "the outcome is the one that the levels call for" (
+  shape: Shape,
+  seed: u32,
+  batch_size: BatchSize,
+  percent: Percent,
+  goal: Goal,
+  rarity: Rarity,
+) {
+  var rng = random.new(seed)
+  give_up_below = F64(10).powi(-rarity)
+  options = Options { batch_size, keep_fraction: F64(percent) / 100.0, give_up_below }
+  outcome = estimate(normals(2), x => shape.severity(x), F64(goal), edit rng, options)
+  report = outcome.report()
+  last = report.last_level().severities
+  is_wide = report.odds().low == 0.0 or report.odds().high / report.odds().low > 1000.0
+  if last.all(severity => severity >= F64(goal)) {
+    expect if is_wide { outcome is :unsure(_) } else { outcome is :reached(_) }
+  } else if last.all(severity => severity == last[0]) {
+    expect outcome is :stalled(_)
+  } else if is_wide and report.levels().all(level => level.odds().high >= 1e-12) {
+    expect outcome is :unsure(_)
+  } else {
+    expect outcome is :too_rare(_)
+  }
 }
 
 // A fraction in 64ths is exact as a float, so whole numbers can say how it's rounded.
