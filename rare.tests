@@ -79,7 +79,7 @@ test "by default, a thousand of ten thousand samples are kept" {
 test "a common failure takes a single step, and a certain one takes none" {
   common = run(1, x => x[0], 0.0).report()
   expect common.levels().size == 2 and common.last_level().probability.is_near(0.5, 0.05)
-  certain = run(1, x => x[0], each(-100.0, -F64.infinity()))
+  certain = run(1, x => x[0], each(-100.0, -F64.infinity()), each(small, Options {}))
   expect certain is :reached(_) and certain.report().levels().size == 1
   expect certain.report().last_level().probability == 1.0
 }

@@ -1,6 +1,6 @@
 // Checks problems in which failure holds an input to a narrow band.
 import random
-import rare { Input }
+import rare { Input, Options }
 import ./known_answers { chance_above, normals }
 
 data Wrong { problem: Text }
@@ -85,6 +85,8 @@ fn check_drawn(problem: Str, band_count: Size) {
   tally.judge(problem)
 }
 
+fn band_and_tail(x: [F64]) -> F64 { min(1.0 - 1000.0 * x[0].abs(), x[1] - 3.0) }
+
 fn resonance(values: [F64]) -> F64 {
   [ratio, load] = values else panic("there are two inputs")
   load / (1.0 - ratio * ratio).hypot(0.01 * ratio)
@@ -93,13 +95,14 @@ fn resonance(values: [F64]) -> F64 {
 fn main() {
   check_drawn("any band and a tail", 1)
   check_drawn("any two bands and a tail", 2)
-  check_hundred(
-    "a band and a tail",
-    normals(2),
-    x => min(1.0 - 1000.0 * x[0].abs(), x[1] - 3.0),
-    0.0,
-    1.077e-6,
-  )
+  check_hundred("a band and a tail", normals(2), band_and_tail, 0.0, 1.077e-6)
+  for seed in 1..=100 {
+    var rng = random.new(seed)
+    options = Options { give_up_below: 1e-12 }
+    if rare.estimate(normals(2), band_and_tail, 0.0, edit rng, options) is :too_rare(_) {
+      fail Wrong { problem: "a band and a tail: seed {seed} gave up" }
+    }
+  }
 
   check_hundred(
     "a band and a tail among ten inputs",

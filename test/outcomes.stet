@@ -1,0 +1,117 @@
+// Checks that an estimate is unsure when it can't tell, and only then.
+import random
+import rare { Options, Outcome }
+import ./known_answers { normals }
+
+data Wrong { problem: Text, seed: Int? = none }
+
+fn run(
+  input_count: Size,
+  severity: fn([F64]) -> F64,
+  fails_at: F64,
+  seed: Int,
+  options: Options = Options {},
+) -> Outcome {
+  var rng = random.new(seed)
+  rare.estimate(normals(input_count), severity, fails_at, edit rng, options)
+}
+
+// The method can't follow these bands, so it has to be right or else say that it's unsure.
+fn check_owns_up(problem: Str, input_count: Size, severity: fn([F64]) -> F64, truth: F64) {
+  var honest = 0, too_rare = 0
+  for seed in 1..=100 {
+    match run(input_count, severity, 0.0, seed, Options { give_up_below: 1e-12 }) {
+      :unsure(_) => honest += 1
+      :reached(report) if report.odds().low <= truth <= report.odds().high => honest += 1
+      :too_rare(_) => too_rare += 1
+      else => {}
+    }
+  }
+
+  Console.print("{problem}: {honest} runs are unsure or right, and {too_rare} are too rare")
+  if honest < 90 or too_rare > 2 { fail Wrong { problem } }
+}
+
+fn check_pass_or_fail() {
+  var seen = Set<Int>()
+  for seed in 1..=100 {
+    var calls = 0, first_failures = 0
+    outcome = run(1, x => {
+      calls += 1
+      if x[0] >= 3.7 and calls <= 10_000 { first_failures += 1 }
+      if x[0] >= 3.7 { 1.0 } else { 0.0 }
+    }, 1.0, seed)
+
+    is_right = match first_failures {
+      0 => outcome is :stalled(report) and report.last_level().threshold == 0.0
+      1..=2 => outcome is :unsure(report)
+        and report.last_level().threshold == 1.0
+        and report.odds().probability == F64(first_failures) / 10_000.0
+      else => outcome is :reached(_)
+    }
+
+    if not is_right { fail Wrong { problem: "pass or fail", seed } }
+    seen.add(min(first_failures, 3))
+  }
+
+  if seen.size < 4 {
+    fail Wrong { problem: "pass or fail: some count of failures wasn't tried" }
+  }
+}
+
+fn check_lone_sample() {
+  var tried = 0
+  for seed in 1..=100 {
+    var calls = 0, first_above = 0
+    outcome = run(1, x => {
+      calls += 1
+      if x[0] > 3.7 and calls <= 10_000 { first_above += 1 }
+      max(x[0] - 3.7, 0.0)
+    }, 1.0, seed)
+
+    if first_above != 1 { continue }
+    tried += 1
+    :unsure(report) = outcome else fail Wrong { problem: "a lone sample: not unsure", seed }
+    cases = report.typical_cases(100)
+    is_right = report.last_level().threshold == 1.0
+      and report.odds().low == 0.0
+      and report.odds().high == 1.0
+      and cases.all(case => case.values[0] >= 4.7)
+      and cases.any(case => case != cases[0])
+    if not is_right { fail Wrong { problem: "a lone sample", seed } }
+  }
+
+  if tried == 0 { fail Wrong { problem: "a lone sample: no run had one" } }
+}
+
+fn check_very_safe() {
+  var wide = 0
+  for seed in 1..=5 {
+    :too_rare(report) = run(1, x => x[0], 50.0, seed) else fail Wrong { problem: "very safe", seed }
+    if report.odds().low == 0.0 and report.odds().high == 1.0 { wide += 1 }
+  }
+
+  if wide == 0 {
+    fail Wrong { problem: "very safe: no last interval was 0 to 1" }
+  }
+}
+
+fn main() {
+  check_owns_up(
+    "a band between two inputs",
+    3,
+    x => min(1.0 - 1000.0 * (x[0] - x[1]).abs(), x[2] - 3.0),
+    7.616e-7,
+  )
+
+  check_owns_up(
+    "two bands in one input",
+    2,
+    x => min(1.0 - 1000.0 * (x[0].abs() - 1.0).abs(), x[1] - 3.0),
+    1.3066e-6,
+  )
+
+  check_pass_or_fail()
+  check_lone_sample()
+  check_very_safe()
+}
