@@ -156,7 +156,7 @@ fn next_in_turn(batch: [Sample], chain_count: Size) -> read Sample {
 // A preconditioned Crank-Nicolson move. It leaves standard normal scores standard normal, so the
 // bar is the only reason to reject it, however many inputs there are.
 fn propose(scores: [F64], strides: Strides, edit rng: Rng) -> List<F64> {
-  require scores.size == strides.shares.size
+  proved require scores.size == strides.shares.size
 
   List.filled_by(scores.size, at => {
     stride = strides.of_input(at)

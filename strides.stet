@@ -43,7 +43,7 @@ pub fn Strides.of_input(self, at: Size) -> F64 {
 // Sets each input's share from the range of the seeds, which have to be in random order. If they're
 // too closely related to tell, the shares stay. That's safe, since a higher level is never wider.
 pub fn Strides.fit(edit self, seeds: [Sample]) {
-  require not seeds.is_empty()
+  proved require not seeds.is_empty()
   proved require batches.has_score_count(seeds, @shares.size)
 
   claim @shares.size == old @shares.size
