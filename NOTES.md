@@ -1,7 +1,7 @@
 # Notes
 
 ## Open questions about the spec
-- **Is a batch that ties a stall, if it's also less likely than `give_up_below`?** Here it is, since "a stall is always `:stalled`". The alternative is to count it as giving up, which would make it `:too_rare` or `:unsure`.
+- **Does an open way count against another way's sole share?** Here it does, since curing the settled way wouldn't save a case that the open way fails too. The alternative is to look only at the settled ways, as the overall probability does.
 
 ## Rules that must always hold
 1. Every sample in a level meets that level's threshold.
@@ -15,10 +15,20 @@
 9. When I'm told `:reached`, the top of my interval is at most 1,000 times its bottom, which is above 0. The same goes for `:too_rare`, unless the top of some level's interval is below 1e-12.
 10. I'm told `:unsure` only in place of a `:reached` or a `:too_rare` that would break rule 9. It changes neither when the climb ends nor any figure, and these rules hold of its report too.
 
+With several ways to fail, those rules hold of each way's outcome and report, and so do these:
+
+11. No way is dropped unnoticed. Each is settled and counted in the overall probability, or else it's open and its ceiling is added to the top of the overall interval.
+12. No failure counts twice. The overall probability never exceeds 1, or the sum of the settled ways' estimates.
+13. The overall interval is honest, as in rule 6.
+14. Each typical case really fails in just the ways that it says, and they're a fair pick of the settled ways' failures.
+15. A way's units change no probability, interval or share.
+16. The design is `:reached` just when some way is settled, the ceilings add up to at most a tenth of the overall probability, and the overall interval meets rule 9. Otherwise it's `:too_rare` if every way is, `:stalled` if some way is, and else `:unsure`.
+17. An estimate of one way alone gives the same results for a seed as it did before there could be several.
+
 ## Other rules
 - A severity that equals the failure threshold fails.
 - Uncertainty is a relative standard error and a 95% interval.
-- A stall is a whole batch tying below the failure threshold. A severity that creeps toward a ceiling is followed until floats can't tell its values apart.
+- A stall is a whole batch tying below the failure threshold, however rare that level is. A severity that creeps toward a ceiling is followed until floats can't tell its values apart.
 - Inputs are independent. The severity function can mix them.
 - Every level keeps its severities, and `keep_fraction` may be anything above 0 and below 1, though one near 1 can fill memory.
 - A level's threshold is the mildest severity in its batch, or the failure threshold if the whole batch fails. The first level is the plain random batch, with a probability of 1.
@@ -30,3 +40,6 @@
 - A distribution's deviation, scale, shape or width has to be above 0. For a constant, use a discrete input with one value.
 - Markers are ranked by how unlikely each input's range is, so a narrow band counts even at the input's usual value.
 - Inputs may share a name. A marker's index tells them apart.
+- The ways are climbed in my order, with one stream of random numbers, so each gets what it would from estimating them one after another.
+- A NaN for any way fails the estimate, whichever way is being climbed. If there are several, I'm told of the first.
+- The sum of the ceilings may be above 1.
