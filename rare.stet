@@ -9,11 +9,14 @@ pub module
 // A guard that isn't proved could crash a program that imports this.
 must only panic explicitly
 
+part designs
+
 import random { Rng }
 import ./batches
 import ./inputs as distributions
 import ./levels { Ladder }
 import ./markers
+import ./models
 import ./odds
 import ./reports
 import ./strides { Strides }
@@ -29,6 +32,10 @@ pub type Report = reports.Report
 pub type Case = reports.Case
 pub type Marker = markers.Marker
 pub type TailPoint = reports.TailPoint
+pub type Way = models.Way
+pub type NoWays = models.NoWays
+pub type WrongSeverityCount = models.WrongSeverityCount
+pub type WayIsNan = models.WayIsNan
 
 pub data Options {
   // The number of samples in each level. Four times as many halve the error.

@@ -1,0 +1,70 @@
+// Estimates the odds that a design fails in any of several ways.
+//
+// Each way gets a climb of its own. Severities of different ways are never compared, so their units
+// don't matter.
+
+part of rare
+
+// A way is settled if its outcome is `reached`, and otherwise it's open.
+pub data WayReport {
+  name: Text,
+  outcome: Outcome,
+  // For an open way, the lowest top of any of its levels' intervals. It fails no more often than
+  // that. It's none for a settled way.
+  ceiling: F64?,
+}
+
+pub type DesignReport {
+  // They're in the order that was given.
+  pub readonly ways: List<WayReport>,
+  // The open ways' ceilings, added up.
+  pub readonly total_ceiling: F64,
+}
+
+// Estimates the chance that any way's severity meets that way's threshold.
+//
+// `severities` is given one value for each input, and returns one severity for each way, both in
+// their order. It should always return the same numbers for the same values. If it fails, so does
+// the estimate. The options apply to each way separately.
+pub fn estimate_ways<E>(
+  inputs: [Input],
+  severities: fn([F64]) -> List<F64> fails E,
+  ways: [Way],
+  edit rng: Rng,
+  options: Options = Options {},
+) -> DesignReport fails NoWays | InvalidSetting | WrongSeverityCount | WayIsNan | E {
+  if ways.is_empty() { fail NoWays {} }
+  if ways.any(way => way.fails_at.is_nan()) { fail InvalidSetting.fails_at }
+  options.check()
+
+  var outcomes = List<Outcome>()
+  for index, way in ways {
+    outcomes.push(climb(inputs, way.fails_at, options, edit rng, scores => {
+      models.measure(inputs, ways, index, scores, severities)
+    }))
+  }
+
+  DesignReport(ways, outcomes)
+}
+
+fn DesignReport.new(ways: [Way], take outcomes: List<Outcome>) -> DesignReport {
+  require outcomes.size == ways.size
+
+  var reports = List<WayReport>(), total_ceiling = 0.0
+  for index, outcome in take outcomes {
+    ceiling = ceiling_of(outcome)
+    if ceiling is some(top) { total_ceiling += top }
+    reports.push(WayReport { name: ways[index].name, outcome, ceiling })
+  }
+
+  DesignReport { ways: reports, total_ceiling }
+}
+
+// Failure is no likelier than any level, and the last level's interval may be far the widest.
+fn ceiling_of(outcome: Outcome) -> F64? {
+  match outcome {
+    :reached(_) => none
+    :stalled(report) | :too_rare(report) | :unsure(report) =>
+      report.levels().map(level => level.odds().high).min()
+  }
+}
