@@ -5,6 +5,8 @@
 // each level's variance, that includes the correlation between levels. See Lee and Whiteley,
 // "Variance estimation in the particle filter" (2018).
 
+import math
+
 pub data Odds {
   probability: F64,
   // The standard error as a share of the probability. It's infinite if only one family is left.
@@ -36,6 +38,16 @@ pub fn running_kinship(families: [Size]) -> List<F64> {
   kinships
 }
 
+// Takes each sample's family and weight. Returns the chance that two picks, made in proportion to
+// the weights, are of one family.
+pub fn weighted_kinship(samples: [(Size, F64)]) -> F64 {
+  var families = Map<Size, F64>()
+  for (family, weight) in samples { families.get_or_insert(family, 0.0) += weight }
+
+  weights = families.values()
+  math.dot(weights, weights) / math.sum(weights).powi(2)
+}
+
 // The kinship is that of the samples that the probability was counted from.
 pub fn with_uncertainty(probability: F64, kinship: F64, batch_size: Size) -> Odds {
   claim identical(result.probability, probability)
@@ -58,6 +70,23 @@ pub fn with_uncertainty(probability: F64, kinship: F64, batch_size: Size) -> Odd
     relative_error: relative_variance.sqrt(),
     low: probability / margin.exp(),
     high: min(probability * margin.exp(), 1.0),
+  }
+}
+
+// Adds two probabilities that were estimated independently. The result isn't capped at 1.
+pub fn sum(a: Odds, b: Odds) -> Odds {
+  probability = a.probability + b.probability
+  (a_share, b_share) = (a.probability / probability, b.probability / probability)
+
+  // Errors add in quadrature. Each interval is lopsided, so each end is worked out on the scale
+  // that makes it wider: as a factor for the bottom, and as a distance for the top. That way a
+  // small term with a high top still raises the sum's.
+  margin = (a_share * (a.probability / a.low).ln()).hypot(b_share * (b.probability / b.low).ln())
+  Odds {
+    probability,
+    relative_error: (a_share * a.relative_error).hypot(b_share * b.relative_error),
+    low: max(probability / margin.exp(), a.low + b.low),
+    high: probability + (a.high - a.probability).hypot(b.high - b.probability),
   }
 }
 

@@ -76,3 +76,32 @@ test scientific {
   0.0      => "0"
   5e-324   => "5.00e-324"
 }
+
+type Weight = Int where 1 <= it <= 5
+
+test "weighted kinship is that of a batch with each sample repeated by its weight" (
+  first: (Family, Weight),
+  rest: List<(Family, Weight)>,
+) {
+  samples = [first] + rest
+  repeated = samples.flat_map(((family, weight)) => List.filled(weight, Size(family)))
+  kinship = weighted_kinship(samples.map(((family, weight)) => (Size(family), F64(weight) / 7.0)))
+  expect kinship.is_near(running_kinship(repeated)[repeated.size - 1], 1e-12)
+}
+
+test "four equal estimates add up to one with half the relative error, however small they are" {
+  size = each(1e-3, 1e-300)
+  one = Odds { probability: size, relative_error: 0.8, low: size / 4.0, high: size * 4.0 }
+  four = sum(sum(sum(one, one), one), one)
+  expect (four.probability / size).is_near(4.0, 1e-12) and four.relative_error.is_near(0.4, 1e-12)
+  expect (four.low / size).is_near(2.0, 1e-12) and (four.high / size).is_near(10.0, 1e-12)
+}
+
+test "a small, rough estimate can raise a sum's top, but can't take away the rest" {
+  firm = Odds { probability: 1e-6, relative_error: 0.1, low: 0.8e-6, high: 1.25e-6 }
+  rough = Odds { probability: 1e-7, relative_error: 2.0, low: each(0.0, 1e-12), high: 3e-6 }
+  for total in [sum(firm, rough), sum(rough, firm)] {
+    expect total.low == firm.low + rough.low
+    expect 4e-6 < total.high < 4.25e-6
+  }
+}
