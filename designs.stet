@@ -5,6 +5,16 @@
 
 part of rare
 
+// It's the first of these that fits.
+pub type DesignOutcome =
+  // Some way is settled, the open ones hardly matter, and the overall interval is narrow enough.
+  | reached(DesignReport)
+  // Every way is too rare.
+  | too_rare(DesignReport)
+  // Some way stalled.
+  | stalled(DesignReport)
+  | unsure(DesignReport)
+
 // A way is settled if its outcome is `reached`, and otherwise it's open.
 pub data WayReport {
   name: Text,
@@ -17,9 +27,16 @@ pub data WayReport {
 pub type DesignReport {
   // They're in the order that was given.
   pub readonly ways: List<WayReport>,
+  // The chance that at least one settled way fails, or none if no way is settled. The top of its
+  // interval includes total_ceiling.
+  pub readonly odds: Odds?,
   // The open ways' ceilings, added up.
   pub readonly total_ceiling: F64,
 }
+
+// The open ways hardly matter if the overall probability is at least this many times their
+// ceilings.
+const least_margin_over_ceilings = 10.0
 
 // Estimates the chance that any way's severity meets that way's threshold.
 //
@@ -32,22 +49,47 @@ pub fn estimate_ways<E>(
   ways: [Way],
   edit rng: Rng,
   options: Options = Options {},
-) -> DesignReport fails NoWays | InvalidSetting | WrongSeverityCount | WayIsNan | E {
+) -> DesignOutcome fails NoWays | InvalidSetting | WrongSeverityCount | WayIsNan | E {
   if ways.is_empty() { fail NoWays {} }
   if ways.any(way => way.fails_at.is_nan()) { fail InvalidSetting.fails_at }
   options.check()
 
-  var outcomes = List<Outcome>()
+  var outcomes = List<Outcome>(), settled = List<Settled>()
   for index, way in ways {
-    outcomes.push(climb(inputs, way.fails_at, options, edit rng, scores => {
+    outcome = climb(inputs, way.fails_at, options, edit rng, scores => {
       models.measure(inputs, ways, index, scores, severities)
-    }))
+    })
+
+    if outcome is :reached(report) {
+      failures = report.last_samples().map(sample => Failure {
+        case: models.case_of(inputs, ways, index, sample, severities),
+        family: sample.family,
+      })
+
+      settled.push(Settled { index, odds: report.odds(), failures })
+    }
+
+    outcomes.push(outcome)
   }
 
-  DesignReport(ways, outcomes)
+  outcome_of_design(DesignReport(ways, outcomes, settled))
 }
 
-fn DesignReport.new(ways: [Way], take outcomes: List<Outcome>) -> DesignReport {
+fn outcome_of_design(take report: DesignReport) -> DesignOutcome {
+  if report.odds is some(overall)
+      and report.total_ceiling <= overall.probability / least_margin_over_ceilings
+      and not is_too_wide(overall) {
+    :reached(report)
+  } else if report.ways.all(way => way.outcome is :too_rare(_)) {
+    :too_rare(report)
+  } else if report.ways.any(way => way.outcome is :stalled(_)) {
+    :stalled(report)
+  } else {
+    :unsure(report)
+  }
+}
+
+fn DesignReport.new(ways: [Way], take outcomes: List<Outcome>, settled: [Settled]) -> DesignReport {
   require outcomes.size == ways.size
 
   var reports = List<WayReport>(), total_ceiling = 0.0
@@ -57,7 +99,7 @@ fn DesignReport.new(ways: [Way], take outcomes: List<Outcome>) -> DesignReport {
     reports.push(WayReport { name: ways[index].name, outcome, ceiling })
   }
 
-  DesignReport { ways: reports, total_ceiling }
+  DesignReport { ways: reports, odds: overlaps.odds_of_any(settled, total_ceiling), total_ceiling }
 }
 
 // Failure is no likelier than any level, and the last level's interval may be far the widest.

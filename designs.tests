@@ -13,15 +13,24 @@ fn assess(
   severities: fn([F64]) -> List<F64>,
   thresholds: [F64],
   options: Options = Options {},
-) -> DesignReport {
+) -> DesignOutcome {
   var rng = random.new(1)
   estimate_ways(two_normals(), severities, ways_at(thresholds), edit rng, options)
 }
 
+fn DesignOutcome.report(self) -> DesignReport {
+  match self {
+    :reached(report) | :too_rare(report) | :stalled(report) | :unsure(report) => report
+  }
+}
+
+fn DesignOutcome.odds(self) -> Odds { @report().odds else panic("no way is settled") }
+
 test "each way gets what estimating them one after another gives, even if names repeat" {
   ways = [3.0, 400.0, 50.0].map(fails_at => Way { name: "same", fails_at })
   var rng = random.new(7), alone = random.new(7)
-  report = estimate_ways(two_normals(), x => [x[0], 100.0 * x[1], x[0]], ways, edit rng, quick)
+  report =
+    estimate_ways(two_normals(), x => [x[0], 100.0 * x[1], x[0]], ways, edit rng, quick).report()
   expect report.ways.map(way => way.name) == ["same", "same", "same"]
   expect report.ways[0].outcome == estimate(two_normals(), x => x[0], 3.0, edit alone, quick)
   expect report.ways[1].outcome
@@ -30,16 +39,80 @@ test "each way gets what estimating them one after another gives, even if names 
 }
 
 test "a way that's too rare is open, and has a ceiling" {
-  report = assess(x => [x[0], x[1]], [4.75, 50.0], Options { give_up_below: 1e-12 })
+  report = assess(x => [x[0], x[1]], [4.75, 50.0], Options { give_up_below: 1e-12 }).report()
   expect report.ways[0].outcome is :reached(_) and report.ways[0].ceiling is none
   expect report.ways[1].outcome is :too_rare(_)
   expect report.ways[1].ceiling == report.total_ceiling and 0.0 < report.total_ceiling < 1e-11
 }
 
 test "a ceiling comes from an earlier level if the last one's interval says nothing" {
-  report = assess(x => [x[0]], [50.0], Options { batch_size: 1000 })
+  report = assess(x => [x[0]], [50.0], Options { batch_size: 1000 }).report()
   expect report.ways[0].outcome is :too_rare(alone) and alone.odds().high == 1.0
   expect 0.0 < report.total_ceiling < 1e-12
+}
+
+test "with one way, the overall odds are those of today's estimate" {
+  var rng = random.new(1)
+  alone = estimate(two_normals(), x => x[0], 4.75, edit rng)
+  outcome = assess(x => [x[0]], [4.75])
+  expect outcome is :reached(_) and outcome.report().ways[0].outcome == alone
+  expect alone is :reached(report) and outcome.odds() == report.odds()
+}
+
+test "ways that are apart add up, and a case that fails in several ways counts once" {
+  apart = assess(x => [x[0], -x[0]], [3.0, 3.0]).odds()
+  same = assess(x => [x[0], x[0], x[0]], [3.0, 3.0, 3.0]).odds()
+  crossing = assess(x => [x[0], x[1]], [0.0, 0.0]).odds()
+  expect apart.probability.is_near(0.0027, 0.0004) and same.probability.is_near(0.00135, 0.0002)
+  expect crossing.probability.is_near(0.75, 0.02)
+}
+
+test "ways that cover every case don't take the probability or its interval past 1" {
+  var rng = random.new(each(1..=8))
+  odds =
+    estimate_ways(two_normals(), x => [x[0], -x[0]], ways_at([0.0, 0.0]), edit rng, quick).odds()
+  expect 0.9 < odds.probability <= 1.0 and odds.high <= 1.0
+  expect 0.03 < odds.probability - odds.low < 0.06
+}
+
+test "if every way is too rare, there's only the sum of the ceilings" {
+  outcome = assess(x => [x[0], x[1]], [50.0, 50.0], Options { give_up_below: 1e-12 })
+  report = outcome.report()
+  expect outcome is :too_rare(_) and report.odds is none
+  expect report.total_ceiling
+    == (report.ways[0].ceiling else 1.0) + (report.ways[1].ceiling else 1.0)
+  expect report.total_ceiling < 1e-11
+}
+
+test "a way that stalls where it matters stalls the design, and raises the top of its interval" {
+  outcome = assess(x => [x[0], min(x[1], 3.0)], [4.75, 4.0])
+  ways = outcome.report().ways
+  expect outcome is :stalled(_)
+  expect ways[1].outcome is :stalled(second) and second.last_level().threshold == 3.0
+  expect ways[0].outcome is :reached(first)
+    and outcome.odds().probability == first.odds().probability
+  expect 0.001 < outcome.odds().high < 0.003
+}
+
+test "a way that stalls far beyond the others doesn't stall the design" {
+  outcome = assess(x => [x[0], min(x[1], 7.0)], [4.75, 8.0])
+  way = outcome.report().ways[1]
+  expect outcome is :reached(_)
+  expect way.outcome is :stalled(second) and second.last_level().threshold == 7.0
+  expect way.ceiling is some(ceiling) and ceiling < 1e-10
+}
+
+test "a way that's given up on too soon to rule it out makes the design unsure" {
+  outcome = assess(x => [x[0], x[1]], [3.0, 50.0], Options { ..quick, give_up_below: 0.005 })
+  ways = outcome.report().ways
+  expect ways[0].outcome is :reached(_) and ways[1].outcome is :too_rare(_)
+  expect outcome is :unsure(_)
+}
+
+test "a model that gives another answer when a case is run again still counts that case once" {
+  var noise = random.new(2)
+  outcome = assess(x => [x[0] + 0.01 * noise.normal()], [3.0], quick)
+  expect outcome.report().ways[0].outcome is :reached(report) and outcome.odds() == report.odds()
 }
 
 test "bad ways and settings are refused before the function is called" {
@@ -97,7 +170,7 @@ test "a NaN that's only met while another way is climbed is reported too" {
 data Canceled {}
 
 test "the function's own failure ends the estimate of several ways" {
-  last_call = each(1, 1500, 3000)
+  last_call = each(1, 1500, 2500, 3500)
   var rng = random.new(1), calls = 0
   expect estimate_ways(two_normals(), x => {
     calls += 1

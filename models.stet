@@ -1,10 +1,13 @@
 // Describes the ways in which a design can fail, and measures them all in one run of its model.
 
-import ./batches { Severity }
+import ./batches { Sample, Severity }
 import ./inputs { Input }
 
 // A case fails in this way if its severity for this way is fails_at or more.
 pub data Way { name: Text, fails_at: F64 }
+
+// There's one value for each input. The other two lists have one item for each way.
+pub data DesignCase { values: List<F64>, severities: List<F64>, failed: List<Bool> }
 
 pub data NoWays {}
 
@@ -42,6 +45,25 @@ pub fn measure<E>(
 
   if scores.size != inputs.size { panic("there's one score for each input") }
   run_model(ways, batches.values_at(inputs, scores), severities)[index]
+}
+
+// Runs a sample of the way at this index again, since a climb only keeps that way's severity.
+pub fn case_of<E>(
+  inputs: [Input],
+  ways: [Way],
+  index: Size,
+  sample: Sample,
+  severities: fn([F64]) -> List<F64> fails E,
+) -> DesignCase fails WrongSeverityCount | WayIsNan | E {
+  proved require index < ways.size and sample.scores.size == inputs.size
+
+  values = batches.values_at(inputs, sample.scores)
+  var actual = run_model(ways, values, severities)
+
+  // A model with some noise in it could otherwise turn a failure into a case that fails in no way.
+  actual[index] = sample.severity
+  failed = List.filled_by(ways.size, at => actual[at] >= ways[at].fails_at)
+  DesignCase { values, severities: actual, failed }
 }
 
 fn run_model<E>(ways: [Way], values: [F64], severities: fn([F64]) -> List<F64> fails E) -> List<F64>

@@ -18,6 +18,7 @@ import ./levels { Ladder }
 import ./markers
 import ./models
 import ./odds
+import ./overlaps { Failure, Settled }
 import ./reports
 import ./strides { Strides }
 

@@ -161,3 +161,5 @@ pub fn Report.levels(self) -> [Level] {
 }
 
 pub fn Report.last_level(self) -> read Level { @ladder.top() }
+
+internal fn Report.last_samples(self) -> [Sample] { @last_batch }

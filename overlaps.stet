@@ -1,0 +1,45 @@
+// Puts the failures of the settled ways together, so that each counts once.
+//
+// A case that fails in n settled ways can be found by n climbs, so each of them gets 1/n of the
+// credit for it. Each way's estimate is scaled by its mean credit, and those are added up.
+
+import ./models { DesignCase }
+import ./odds { Odds }
+
+// The family numbers the case's ancestor in the first batch of its climb.
+pub data Failure { case: DesignCase, family: Size }
+
+// A way whose climb reached failure, with its index, its own estimate and its last batch.
+pub data Settled { index: Size, odds: Odds, failures: List<Failure> }
+
+// Returns the odds that at least one of these ways fails, or none if there aren't any. The total
+// ceiling of the other ways is added to the top of the interval.
+pub fn odds_of_any(settled: [Settled], total_ceiling: F64) -> Odds? {
+  var total = credited_odds(try settled.first(), settled)
+  for way in settled[1..] { total = odds.sum(total, credited_odds(way, settled)) }
+
+  // Chance can take the sum past 1. The bottom is scaled down with it, to keep the interval's
+  // width.
+  Odds {
+    ..total,
+    probability: min(total.probability, 1.0),
+    low: total.low / max(total.probability, 1.0),
+    high: min(total.high + total_ceiling, 1.0),
+  }
+}
+
+fn credited_odds(way: Settled, settled: [Settled]) -> Odds {
+  credits = way.failures.map(failure => (failure.family, credit_for(failure.case, settled)))
+  var total = 0.0
+  for (_, credit) in credits { total += credit }
+
+  probability = way.odds.probability * (total / F64(credits.size))
+  credited = odds.with_uncertainty(probability, odds.weighted_kinship(credits), credits.size)
+
+  // Uneven credit can leave too few families to go by, but a part is no likelier than the whole.
+  Odds { ..credited, high: min(credited.high, way.odds.high) }
+}
+
+fn credit_for(case: DesignCase, settled: [Settled]) -> F64 {
+  1.0 / F64(settled.count(way => case.failed[way.index]))
+}
