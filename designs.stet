@@ -19,6 +19,8 @@ pub type DesignOutcome =
 pub data WayReport {
   name: Text,
   outcome: Outcome,
+  // It's none for an open way.
+  shares: Shares?,
   // For an open way, the lowest top of any of its levels' intervals. It fails no more often than
   // that. It's none for a settled way.
   ceiling: F64?,
@@ -92,11 +94,13 @@ fn outcome_of_design(take report: DesignReport) -> DesignOutcome {
 fn DesignReport.new(ways: [Way], take outcomes: List<Outcome>, settled: [Settled]) -> DesignReport {
   require outcomes.size == ways.size
 
+  pooled = overlaps.pool(settled)
   var reports = List<WayReport>(), total_ceiling = 0.0
   for index, outcome in take outcomes {
+    shares = if outcome is :reached(_) { overlaps.shares_of(index, pooled) } else { none }
     ceiling = ceiling_of(outcome)
     if ceiling is some(top) { total_ceiling += top }
-    reports.push(WayReport { name: ways[index].name, outcome, ceiling })
+    reports.push(WayReport { name: ways[index].name, outcome, shares, ceiling })
   }
 
   DesignReport { ways: reports, odds: overlaps.odds_of_any(settled, total_ceiling), total_ceiling }

@@ -41,7 +41,7 @@ test "each way gets what estimating them one after another gives, even if names 
 test "a way that's too rare is open, and has a ceiling" {
   report = assess(x => [x[0], x[1]], [4.75, 50.0], Options { give_up_below: 1e-12 }).report()
   expect report.ways[0].outcome is :reached(_) and report.ways[0].ceiling is none
-  expect report.ways[1].outcome is :too_rare(_)
+  expect report.ways[1].outcome is :too_rare(_) and report.ways[1].shares is none
   expect report.ways[1].ceiling == report.total_ceiling and 0.0 < report.total_ceiling < 1e-11
 }
 
@@ -113,6 +113,50 @@ test "a model that gives another answer when a case is run again still counts th
   var noise = random.new(2)
   outcome = assess(x => [x[0] + 0.01 * noise.normal()], [3.0], quick)
   expect outcome.report().ways[0].outcome is :reached(report) and outcome.odds() == report.odds()
+}
+
+fn DesignOutcome.shares(self, index: Size) -> Shares {
+  @report().ways[index].shares else panic("the way is open")
+}
+
+test "ways that are the same have the whole share, and curing one saves nothing" {
+  outcome = assess(x => List.filled(5, x[0]), List.filled(5, 4.75), quick)
+  expect outcome.report().ways.all(way => way.shares == Shares { share: 1.0, sole_share: 0.0 })
+}
+
+// They fail in a half and a quarter of all cases, both in an eighth, and either in five eighths.
+test "a share counts the overlaps, and a sole share doesn't" {
+  outcome = assess(x => [x[0], x[1]], [0.0, 0.67449])
+  expect outcome.shares(0).share.is_near(0.8, 0.02)
+    and outcome.shares(0).sole_share.is_near(0.6, 0.02)
+  expect outcome.shares(1).share.is_near(0.4, 0.02)
+    and outcome.shares(1).sole_share.is_near(0.2, 0.02)
+}
+
+// The second way gives no warning, so it stalls, though it fails in half of the first way's cases.
+fn hidden_overlap(x: [F64]) -> List<F64> {
+  [x[0], if x[0] >= 4.75 and x[1] > 0.0 { 1.0 } else { 0.0 }]
+}
+
+test "an open way takes nothing from the probability, but does count against a sole share" {
+  outcome = assess(hidden_overlap, [4.75, 1.0])
+  ways = outcome.report().ways
+  expect ways[1].outcome is :stalled(_) and ways[1].ceiling == 1.0
+  expect ways[0].outcome is :reached(first)
+    and outcome.odds().probability == first.odds().probability
+  expect outcome.shares(0).share == 1.0 and outcome.shares(0).sole_share.is_near(0.5, 0.06)
+}
+
+test "a way's units change no probability, interval or share" {
+  before = assess(x => [x[0], 100.0 * x[1]], [5.0, 450.0])
+  after = assess(x => [x[0], 100.0 * x[1] / 1024.0], [5.0, 450.0 / 1024.0])
+  expect before is :reached(_) and after is :reached(_) and before.odds() == after.odds()
+  for index in 0..2 {
+    expect before.shares(index) == after.shares(index)
+    expect before.report().ways[index].outcome is :reached(first)
+      and after.report().ways[index].outcome is :reached(second)
+      and first.levels().map(level => level.odds()) == second.levels().map(level => level.odds())
+  }
 }
 
 test "bad ways and settings are refused before the function is called" {

@@ -12,6 +12,17 @@ pub data Failure { case: DesignCase, family: Size }
 // A way whose climb reached failure, with its index, its own estimate and its last batch.
 pub data Settled { index: Size, odds: Odds, failures: List<Failure> }
 
+// The weight is in proportion to the part of the overall probability that the case stands for.
+pub data WeightedCase { case: DesignCase, weight: F64 }
+
+// Both are fractions of the cases in which some settled way fails.
+pub data Shares {
+  // Those in which this way fails.
+  share: F64,
+  // Those in which no other way fails, settled or open. Curing this way would save them.
+  sole_share: F64,
+}
+
 // Returns the odds that at least one of these ways fails, or none if there aren't any. The total
 // ceiling of the other ways is added to the top of the interval.
 pub fn odds_of_any(settled: [Settled], total_ceiling: F64) -> Odds? {
@@ -38,6 +49,26 @@ fn credited_odds(way: Settled, settled: [Settled]) -> Odds {
 
   // Uneven credit can leave too few families to go by, but a part is no likelier than the whole.
   Odds { ..credited, high: min(credited.high, way.odds.high) }
+}
+
+// Returns the failures of all of these ways, whose batches are of one size.
+pub fn pool(settled: [Settled]) -> List<WeightedCase> {
+  settled.flat_map(way => way.failures.map(failure => WeightedCase {
+    case: failure.case,
+    weight: way.odds.probability * credit_for(failure.case, settled),
+  }))
+}
+
+pub fn shares_of(index: Size, pooled: [WeightedCase]) -> Shares {
+  var total = 0.0, failing = 0.0, sole = 0.0
+  for weighted in pooled {
+    total += weighted.weight
+    if not weighted.case.failed[index] { continue }
+    failing += weighted.weight
+    if weighted.case.failed.count(has_failed => has_failed) == 1 { sole += weighted.weight }
+  }
+
+  Shares { share: failing / total, sole_share: sole / total }
 }
 
 fn credit_for(case: DesignCase, settled: [Settled]) -> F64 {

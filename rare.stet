@@ -37,6 +37,7 @@ pub type Way = models.Way
 pub type NoWays = models.NoWays
 pub type WrongSeverityCount = models.WrongSeverityCount
 pub type WayIsNan = models.WayIsNan
+pub type Shares = overlaps.Shares
 
 pub data Options {
   // The number of samples in each level. Four times as many halve the error.
