@@ -34,6 +34,8 @@ pub type DesignReport {
   pub readonly odds: Odds?,
   // The open ways' ceilings, added up.
   pub readonly total_ceiling: F64,
+  pooled: List<WeightedCase>,
+  batch_size: Size,
 }
 
 // The open ways hardly matter if the overall probability is at least this many times their
@@ -74,7 +76,7 @@ pub fn estimate_ways<E>(
     outcomes.push(outcome)
   }
 
-  outcome_of_design(DesignReport(ways, outcomes, settled))
+  outcome_of_design(DesignReport(ways, outcomes, settled, options.batch_size))
 }
 
 fn outcome_of_design(take report: DesignReport) -> DesignOutcome {
@@ -91,7 +93,12 @@ fn outcome_of_design(take report: DesignReport) -> DesignOutcome {
   }
 }
 
-fn DesignReport.new(ways: [Way], take outcomes: List<Outcome>, settled: [Settled]) -> DesignReport {
+fn DesignReport.new(
+  ways: [Way],
+  take outcomes: List<Outcome>,
+  settled: [Settled],
+  batch_size: Size,
+) -> DesignReport {
   require outcomes.size == ways.size
 
   pooled = overlaps.pool(settled)
@@ -103,7 +110,20 @@ fn DesignReport.new(ways: [Way], take outcomes: List<Outcome>, settled: [Settled
     reports.push(WayReport { name: ways[index].name, outcome, shares, ceiling })
   }
 
-  DesignReport { ways: reports, odds: overlaps.odds_of_any(settled, total_ceiling), total_ceiling }
+  DesignReport {
+    ways: reports,
+    odds: overlaps.odds_of_any(settled, total_ceiling),
+    total_ceiling,
+    pooled,
+    batch_size,
+  }
+}
+
+// Returns this many of the settled ways' failures, up to the batch size, or none at all if no way
+// is settled. Each way appears about as often as its share says. A case may appear more than once.
+pub fn DesignReport.typical_cases(self, count: Size) -> List<DesignCase> {
+  if @pooled.is_empty() { return [] }
+  overlaps.pick(@pooled, min(count, @batch_size))
 }
 
 // Failure is no likelier than any level, and the last level's interval may be far the widest.

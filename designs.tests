@@ -78,7 +78,7 @@ test "ways that cover every case don't take the probability or its interval past
 test "if every way is too rare, there's only the sum of the ceilings" {
   outcome = assess(x => [x[0], x[1]], [50.0, 50.0], Options { give_up_below: 1e-12 })
   report = outcome.report()
-  expect outcome is :too_rare(_) and report.odds is none
+  expect outcome is :too_rare(_) and report.odds is none and report.typical_cases(10).is_empty()
   expect report.total_ceiling
     == (report.ways[0].ceiling else 1.0) + (report.ways[1].ceiling else 1.0)
   expect report.total_ceiling < 1e-11
@@ -156,6 +156,133 @@ test "a way's units change no probability, interval or share" {
     expect before.report().ways[index].outcome is :reached(first)
       and after.report().ways[index].outcome is :reached(second)
       and first.levels().map(level => level.odds()) == second.levels().map(level => level.odds())
+  }
+}
+
+test "each way has its own markers, and its part of the typical cases" {
+  report = assess(x => [x[0], 100.0 * x[1]], [5.0, 450.0]).report()
+  expect report.ways[0].outcome is :reached(first) and first.markers()[0].name == "a"
+  expect report.ways[1].outcome is :reached(second) and second.markers()[0].name == "b"
+  expect 3 <= report.typical_cases(100).count(case => case.failed[0]) <= 15
+}
+
+test "some typical beams only break, some only sag, and some do both" {
+  inputs = [
+    Input.gumbel("load", 40.0, 4.0),
+    Input.normal("strength", 100.0, 5.0),
+    Input.normal("stiffness", 5000.0, 300.0),
+  ]
+
+  var rng = random.new(1)
+  outcome = estimate_ways(inputs, x => [x[0] - x[1], x[0] / x[2]], ways_at([0.0, 0.02]), edit rng)
+  cases = outcome.report().typical_cases(100)
+  for (breaks, sags) in [(true, false), (false, true), (true, true)] {
+    expect cases.any(case => case.failed == [breaks, sags])
+  }
+}
+
+test "typical cases are spread over the failures, even if all of those are as severe" {
+  outcome = assess(x => [min(x[0].abs(), 2.0), min(x[1].abs(), 2.0)], [2.0, 2.0], quick)
+  cases = outcome.report().typical_cases(100)
+  for input in 0..2 {
+    expect 15 <= cases.count(case => case.values[input] >= 2.0) <= 35
+  }
+}
+
+type Mode = first | second | opposite | stepped | capped | cliff | constant
+type Threshold = Int where -1 <= it <= 4
+type SmallBatch = Int where 2 <= it <= 150
+
+fn Mode.severity(self, x: [F64]) -> F64 {
+  match self {
+    :first => x[0]
+    :second => x[1]
+    :opposite => -x[0]
+    :stepped => (x[0] + x[1]).floor()
+    :capped => min(x[0], 2.0)
+    :cliff => if x[1] < 0.0 { -F64.infinity() } else if x[0] > 2.0 { F64.infinity() } else { x[0] }
+    :constant => 1.0
+  }
+}
+
+// A design with one to four ways.
+type Drawn { modes: [(Mode, Threshold); 4], way_count: WayCount, batch_size: SmallBatch, seed: u32 }
+type WayCount = Int where 1 <= it <= 4
+
+fn Drawn.severities(self, x: [F64]) -> List<F64> {
+  @modes[..@way_count].map(mode => mode.0.severity(x))
+}
+
+fn Drawn.assess(self) -> DesignOutcome {
+  var rng = random.new(@seed)
+  ways = ways_at(@modes[..@way_count].map(mode => F64(mode.1)))
+  options = Options { batch_size: @batch_size, give_up_below: 1e-3 }
+  estimate_ways(two_normals(), x => @severities(x), ways, edit rng, options)
+}
+
+test "each typical case is real, and each way appears as often as its shares say" (
+  drawn: Drawn,
+  count: u8,
+) {
+  report = drawn.assess().report()
+  cases = report.typical_cases(count)
+  expect cases.size == if report.odds is none { 0 } else { min(Int(count), drawn.batch_size) }
+  for case in cases {
+    expect case.severities == drawn.severities(case.values)
+    expect case.failed
+      == List.filled_by(drawn.way_count, at => case.severities[at] >= F64(drawn.modes[at].1))
+    expect any at in 0..drawn.way_count {
+      case.failed[at] and report.ways[at].outcome is :reached(_)
+    }
+  }
+
+  for at, way in report.ways {
+    shares = way.shares else continue
+    expect 0.0 <= shares.sole_share <= shares.share <= 1.0 and shares.share > 0.0
+
+    // A way's cases are in at most 2^at runs, and each run's count is off by at most 1.
+    failing = cases.filter(case => case.failed[at])
+    sole = failing.count(case => case.failed.count(has_failed => has_failed) == 1)
+    expect F64(failing.size).is_near(shares.share * F64(cases.size), F64(1 << at))
+    expect F64(sole).is_near(shares.sole_share * F64(cases.size), 1.0)
+  }
+}
+
+test "the overall figures and outcome are the ones that the ways call for" (drawn: Drawn) {
+  outcome = drawn.assess()
+  report = outcome.report()
+  expect report.ways.size == drawn.way_count
+  var estimates = 0.0, ceilings = 0.0
+  for way in report.ways {
+    match way.outcome {
+      :reached(alone) => {
+        expect way.shares is not none and way.ceiling is none
+        estimates += alone.odds().probability
+      }
+      :stalled(alone) | :too_rare(alone) | :unsure(alone) => {
+        lowest = alone.levels().map(level => level.odds().high).sorted()[0]
+        expect way.shares is none and way.ceiling == lowest
+        ceilings += lowest
+      }
+    }
+  }
+
+  expect report.total_ceiling == ceilings and (report.odds is none) == (estimates == 0.0)
+  if report.odds is some(odds) {
+    expect 0.0 <= odds.low <= odds.probability <= min(estimates, 1.0)
+    expect min(odds.probability + ceilings, 1.0) <= odds.high <= 1.0
+    if 10.0 * ceilings <= odds.probability and odds.low > 0.0 and odds.high / odds.low <= 1000.0 {
+      expect outcome is :reached(_)
+      return
+    }
+  }
+
+  if report.ways.all(way => way.outcome is :too_rare(_)) {
+    expect outcome is :too_rare(_)
+  } else if report.ways.any(way => way.outcome is :stalled(_)) {
+    expect outcome is :stalled(_)
+  } else {
+    expect outcome is :unsure(_)
   }
 }
 

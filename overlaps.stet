@@ -51,12 +51,38 @@ fn credited_odds(way: Settled, settled: [Settled]) -> Odds {
   Odds { ..credited, high: min(credited.high, way.odds.high) }
 }
 
-// Returns the failures of all of these ways, whose batches are of one size.
+// Returns the failures of all of these ways, whose batches are of one size. Cases that fail in the
+// same ways are together, so that evenly spaced picks give each such group its due.
 pub fn pool(settled: [Settled]) -> List<WeightedCase> {
-  settled.flat_map(way => way.failures.map(failure => WeightedCase {
+  var pooled = settled.flat_map(way => way.failures.map(failure => WeightedCase {
     case: failure.case,
     weight: way.odds.probability * credit_for(failure.case, settled),
   }))
+
+  // The chains take turns in a batch, so if ties stayed in its order, the picks could all land on
+  // one chain.
+  pooled.sort_by(
+    weighted => (weighted.case.failed[..], weighted.case.severities[..], weighted.case.values[..])
+  )
+  pooled
+}
+
+// Returns this many cases, evenly spaced by weight.
+pub fn pick(pooled: [WeightedCase], count: Size) -> List<DesignCase> {
+  proved require count == 0 or not pooled.is_empty()
+
+  var ends = List<F64>(), total = 0.0
+  for weighted in pooled {
+    total += weighted.weight
+    ends.push(total)
+  }
+
+  List.filled_by(count, at => {
+    target = total * ((F64(at) + 0.5) / F64(count))
+
+    // The last case takes whatever the others leave.
+    pooled[ends[..ends.size - 1].partition_point(end => end <= target)].case
+  })
 }
 
 pub fn shares_of(index: Size, pooled: [WeightedCase]) -> Shares {

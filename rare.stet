@@ -18,7 +18,7 @@ import ./levels { Ladder }
 import ./markers
 import ./models
 import ./odds
-import ./overlaps { Failure, Settled }
+import ./overlaps { Failure, Settled, WeightedCase }
 import ./reports
 import ./strides { Strides }
 
@@ -37,6 +37,7 @@ pub type Way = models.Way
 pub type NoWays = models.NoWays
 pub type WrongSeverityCount = models.WrongSeverityCount
 pub type WayIsNan = models.WayIsNan
+pub type DesignCase = models.DesignCase
 pub type Shares = overlaps.Shares
 
 pub data Options {
