@@ -4,7 +4,7 @@ import math
 import random
 import rare { Input, Odds, Options }
 
-const runs = 200
+pub const runs = 200
 
 type Miscalibrated = stopped_short | off_center | wrong_error | interval_misses
 
@@ -43,7 +43,7 @@ fn root_mean_square(numbers: [F64]) -> F64 {
 }
 
 // The limits leave room for the noise of 200 runs.
-fn judge(title: Str, estimates: [Odds], truth: F64) {
+pub fn judge(title: Str, estimates: [Odds], truth: F64) {
   bias = math.sum_of(estimates, odds => odds.probability / truth - 1.0) / F64(runs)
   error = root_mean_square(estimates.map(odds => odds.probability / truth - 1.0))
 

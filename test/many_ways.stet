@@ -1,0 +1,68 @@
+// Checks that the overall odds are centered on the truth, and that their uncertainty is honest,
+// however many ways there are and however they overlap.
+import math
+import random
+import rare { Odds, Options, Way }
+import ./known_answers { chance_above, normals }
+
+data NoneSettled {}
+
+fn check(
+  problem: Str,
+  input_count: Size,
+  severities: fn([F64]) -> List<F64>,
+  thresholds: [F64],
+  truth: F64,
+) {
+  ways = thresholds.map(fails_at => Way { name: "way", fails_at })
+  options = Options { batch_size: 1000 }
+  var estimates = List<Odds>()
+  for run in 0..known_answers.runs {
+    var rng = random.stream(2027, run)
+    match rare.estimate_ways(normals(input_count), severities, ways, edit rng, options) {
+      :reached(report) | :too_rare(report) | :stalled(report) | :unsure(report) =>
+        estimates.push(report.odds else fail NoneSettled {})
+    }
+  }
+
+  known_answers.judge(problem, estimates, truth)
+}
+
+// Each way is the distance in one direction, and the directions are spread evenly around a circle.
+fn around_circle(x: [F64], count: Size) -> List<F64> {
+  List.filled_by(count, at => {
+    angle = math.tau * F64(at) / F64(count)
+    x[0] * angle.cos() + x[1] * angle.sin()
+  })
+}
+
+// The chance of falling outside a regular polygon, by the midpoint rule over half of one side.
+fn chance_outside(side_count: Size, distance: F64) -> F64 {
+  angles = List.filled_by(1000, at => math.pi / F64(side_count) * (F64(at) + 0.5) / 1000.0)
+  math.sum_of(angles, angle => (-0.5 * (distance / angle.cos()).powi(2)).exp()) / 1000.0
+}
+
+fn main() {
+  check(
+    "twelve apart",
+    12,
+    x => copy x,
+    List.filled(12, 4.0),
+    1.0 - (1.0 - chance_above(4.0)).powi(12),
+  )
+  check(
+    "twelve that overlap",
+    2,
+    x => around_circle(x, 12),
+    List.filled(12, 4.0),
+    chance_outside(12, 4.0),
+  )
+  check(
+    "four within each other",
+    1,
+    x => List.filled(4, x[0]),
+    [4.2, 4.0, 6.0, 4.5],
+    chance_above(4.0),
+  )
+  check("three common ones", 3, x => copy x, [0.0, 0.0, 0.0], 0.875)
+}
