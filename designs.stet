@@ -96,27 +96,30 @@ fn outcome_of_design(take report: DesignReport) -> DesignOutcome {
 fn DesignReport.new(
   ways: [Way],
   take outcomes: List<Outcome>,
-  settled: [Settled],
+  take settled: List<Settled>,
   batch_size: Size,
 ) -> DesignReport {
   require outcomes.size == ways.size
 
-  pooled = overlaps.pool(settled)
-  var reports = List<WayReport>(), total_ceiling = 0.0
-  for index, outcome in take outcomes {
-    shares = if outcome is :reached(_) { overlaps.shares_of(index, pooled) } else { none }
-    ceiling = ceiling_of(outcome)
-    if ceiling is some(top) { total_ceiling += top }
-    reports.push(WayReport { name: ways[index].name, outcome, shares, ceiling })
+  var total_ceiling = 0.0
+  for outcome in outcomes {
+    if ceiling_of(outcome) is some(ceiling) { total_ceiling += ceiling }
   }
 
-  DesignReport {
-    ways: reports,
-    odds: overlaps.odds_of_any(settled, total_ceiling),
-    total_ceiling,
-    pooled,
-    batch_size,
+  overall = overlaps.odds_of_any(settled, total_ceiling)
+  pooled = overlaps.pool(settled)
+  shares = overlaps.shares(pooled, ways.size)
+  var reports = List<WayReport>()
+  for index, outcome in take outcomes {
+    reports.push(WayReport {
+      name: ways[index].name,
+      shares: if outcome is :reached(_) { shares[index] } else { none },
+      ceiling: ceiling_of(outcome),
+      outcome,
+    })
   }
+
+  DesignReport { ways: reports, odds: overall, total_ceiling, pooled, batch_size }
 }
 
 // Returns this many of the settled ways' failures, up to the batch size, or none at all if no way

@@ -26,8 +26,9 @@ pub data Shares {
 // Returns the odds that at least one of these ways fails, or none if there aren't any. The total
 // ceiling of the other ways is added to the top of the interval.
 pub fn odds_of_any(settled: [Settled], total_ceiling: F64) -> Odds? {
-  var total = credited_odds(try settled.first(), settled)
-  for way in settled[1..] { total = odds.sum(total, credited_odds(way, settled)) }
+  indexes = settled.map(way => way.index)
+  var total = credited_odds(try settled.first(), indexes)
+  for at in 1..settled.size { total = odds.sum(total, credited_odds(settled[at], indexes)) }
 
   // Chance can take the sum past 1. The bottom is scaled down with it, to keep the interval's
   // width.
@@ -39,8 +40,8 @@ pub fn odds_of_any(settled: [Settled], total_ceiling: F64) -> Odds? {
   }
 }
 
-fn credited_odds(way: Settled, settled: [Settled]) -> Odds {
-  credits = way.failures.map(failure => (failure.family, credit_for(failure.case, settled)))
+fn credited_odds(way: Settled, settled_indexes: [Size]) -> Odds {
+  credits = way.failures.map(failure => (failure.family, credit_for(failure.case, settled_indexes)))
   var total = 0.0
   for (_, credit) in credits { total += credit }
 
@@ -53,11 +54,15 @@ fn credited_odds(way: Settled, settled: [Settled]) -> Odds {
 
 // Returns the failures of all of these ways, whose batches are of one size. Cases that fail in the
 // same ways are together, so that evenly spaced picks give each such group its due.
-pub fn pool(settled: [Settled]) -> List<WeightedCase> {
-  var pooled = settled.flat_map(way => way.failures.map(failure => WeightedCase {
-    case: failure.case,
-    weight: way.odds.probability * credit_for(failure.case, settled),
-  }))
+pub fn pool(take settled: List<Settled>) -> List<WeightedCase> {
+  indexes = settled.map(way => way.index)
+  var pooled = List<WeightedCase>()
+  for way in take settled {
+    for failure in take way.failures {
+      weight = way.odds.probability * credit_for(failure.case, indexes)
+      pooled.push(WeightedCase { case: failure.case, weight })
+    }
+  }
 
   // The chains take turns in a batch, so if ties stayed in its order, the picks could all land on
   // one chain.
@@ -85,18 +90,24 @@ pub fn pick(pooled: [WeightedCase], count: Size) -> List<DesignCase> {
   })
 }
 
-pub fn shares_of(index: Size, pooled: [WeightedCase]) -> Shares {
-  var total = 0.0, failing = 0.0, sole = 0.0
+// Returns an item for each way. Those of the open ways mean nothing.
+pub fn shares(pooled: [WeightedCase], way_count: Size) -> List<Shares> {
+  var total = 0.0, failing = List.filled(way_count, 0.0), sole = List.filled(way_count, 0.0)
   for weighted in pooled {
     total += weighted.weight
-    if not weighted.case.failed[index] { continue }
-    failing += weighted.weight
-    if weighted.case.failed.count(has_failed => has_failed) == 1 { sole += weighted.weight }
+    is_sole = weighted.case.failed.count(has_failed => has_failed) == 1
+    for at, has_failed in weighted.case.failed {
+      if has_failed { failing[at] += weighted.weight }
+      if has_failed and is_sole { sole[at] += weighted.weight }
+    }
   }
 
-  Shares { share: failing / total, sole_share: sole / total }
+  List.filled_by(way_count, at => Shares {
+    share: failing[at] / total,
+    sole_share: sole[at] / total,
+  })
 }
 
-fn credit_for(case: DesignCase, settled: [Settled]) -> F64 {
-  1.0 / F64(settled.count(way => case.failed[way.index]))
+fn credit_for(case: DesignCase, settled_indexes: [Size]) -> F64 {
+  1.0 / F64(settled_indexes.count(index => case.failed[index]))
 }

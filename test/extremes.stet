@@ -1,7 +1,7 @@
 // Runs the largest and the longest climbs, which are too slow for an unoptimized test.
 import math
 import random
-import rare { Input, Options, Outcome }
+import rare { Input, Options, Outcome, Way }
 
 // A standard normal number is above this once in a million.
 const one_in_a_million = 4.753424
@@ -18,6 +18,17 @@ fn run(input: Input, count: Size, fails_at: F64, options: Options = Options {}) 
     edit rng,
     options,
   )
+}
+
+// Each way has its own input, and fails once in a million.
+fn is_near_for_ways(count: Size, options: Options, tolerance: F64) -> Bool {
+  var rng = random.new(1)
+  inputs = List.filled(count, Input.normal("x", 0.0, 1.0))
+  ways = List.filled(count, Way { name: "way", fails_at: one_in_a_million })
+  rare.estimate_ways(inputs, x => copy x, ways, edit rng, options) is :reached(report)
+    and report.odds is some(odds)
+    and (odds.probability / F64(count) / 1e-6).is_near(1.0, tolerance)
+    and report.typical_cases(2_000_000).size == options.batch_size
 }
 
 fn check(problem: Str, is_right: Bool) {
@@ -51,6 +62,12 @@ fn main() {
   }, one_in_a_million, edit rng)
 
   check("a function that counts, prints and may fail", counted is :reached(_))
+
+  check("fifty ways", is_near_for_ways(50, Options {}, 0.1))
+  check(
+    "a million samples of each way",
+    is_near_for_ways(2, Options { batch_size: 1_000_000 }, 0.05),
+  )
 
   hopeless = run(Input.exponential("x", 1.0), 1, 1e9)
   check(
