@@ -37,6 +37,15 @@ pub type DesignReport {
   pooled: List<WeightedCase>,
   batch_size: Size,
 }
+  claim every way in @ways { is_settled_or_open(way) }
+  claim identical(@total_ceiling, total_ceiling_of(@ways.map(way => way.outcome)))
+  claim (@odds is not none) == @ways.any(way => way.outcome is :reached(_))
+  claim @pooled.is_empty() == (@odds is none)
+  // No failure is counted twice.
+  claim if @odds is some(overall) {
+    0.0 <= overall.probability <= 1.0
+      and overall.probability <= total_estimate_of(@ways.map(way => way.outcome))
+  }
 
 // The open ways hardly matter if the overall probability is at least this many times their
 // ceilings.
@@ -54,32 +63,68 @@ pub fn estimate_ways<E>(
   edit rng: Rng,
   options: Options = Options {},
 ) -> DesignOutcome fails NoWays | InvalidSetting | WrongSeverityCount | WayIsNan | E {
+  claim if succeeds { is_first_that_fits(result) }
+  claim if succeeds { design_report_of(result).is_about(ways, options) }
+  claim if succeeds { design_report_of(result).is_measured_by(severities) }
+
   if ways.is_empty() { fail NoWays {} }
   if ways.any(way => way.fails_at.is_nan()) { fail InvalidSetting.fails_at }
   options.check()
 
   var outcomes = List<Outcome>(), settled = List<Settled>()
-  for index, way in ways {
-    outcome = climb(inputs, way.fails_at, options, edit rng, scores => {
-      models.measure(inputs, ways, index, scores, severities)
-    })
+  for index in 0..ways.size {
+    invariant outcomes.size == index and are_climbs_of(outcomes, ways, options)
+    invariant lists_the_reached(settled, outcomes, ways)
+    invariant every at, outcome in outcomes {
+      report_of(outcome).is_measured_by_way(severities, at)
+    }
 
+    invariant every way in settled { models.are_real(way.failures, severities) }
+
+    spec earlier = outcomes
+    spec earlier_settled = settled
+    outcome = climb_way(inputs, ways, index, options, edit rng, severities)
     if outcome is :reached(report) {
-      failures = report.last_samples().map(sample => Failure {
-        case: models.case_of(inputs, ways, index, sample, severities),
-        family: sample.family,
-      })
-
+      failures = report.failures(ways, index, severities)
       settled.push(Settled { index, odds: report.odds(), failures })
     }
 
     outcomes.push(outcome)
+    proof one_more_way(earlier, outcomes, earlier_settled, settled, ways, options)
   }
 
-  outcome_of_design(DesignReport(ways, outcomes, settled, options.batch_size))
+  spec all_settled = settled
+  design = DesignReport(ways, outcomes, settled, options.batch_size)
+  proof pooled_cases_are_real(design.pooled, all_settled, severities)
+  outcome_of_design(design)
+}
+
+fn climb_way<E>(
+  inputs: [Input],
+  ways: [Way],
+  index: Size,
+  options: Options,
+  edit rng: Rng,
+  severities: fn([F64]) -> List<F64> fails E,
+) -> Outcome fails WrongSeverityCount | WayIsNan | E {
+  proved require index < ways.size and not ways[index].fails_at.is_nan()
+  proved require 1 <= options.batch_size <= 1 << 56
+
+  claim if succeeds { is_climb_to(result, ways[index].fails_at, options) }
+  claim if succeeds and result is :reached(report) {
+    report.last_level().threshold == ways[index].fails_at
+  }
+
+  claim if succeeds { report_of(result).is_measured_by_way(severities, index) }
+
+  climb(inputs, ways[index].fails_at, options, edit rng, scores => {
+    models.measure(inputs, ways, index, scores, severities)
+  })
 }
 
 fn outcome_of_design(take report: DesignReport) -> DesignOutcome {
+  claim is_first_that_fits(result) and identical(design_report_of(result), old report)
+
   if report.odds is some(overall)
       and report.total_ceiling <= overall.probability / least_margin_over_ceilings
       and not is_too_wide(overall) {
@@ -99,10 +144,22 @@ fn DesignReport.new(
   take settled: List<Settled>,
   batch_size: Size,
 ) -> DesignReport {
-  require outcomes.size == ways.size
+  proved require outcomes.size == ways.size and lists_the_reached(settled, outcomes, ways)
 
+  claim result.ways.size == ways.size and result.batch_size == batch_size
+  claim every at, way in result.ways {
+    way.name == ways[at].name and identical(way.outcome, (old outcomes)[at])
+  }
+
+  claim every weighted in result.pooled { overlaps.is_among(weighted.case, old settled) }
+  claim are_true_cases(result.pooled, result.ways, ways)
+
+  spec all_settled = settled
+  spec all_outcomes = outcomes
   var total_ceiling = 0.0
-  for outcome in outcomes {
+  for at, outcome in outcomes {
+    invariant identical(total_ceiling, total_ceiling_of(outcomes[..at]))
+
     if ceiling_of(outcome) is some(ceiling) { total_ceiling += ceiling }
   }
 
@@ -119,21 +176,117 @@ fn DesignReport.new(
     })
   }
 
+  proof pooled_cases_are_true(pooled, reports, all_settled, all_outcomes, ways)
   DesignReport { ways: reports, odds: overall, total_ceiling, pooled, batch_size }
 }
 
 // Returns this many of the settled ways' failures, up to the batch size, or none at all if no way
 // is settled. Each way appears about as often as its share says. A case may appear more than once.
 pub fn DesignReport.typical_cases(self, count: Size) -> List<DesignCase> {
+  claim result.size == if @odds is none { 0 } else { min(count, @batch_size) }
+  claim every case in result {
+    any weighted in @pooled { identical(weighted.case, case) }
+  }
+
   if @pooled.is_empty() { return [] }
   overlaps.pick(@pooled, min(count, @batch_size))
 }
 
 // Failure is no likelier than any level, and the last level's interval may be far the widest.
 fn ceiling_of(outcome: Outcome) -> F64? {
+  claim (result is none) == (outcome is :reached(_))
+  claim if result is some(ceiling) { is_lowest_top(ceiling, report_of(outcome)) }
+
   match outcome {
     :reached(_) => none
     :stalled(report) | :too_rare(report) | :unsure(report) =>
       report.levels().map(level => level.odds().high).min()
   }
+}
+
+spec fn is_lowest_top(ceiling: F64, report: Report) -> Bool {
+  opaque
+  (any level in report.levels() { identical(level.odds().high, ceiling) })
+    and every level in report.levels() { not (level.odds().high < ceiling) }
+}
+
+spec fn is_settled_or_open(way: WayReport) -> Bool {
+  if way.outcome is :reached(_) {
+    way.shares is not none and way.ceiling is none
+  } else {
+    way.shares is none
+      and way.ceiling is some(ceiling)
+      and is_lowest_top(ceiling, report_of(way.outcome))
+  }
+}
+
+spec fn total_ceiling_of(outcomes: [Outcome]) -> F64 {
+  last = outcomes.last() else return 0.0
+  before = total_ceiling_of(outcomes[..outcomes.size - 1])
+  if ceiling_of(last) is some(ceiling) { before + ceiling } else { before }
+}
+
+spec fn total_estimate_of(outcomes: [Outcome]) -> F64 {
+  last = outcomes.last() else return 0.0
+  before = total_estimate_of(outcomes[..outcomes.size - 1])
+  if last is :reached(report) { before + report.last_level().probability } else { before }
+}
+
+spec fn is_first_that_fits(outcome: DesignOutcome) -> Bool {
+  opaque
+  report = design_report_of(outcome)
+  is_reached = report.odds is some(overall)
+    and report.total_ceiling <= overall.probability / 10.0
+    and overall.low > 0.0
+    and overall.high <= 1000.0 * overall.low
+  is_too_rare = every way in report.ways { way.outcome is :too_rare(_) }
+  has_stalled = any way in report.ways { way.outcome is :stalled(_) }
+  match outcome {
+    :reached(_) => is_reached
+    :too_rare(_) => not is_reached and is_too_rare
+    :stalled(_) => not is_reached and not is_too_rare and has_stalled
+    :unsure(_) => not is_reached and not is_too_rare and not has_stalled
+  }
+}
+
+spec fn design_report_of(outcome: DesignOutcome) -> DesignReport {
+  match outcome {
+    :reached(report) | :too_rare(report) | :stalled(report) | :unsure(report) => report
+  }
+}
+
+// Each way has its report, of which all is true that `estimate` claims of its levels and outcome.
+spec fn DesignReport.is_about(self, ways: [Way], options: Options) -> Bool {
+  @batch_size == options.batch_size
+    and are_true_cases(@pooled, @ways, ways)
+    and @ways.size == ways.size
+    and every at, way in @ways {
+      way.name == ways[at].name and is_climb_to(way.outcome, ways[at].fails_at, options)
+    }
+}
+
+spec fn is_climb_to(outcome: Outcome, fails_at: F64, options: Options) -> Bool {
+  opaque
+  is_truthful(outcome, fails_at, options)
+    and can_be_relied_on(outcome)
+    and has_full_levels(report_of(outcome), options)
+    and keeps_the_worst(report_of(outcome).levels(), fails_at, options)
+}
+
+// Each case fails in just the ways that it says, and one of those is settled.
+spec fn are_true_cases(pooled: [WeightedCase], reports: [WayReport], ways: [Way]) -> Bool {
+  opaque
+  every weighted in pooled {
+    weighted.case.is_judged_by(ways) and any at, way in reports {
+      way.outcome is :reached(_) and weighted.case.failed.get(at) == true
+    }
+  }
+}
+
+// The severities of the overall cases, and of each way's own, are what this function gives.
+spec fn DesignReport.is_measured_by<E>(self, severities: fn([F64]) -> List<F64> fails E) -> Bool {
+  (every at, way in @ways { report_of(way.outcome).is_measured_by_way(severities, at) })
+    and every weighted in @pooled {
+      models.gives(severities, weighted.case.values, weighted.case.severities)
+    }
 }

@@ -9,6 +9,9 @@ pub data Way { name: Text, fails_at: F64 }
 // There's one value for each input. The other two lists have one item for each way.
 pub data DesignCase { values: List<F64>, severities: List<F64>, failed: List<Bool> }
 
+// The family numbers the case's ancestor in the first batch of its climb.
+pub data Failure { case: DesignCase, family: Size }
+
 pub data NoWays {}
 
 NoWays is Shown {
@@ -33,6 +36,69 @@ WayIsNan is Shown {
   }
 }
 
+// The case fails in just the ways that it says.
+pub spec fn DesignCase.is_judged_by(self, ways: [Way]) -> Bool {
+  opaque
+  @severities.size == ways.size
+    and @failed.size == ways.size
+    and every at, way in ways { @failed[at] == (@severities[at] >= way.fails_at) }
+}
+
+// The function returns these severities for these values.
+pub spec fn gives<E>(
+  severities: fn([F64]) -> List<F64> fails E,
+  values: [F64],
+  expected: [F64],
+) -> Bool {
+  opaque
+
+  // Only in an `if` is `returns` false of a call that panics, as `x[0]` may. Without that, an
+  // importer couldn't prove this again for so plain a function as `x => [x[0], x[1]]`.
+  not (if severities(values) returns actual { not identical(actual, expected) })
+}
+
+// There's at least one, each fails in the way at this index, and each says truly how else it fails.
+pub spec fn are_failures_of(failures: [Failure], ways: [Way], index: Int) -> Bool {
+  opaque
+  0 <= index < ways.size and not failures.is_empty() and every failure in failures {
+    failure.case.failed.size == ways.size
+      and failure.case.is_judged_by(ways)
+      and failure.case.failed[index]
+  }
+}
+
+pub spec fn are_real<E>(failures: [Failure], severities: fn([F64]) -> List<F64> fails E) -> Bool {
+  every failure in failures {
+    gives(severities, failure.case.values, failure.case.severities)
+  }
+}
+
+// For these values, the function returns this severity for the way at this index.
+pub spec fn gives_one<E>(
+  severities: fn([F64]) -> List<F64> fails E,
+  values: [F64],
+  index: Int,
+  expected: F64,
+) -> Bool {
+  opaque
+  not (if severities(values) returns actual {
+    not (0 <= index < actual.size and identical(actual[index], expected))
+  })
+}
+
+// The same, for the values at these scores.
+pub spec fn gives_at<E>(
+  severities: fn([F64]) -> List<F64> fails E,
+  inputs: [Input],
+  scores: [F64],
+  index: Int,
+  expected: F64,
+) -> Bool {
+  scores.size == inputs.size
+    and batches.values_at(inputs, scores) returns _
+    and gives_one(severities, batches.values_at(inputs, scores), index, expected)
+}
+
 // Returns the severity of the way at this index, once all of them have been checked.
 pub fn measure<E>(
   inputs: [Input],
@@ -41,10 +107,22 @@ pub fn measure<E>(
   scores: [F64],
   severities: fn([F64]) -> List<F64> fails E,
 ) -> Severity fails WrongSeverityCount | WayIsNan | E {
-  require index < ways.size
+  claim if succeeds { gives_at(severities, inputs, scores, index, result) }
 
-  if scores.size != inputs.size { panic("there's one score for each input") }
-  run_model(ways, batches.values_at(inputs, scores), severities)[index]
+  if scores.size != inputs.size or index >= ways.size {
+    panic("there's one score for each input, and the way is in the list")
+  }
+
+  values = batches.values_at(inputs, scores)
+  actual = run_model(ways, values, severities)
+
+  // This spares the prover from reading a caller's function.
+  prove gives_one(severities, values, index, actual[index]) by {
+    unfold gives(severities, values, actual)
+    unfold gives_one(severities, values, index, actual[index])
+  }
+
+  actual[index]
 }
 
 // Runs a sample of the way at this index again, since a climb only keeps that way's severity.
@@ -56,6 +134,16 @@ pub fn case_of<E>(
   severities: fn([F64]) -> List<F64> fails E,
 ) -> DesignCase fails WrongSeverityCount | WayIsNan | E {
   proved require index < ways.size and sample.scores.size == inputs.size
+
+  claim if succeeds { result.is_judged_by(ways) }
+  claim if succeeds {
+    result.failed.size == ways.size
+      and result.failed[index] == (sample.severity >= ways[index].fails_at)
+  }
+
+  claim if succeeds and gives_at(severities, inputs, sample.scores, index, sample.severity) {
+    gives(severities, result.values, result.severities)
+  }
 
   values = batches.values_at(inputs, sample.scores)
   var actual = run_model(ways, values, severities)
@@ -72,7 +160,12 @@ fn run_model<E>(ways: [Way], values: [F64], severities: fn([F64]) -> List<F64> f
     result.size == ways.size and result.all(severity => not severity.is_nan())
   }
 
+  claim if succeeds { gives(severities, values, result) }
+
   actual = severities(values)
+
+  // This spares the prover from reading a caller's function.
+  prove gives(severities, values, actual) by { unfold gives(severities, values, actual) }
   if actual.size != ways.size {
     fail WrongSeverityCount { expected: ways.size, actual: actual.size }
   }

@@ -75,6 +75,8 @@ pub fn with_uncertainty(probability: F64, kinship: F64, batch_size: Size) -> Odd
 
 // Adds two probabilities that were estimated independently. The result isn't capped at 1.
 pub fn sum(a: Odds, b: Odds) -> Odds {
+  claim identical(result.probability, a.probability + b.probability)
+
   probability = a.probability + b.probability
   (a_share, b_share) = (a.probability / probability, b.probability / probability)
 

@@ -3,11 +3,10 @@
 // A case that fails in n settled ways can be found by n climbs, so each of them gets 1/n of the
 // credit for it. Each way's estimate is scaled by its mean credit, and those are added up.
 
-import ./models { DesignCase }
-import ./odds { Odds }
+part proofs/credit
 
-// The family numbers the case's ancestor in the first batch of its climb.
-pub data Failure { case: DesignCase, family: Size }
+import ./models { DesignCase, Failure }
+import ./odds { Odds }
 
 // A way whose climb reached failure, with its index, its own estimate and its last batch.
 pub data Settled { index: Size, odds: Odds, failures: List<Failure> }
@@ -23,12 +22,55 @@ pub data Shares {
   sole_share: F64,
 }
 
+// Each way has failures, which fail in that way, and say whether they fail in each of the others.
+pub spec fn can_be_merged(settled: [Settled]) -> Bool {
+  opaque
+  every way in settled {
+    0.0 <= way.odds.probability <= 1.0
+      and not way.failures.is_empty()
+      and every failure in way.failures {
+        (every other in settled { other.index < failure.case.failed.size })
+          and failure.case.failed[way.index]
+      }
+  }
+}
+
+pub spec fn is_among(case: DesignCase, settled: [Settled]) -> Bool {
+  opaque
+  any way in settled {
+    any failure in way.failures { identical(failure.case, case) }
+  }
+}
+
+pub spec fn total_estimate(settled: [Settled]) -> F64 {
+  last = settled.last() else return 0.0
+  total_estimate(settled[..settled.size - 1]) + last.odds.probability
+}
+
 // Returns the odds that at least one of these ways fails, or none if there aren't any. The total
 // ceiling of the other ways is added to the top of the interval.
 pub fn odds_of_any(settled: [Settled], total_ceiling: F64) -> Odds? {
+  proved require can_be_merged(settled)
+
+  claim (result is none) == settled.is_empty()
+  claim if result is some(overall) {
+    0.0 <= overall.probability <= 1.0 and overall.probability <= total_estimate(settled)
+  }
+
   indexes = settled.map(way => way.index)
   var total = credited_odds(try settled.first(), indexes)
-  for at in 1..settled.size { total = odds.sum(total, credited_odds(settled[at], indexes)) }
+  for at in 1..settled.size {
+    invariant 0.0 <= total.probability <= total_estimate(settled[..at])
+
+    credited = credited_odds(settled[at], indexes)
+    proof sums_keep_order(
+      total.probability,
+      total_estimate(settled[..at]),
+      credited.probability,
+      settled[at].odds.probability,
+    )
+    total = odds.sum(total, credited)
+  }
 
   // Chance can take the sum past 1. The bottom is scaled down with it, to keep the interval's
   // width.
@@ -41,11 +83,24 @@ pub fn odds_of_any(settled: [Settled], total_ceiling: F64) -> Odds? {
 }
 
 fn credited_odds(way: Settled, settled_indexes: [Size]) -> Odds {
-  credits = way.failures.map(failure => (failure.family, credit_for(failure.case, settled_indexes)))
-  var total = 0.0
-  for (_, credit) in credits { total += credit }
+  proved require 0.0 <= way.odds.probability <= 1.0 and not way.failures.is_empty()
+  proved require every failure in way.failures { can_credit(failure.case, settled_indexes) }
 
-  probability = way.odds.probability * (total / F64(credits.size))
+  claim 0.0 <= result.probability <= way.odds.probability
+
+  credits = way.failures.map(failure => (failure.family, credit_for(failure.case, settled_indexes)))
+  var total = 0.0, count = 0.0
+  for at, (_, credit) in credits {
+    invariant 0.0 <= total <= count and 0.0 <= count <= 1e20 and (at == 0 or count >= 1.0)
+
+    proof sums_keep_order(total, count, credit, 1.0)
+    proof counting_stays_finite(count)
+    total += credit
+    count += 1.0
+  }
+
+  proof fractions_shrink(way.odds.probability, total, count)
+  probability = way.odds.probability * (total / count)
   credited = odds.with_uncertainty(probability, odds.weighted_kinship(credits), credits.size)
 
   // Uneven credit can leave too few families to go by, but a part is no likelier than the whole.
@@ -55,6 +110,11 @@ fn credited_odds(way: Settled, settled_indexes: [Size]) -> Odds {
 // Returns the failures of all of these ways, whose batches are of one size. Cases that fail in the
 // same ways are together, so that evenly spaced picks give each such group its due.
 pub fn pool(take settled: List<Settled>) -> List<WeightedCase> {
+  proved require can_be_merged(settled)
+
+  claim result.is_empty() == (old settled).is_empty()
+  claim every weighted in result { is_among(weighted.case, old settled) }
+
   indexes = settled.map(way => way.index)
   var pooled = List<WeightedCase>()
   for way in take settled {
@@ -76,6 +136,11 @@ pub fn pool(take settled: List<Settled>) -> List<WeightedCase> {
 pub fn pick(pooled: [WeightedCase], count: Size) -> List<DesignCase> {
   proved require count == 0 or not pooled.is_empty()
 
+  claim result.size == count
+  claim every case in result {
+    any weighted in pooled { identical(weighted.case, case) }
+  }
+
   var ends = List<F64>(), total = 0.0
   for weighted in pooled {
     total += weighted.weight
@@ -92,6 +157,10 @@ pub fn pick(pooled: [WeightedCase], count: Size) -> List<DesignCase> {
 
 // Returns an item for each way. Those of the open ways mean nothing.
 pub fn shares(pooled: [WeightedCase], way_count: Size) -> List<Shares> {
+  proved require every weighted in pooled { weighted.case.failed.size == way_count }
+
+  claim result.size == way_count
+
   var total = 0.0, failing = List.filled(way_count, 0.0), sole = List.filled(way_count, 0.0)
   for weighted in pooled {
     total += weighted.weight
@@ -108,6 +177,15 @@ pub fn shares(pooled: [WeightedCase], way_count: Size) -> List<Shares> {
   })
 }
 
+spec fn can_credit(case: DesignCase, settled_indexes: [Size]) -> Bool {
+  (every index in settled_indexes { index < case.failed.size })
+    and any index in settled_indexes { case.failed[index] }
+}
+
 fn credit_for(case: DesignCase, settled_indexes: [Size]) -> F64 {
+  proved require can_credit(case, settled_indexes)
+
+  claim 0.0 <= result <= 1.0
+
   1.0 / F64(settled_indexes.count(index => case.failed[index]))
 }

@@ -9,7 +9,7 @@ pub module
 // A guard that isn't proved could crash a program that imports this.
 must only panic explicitly
 
-part designs
+part designs, proofs/ways
 
 import random { Rng }
 import ./batches
@@ -18,7 +18,7 @@ import ./levels { Ladder }
 import ./markers
 import ./models
 import ./odds
-import ./overlaps { Failure, Settled, WeightedCase }
+import ./overlaps { Settled, WeightedCase }
 import ./reports
 import ./strides { Strides }
 

@@ -4,6 +4,7 @@ import ./batches { Sample, Severity }
 import ./inputs { Input }
 import ./levels { Ladder, Level }
 import ./markers { Marker }
+import ./models { Failure, Way, WayIsNan, WrongSeverityCount }
 import ./odds { Odds }
 
 // Describes the last level that a climb reached. That level is failure itself only if its threshold
@@ -43,6 +44,18 @@ internal spec fn Report.comes_from<E>(
 internal spec fn Report.is_measured_by<E>(self, severity: fn([F64]) -> F64 fails E) -> Bool {
   every sample in @last_batch {
     batches.gives_at(severity, @inputs, sample.scores, sample.severity)
+  }
+}
+
+// The same, for one of the severities that a function gives.
+internal spec fn Report.is_measured_by_way<E>(
+  self,
+  severities: fn([F64]) -> List<F64> fails E,
+  index: Int,
+) -> Bool {
+  opaque
+  every sample in @last_batch {
+    models.gives_at(severities, @inputs, sample.scores, index, sample.severity)
   }
 }
 
@@ -162,4 +175,26 @@ pub fn Report.levels(self) -> [Level] {
 
 pub fn Report.last_level(self) -> read Level { @ladder.top() }
 
-internal fn Report.last_samples(self) -> [Sample] { @last_batch }
+// Runs the last batch again, to see which ways each case fails in. The report has to be about
+// failures of the way at this index.
+internal fn Report.failures<E>(
+  self,
+  ways: [Way],
+  index: Size,
+  severities: fn([F64]) -> List<F64> fails E,
+) -> List<Failure> fails WrongSeverityCount | WayIsNan | E {
+  proved require index < ways.size and @last_level().threshold == ways[index].fails_at
+
+  claim if succeeds { models.are_failures_of(result, ways, index) }
+  claim if succeeds and @is_measured_by_way(severities, index) {
+    models.are_real(result, severities)
+  }
+
+  var failures = List<Failure>()
+  for sample in @last_batch {
+    case = models.case_of(@inputs, ways, index, sample, severities)
+    failures.push(Failure { case, family: sample.family })
+  }
+
+  failures
+}
