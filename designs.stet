@@ -107,8 +107,8 @@ fn climb_way<E>(
   edit rng: Rng,
   severities: fn([F64]) -> List<F64> fails E,
 ) -> Outcome fails WrongSeverityCount | WayIsNan | E {
-  proved require index < ways.size and not ways[index].fails_at.is_nan()
-  proved require 1 <= options.batch_size <= 1 << 56
+  require index < ways.size and not ways[index].fails_at.is_nan()
+  require 1 <= options.batch_size <= 1 << 56
 
   claim if succeeds { is_climb_to(result, ways[index].fails_at, options) }
   claim if succeeds and result is :reached(report) {

@@ -133,7 +133,8 @@ pub fn case_of<E>(
   sample: Sample,
   severities: fn([F64]) -> List<F64> fails E,
 ) -> DesignCase fails WrongSeverityCount | WayIsNan | E {
-  proved require index < ways.size and sample.scores.size == inputs.size
+  require index < ways.size
+  proved require sample.scores.size == inputs.size
 
   claim if succeeds { result.is_judged_by(ways) }
   claim if succeeds {
@@ -145,13 +146,20 @@ pub fn case_of<E>(
     gives(severities, result.values, result.severities)
   }
 
-  values = batches.values_at(inputs, sample.scores)
+  values = values_of(inputs, sample)
   var actual = run_model(ways, values, severities)
 
   // A model with some noise in it could otherwise turn a failure into a case that fails in no way.
   actual[index] = sample.severity
   failed = List.filled_by(ways.size, at => actual[at] >= ways[at].fails_at)
   DesignCase { values, severities: actual, failed }
+}
+
+// This isn't part of case_of, since `stet add` can't use claims for a generic function's guards.
+fn values_of(inputs: [Input], sample: Sample) -> List<F64> {
+  proved require sample.scores.size == inputs.size
+
+  batches.values_at(inputs, sample.scores)
 }
 
 fn run_model<E>(ways: [Way], values: [F64], severities: fn([F64]) -> List<F64> fails E) -> List<F64>

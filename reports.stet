@@ -183,7 +183,8 @@ internal fn Report.failures<E>(
   index: Size,
   severities: fn([F64]) -> List<F64> fails E,
 ) -> List<Failure> fails WrongSeverityCount | WayIsNan | E {
-  proved require index < ways.size and @last_level().threshold == ways[index].fails_at
+  require index < ways.size
+  proved require @last_level().threshold == ways[index].fails_at
 
   claim if succeeds { models.are_failures_of(result, ways, index) }
   claim if succeeds and @is_measured_by_way(severities, index) {
