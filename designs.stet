@@ -47,6 +47,9 @@ pub type DesignReport {
       and overall.probability <= total_estimate_of(@ways.map(way => way.outcome))
   }
 
+// One way's outcome, and its last batch if it's settled.
+type Climb { outcome: Outcome, failures: List<Failure> }
+
 // The open ways hardly matter if the overall probability is at least this many times their
 // ceilings.
 const least_margin_over_ceilings = 10.0
@@ -71,32 +74,36 @@ pub fn estimate_ways<E>(
   if ways.any(way => way.fails_at.is_nan()) { fail InvalidSetting.fails_at }
   options.check()
 
-  var outcomes = List<Outcome>(), settled = List<Settled>()
-  for index in 0..ways.size {
-    invariant outcomes.size == index and are_climbs_of(outcomes, ways, options)
-    invariant lists_the_reached(settled, outcomes, ways)
-    invariant every at, outcome in outcomes {
-      report_of(outcome).is_measured_by_way(severities, at)
-    }
+  climbs = climb_each(inputs, ways, options, edit rng, severities)
+  outcome_of_design(DesignReport(ways, climbs, options))
+}
 
-    invariant every way in settled { models.are_real(way.failures, severities) }
+// An importer has to prove every step in a generic function again, and can't prove those that are
+// about its own function. So such facts are only ever claims here, and never steps or invariants.
+fn climb_each<E>(
+  inputs: [Input],
+  ways: [Way],
+  options: Options,
+  edit rng: Rng,
+  severities: fn([F64]) -> List<F64> fails E,
+) -> List<Climb> fails WrongSeverityCount | WayIsNan | E {
+  require ways.all(way => not way.fails_at.is_nan()), 1 <= options.batch_size <= 1 << 56
 
-    spec earlier = outcomes
-    spec earlier_settled = settled
-    outcome = climb_way(inputs, ways, index, options, edit rng, severities)
-    if outcome is :reached(report) {
-      failures = report.failures(ways, index, severities)
-      settled.push(Settled { index, odds: report.odds(), failures })
-    }
-
-    outcomes.push(outcome)
-    proof one_more_way(earlier, outcomes, earlier_settled, settled, ways, options)
+  claim if succeeds { result.size == ways.size }
+  claim if succeeds {
+    every at, one in result { one.is_of_way(ways, at, options) }
   }
 
-  spec all_settled = settled
-  design = DesignReport(ways, outcomes, settled, options.batch_size)
-  proof pooled_cases_are_real(design.pooled, all_settled, severities)
-  outcome_of_design(design)
+  claim if succeeds {
+    every at, one in result { one.is_measured_by(severities, at) }
+  }
+
+  var climbs = List<Climb>()
+  for index in 0..ways.size {
+    climbs.push(climb_way(inputs, ways, index, options, edit rng, severities))
+  }
+
+  climbs
 }
 
 fn climb_way<E>(
@@ -106,20 +113,19 @@ fn climb_way<E>(
   options: Options,
   edit rng: Rng,
   severities: fn([F64]) -> List<F64> fails E,
-) -> Outcome fails WrongSeverityCount | WayIsNan | E {
+) -> Climb fails WrongSeverityCount | WayIsNan | E {
   require index < ways.size and not ways[index].fails_at.is_nan()
   require 1 <= options.batch_size <= 1 << 56
 
-  claim if succeeds { is_climb_to(result, ways[index].fails_at, options) }
-  claim if succeeds and result is :reached(report) {
-    report.last_level().threshold == ways[index].fails_at
-  }
+  claim if succeeds { result.is_of_way(ways, index, options) }
+  claim if succeeds { result.is_measured_by(severities, index) }
 
-  claim if succeeds { report_of(result).is_measured_by_way(severities, index) }
-
-  climb(inputs, ways[index].fails_at, options, edit rng, scores => {
+  outcome = climb(inputs, ways[index].fails_at, options, edit rng, scores => {
     models.measure(inputs, ways, index, scores, severities)
   })
+
+  failures = if outcome is :reached(report) { report.failures(ways, index, severities) } else { [] }
+  Climb { outcome, failures }
 }
 
 fn outcome_of_design(take report: DesignReport) -> DesignOutcome {
@@ -138,21 +144,29 @@ fn outcome_of_design(take report: DesignReport) -> DesignOutcome {
   }
 }
 
-fn DesignReport.new(
-  ways: [Way],
-  take outcomes: List<Outcome>,
-  take settled: List<Settled>,
-  batch_size: Size,
-) -> DesignReport {
-  proved require outcomes.size == ways.size and lists_the_reached(settled, outcomes, ways)
+fn DesignReport.new(ways: [Way], take climbs: List<Climb>, options: Options) -> DesignReport {
+  proved require climbs.size == ways.size and 1 <= options.batch_size <= 1 << 56
+  proved require every at, one in climbs { one.is_of_way(ways, at, options) }
 
-  claim result.ways.size == ways.size and result.batch_size == batch_size
-  claim every at, way in result.ways {
-    way.name == ways[at].name and identical(way.outcome, (old outcomes)[at])
+  claim result.is_about(ways, options) and result.is_made_from(old climbs)
+
+  var outcomes = List<Outcome>(), settled = List<Settled>()
+  for index, one in take climbs {
+    invariant outcomes.size == index and lists_the_reached(settled, outcomes, ways)
+    invariant every at, outcome in outcomes { identical(outcome, (old climbs)[at].outcome) }
+    invariant every way in settled {
+      way.index < index and identical(way.failures, (old climbs)[way.index].failures)
+    }
+
+    spec earlier = outcomes
+    spec earlier_settled = settled
+    if one.outcome is :reached(report) {
+      settled.push(Settled { index, odds: report.odds(), failures: one.failures })
+    }
+
+    outcomes.push(one.outcome)
+    proof one_more_way(earlier, outcomes, earlier_settled, settled, ways)
   }
-
-  claim every weighted in result.pooled { overlaps.is_among(weighted.case, old settled) }
-  claim are_true_cases(result.pooled, result.ways, ways)
 
   spec all_settled = settled
   spec all_outcomes = outcomes
@@ -177,7 +191,13 @@ fn DesignReport.new(
   }
 
   proof pooled_cases_are_true(pooled, reports, all_settled, all_outcomes, ways)
-  DesignReport { ways: reports, odds: overall, total_ceiling, pooled, batch_size }
+  DesignReport {
+    ways: reports,
+    odds: overall,
+    total_ceiling,
+    pooled,
+    batch_size: options.batch_size,
+  }
 }
 
 // Returns this many of the settled ways' failures, up to the batch size, or none at all if no way
@@ -262,6 +282,33 @@ spec fn DesignReport.is_about(self, ways: [Way], options: Options) -> Bool {
     and @ways.size == ways.size
     and every at, way in @ways {
       way.name == ways[at].name and is_climb_to(way.outcome, ways[at].fails_at, options)
+    }
+}
+
+spec fn Climb.is_of_way(self, ways: [Way], index: Int, options: Options) -> Bool {
+  opaque
+  0 <= index < ways.size
+    and is_climb_to(@outcome, ways[index].fails_at, options)
+    and (@outcome is not :reached(_) or models.are_failures_of(@failures, ways, index))
+}
+
+spec fn Climb.is_measured_by<E>(
+  self,
+  severities: fn([F64]) -> List<F64> fails E,
+  index: Int,
+) -> Bool {
+  opaque
+  report_of(@outcome).is_measured_by_way(severities, index)
+    and models.are_real(@failures, severities)
+}
+
+spec fn DesignReport.is_made_from(self, climbs: [Climb]) -> Bool {
+  @ways.size == climbs.size
+    and (every at, way in @ways { identical(way.outcome, climbs[at].outcome) })
+    and every weighted in @pooled {
+      any one in climbs {
+        any failure in one.failures { identical(failure.case, weighted.case) }
+      }
     }
 }
 

@@ -16,7 +16,7 @@ import ./batches
 import ./inputs as distributions
 import ./levels { Ladder }
 import ./markers
-import ./models
+import ./models { Failure }
 import ./odds
 import ./overlaps { Settled, WeightedCase }
 import ./reports

@@ -1,15 +1,6 @@
-// Says what the loop over the ways has done so far.
-//
-// An importer proves that loop again for its own function, so the work is done here, where no such
-// function is involved.
+// Shows that a design's report is put together from its ways' climbs without losing any.
 
 part of rare
-
-spec fn are_climbs_of(outcomes: [Outcome], ways: [Way], options: Options) -> Bool {
-  opaque
-  outcomes.size <= ways.size
-    and every at, outcome in outcomes { is_climb_to(outcome, ways[at].fails_at, options) }
-}
 
 spec fn lists_the_reached(settled: [Settled], outcomes: [Outcome], ways: [Way]) -> Bool {
   opaque
@@ -29,12 +20,10 @@ proof fn one_more_way(
   earlier_settled: [Settled],
   settled: [Settled],
   ways: [Way],
-  options: Options,
 ) {
-  require are_climbs_of(earlier, ways, options), lists_the_reached(earlier_settled, earlier, ways)
+  require lists_the_reached(earlier_settled, earlier, ways)
   require earlier.size < ways.size, outcomes.size == earlier.size + 1
   require identical(outcomes[..earlier.size], earlier)
-  require is_climb_to(outcomes[earlier.size], ways[earlier.size].fails_at, options)
   require if outcomes[earlier.size] is :reached(report) {
     settled.size == earlier_settled.size + 1
       and identical(settled[..earlier_settled.size], earlier_settled)
@@ -45,7 +34,7 @@ proof fn one_more_way(
     identical(settled, earlier_settled)
   }
 
-  claim are_climbs_of(outcomes, ways, options) and lists_the_reached(settled, outcomes, ways)
+  claim lists_the_reached(settled, outcomes, ways)
 }
 
 proof fn pooled_cases_are_true(
@@ -67,19 +56,5 @@ proof fn pooled_cases_are_true(
       and every failure in way.failures {
         failure.case.is_judged_by(ways) and failure.case.failed.get(way.index) == true
       }
-  }
-}
-
-proof fn pooled_cases_are_real<E>(
-  pooled: [WeightedCase],
-  settled: [Settled],
-  severities: fn([F64]) -> List<F64> fails E,
-) {
-  require every weighted in pooled { overlaps.is_among(weighted.case, settled) }
-
-  claim if every way in settled { models.are_real(way.failures, severities) } {
-    every weighted in pooled {
-      models.gives(severities, weighted.case.values, weighted.case.severities)
-    }
   }
 }
