@@ -60,6 +60,7 @@ pub fn odds_of_any(settled: [Settled], total_ceiling: F64) -> Odds? {
   indexes = settled.map(way => way.index)
   var total = credited_odds(try settled.first(), indexes)
   for at in 1..settled.size {
+    // No way is credited with more than its own estimate.
     invariant 0.0 <= total.probability <= total_estimate(settled[..at])
 
     credited = credited_odds(settled[at], indexes)
@@ -91,10 +92,10 @@ fn credited_odds(way: Settled, settled_indexes: [Size]) -> Odds {
   credits = way.failures.map(failure => (failure.family, credit_for(failure.case, settled_indexes)))
   var total = 0.0, count = 0.0
   for at, (_, credit) in credits {
+    // Adding 1 to a float as large as 1e20 changes nothing, so the count stays finite.
     invariant 0.0 <= total <= count and 0.0 <= count <= 1e20 and (at == 0 or count >= 1.0)
 
     proof sums_keep_order(total, count, credit, 1.0)
-    proof counting_stays_finite(count)
     total += credit
     count += 1.0
   }

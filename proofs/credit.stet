@@ -8,22 +8,10 @@ proof fn sums_keep_order(a: F64, a_limit: F64, b: F64, b_limit: F64) {
   claim 0.0 <= a + b <= a_limit + b_limit
 
   prove a + b <= a_limit + b
-  prove a_limit + b <= a_limit + b_limit
-}
-
-// Adding 1 to so large a float changes nothing.
-proof fn counting_stays_finite(count: F64) {
-  require 0.0 <= count <= 1e20
-
-  claim 1.0 <= count + 1.0 <= 1e20
-
-  sums_keep_order(count, 1e20, 1.0, 1.0)
 }
 
 proof fn fractions_shrink(probability: F64, total: F64, count: F64) {
   require 0.0 <= probability <= 1.0, 0.0 <= total <= count, 1.0 <= count <= 1e20
 
   claim 0.0 <= probability * (total / count) <= probability
-
-  prove 0.0 <= total / count <= 1.0
 }

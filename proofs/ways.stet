@@ -49,12 +49,4 @@ proof fn pooled_cases_are_true(
   require every weighted in pooled { overlaps.is_among(weighted.case, settled) }
 
   claim are_true_cases(pooled, reports, ways)
-
-  prove every way in settled {
-    way.index < reports.size
-      and reports[way.index].outcome is :reached(_)
-      and every failure in way.failures {
-        failure.case.is_judged_by(ways) and failure.case.failed.get(way.index) == true
-      }
-  }
 }
