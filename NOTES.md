@@ -23,7 +23,6 @@ With several ways to fail, those rules hold of each way's outcome and report, an
 14. Each typical case really fails in just the ways that it says, and they're a fair pick of the settled ways' failures.
 15. A way's units change no probability, interval or share.
 16. The design is `:reached` just when some way is settled, the ceilings add up to at most a tenth of the overall probability, and the overall interval meets rule 9. Otherwise it's `:too_rare` if every way is, `:stalled` if some way is, and else `:unsure`.
-17. An estimate of one way alone gives the same results for a seed as it did before there could be several.
 
 ## Other rules
 - A severity that equals the failure threshold fails.
