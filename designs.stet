@@ -68,7 +68,9 @@ pub fn estimate_ways<E>(
 ) -> DesignOutcome fails NoWays | InvalidSetting | WrongSeverityCount | WayIsNan | E {
   claim if succeeds { is_first_that_fits(result) }
   claim if succeeds { design_report_of(result).is_about(ways, options) }
-  claim if succeeds { design_report_of(result).is_measured_by(severities) }
+  claim if succeeds {
+    design_report_of(result).comes_from(inputs, ways, severities)
+  }
 
   if ways.is_empty() { fail NoWays {} }
   if ways.any(way => way.fails_at.is_nan()) { fail InvalidSetting.fails_at }
@@ -78,8 +80,8 @@ pub fn estimate_ways<E>(
   outcome_of_design(DesignReport(ways, climbs, options))
 }
 
-// An importer has to prove every step in a generic function again, and can't prove those that are
-// about its own function. So such facts are only ever claims here, and never steps or invariants.
+// An importer proves these two functions again for its own function, so keep their claims easy, and
+// run slow/importer.sh after a change.
 fn climb_each<E>(
   inputs: [Input],
   ways: [Way],
@@ -95,7 +97,7 @@ fn climb_each<E>(
   }
 
   claim if succeeds {
-    every at, one in result { one.is_measured_by(severities, at) }
+    every at, one in result { one.comes_from(inputs, ways, at, severities) }
   }
 
   var climbs = List<Climb>()
@@ -118,7 +120,7 @@ fn climb_way<E>(
   require 1 <= options.batch_size <= 1 << 56
 
   claim if succeeds { result.is_of_way(ways, index, options) }
-  claim if succeeds { result.is_measured_by(severities, index) }
+  claim if succeeds { result.comes_from(inputs, ways, index, severities) }
 
   outcome = climb(inputs, ways[index].fails_at, options, edit rng, scores => {
     models.measure(inputs, ways, index, scores, severities)
@@ -292,14 +294,17 @@ spec fn Climb.is_of_way(self, ways: [Way], index: Int, options: Options) -> Bool
     and (@outcome is not :reached(_) or models.are_failures_of(@failures, ways, index))
 }
 
-spec fn Climb.is_measured_by<E>(
+spec fn Climb.comes_from<E>(
   self,
+  inputs: [Input],
+  ways: [Way],
+  index: Size,
   severities: fn([F64]) -> List<F64> fails E,
-  index: Int,
 ) -> Bool {
   opaque
-  report_of(@outcome).is_measured_by_way(severities, index)
-    and models.are_real(@failures, severities)
+  report_of(@outcome).comes_from_way(inputs, ways, index, severities)
+    and (not report_of(@outcome).is_measured_by_way(severities, index)
+      or models.are_real(@failures, severities))
 }
 
 spec fn DesignReport.is_made_from(self, climbs: [Climb]) -> Bool {
@@ -330,10 +335,19 @@ spec fn are_true_cases(pooled: [WeightedCase], reports: [WayReport], ways: [Way]
   }
 }
 
-// The severities of the overall cases, and of each way's own, are what this function gives.
-spec fn DesignReport.is_measured_by<E>(self, severities: fn([F64]) -> List<F64> fails E) -> Bool {
-  (every at, way in @ways { report_of(way.outcome).is_measured_by_way(severities, at) })
-    and every weighted in @pooled {
+// From this, proved.stet shows that the severities of the overall cases, and of each way's own, are
+// what the function gives.
+spec fn DesignReport.comes_from<E>(
+  self,
+  inputs: [Input],
+  ways: [Way],
+  severities: fn([F64]) -> List<F64> fails E,
+) -> Bool {
+  is_measured = every at, way in @ways { report_of(way.outcome).is_measured_by_way(severities, at) }
+  (every at, way in @ways {
+    report_of(way.outcome).comes_from_way(inputs, ways, at, severities)
+  })
+    and (not is_measured or every weighted in @pooled {
       models.gives(severities, weighted.case.values, weighted.case.severities)
-    }
+    })
 }

@@ -4,8 +4,8 @@
 import random { Rng }
 import ./models
 import ./rare {
-  Case, DesignCase, DesignReport, Input, InvalidSetting, NoWays, Options, Outcome, SeverityIsNan,
-  Way, WayIsNan, WrongSeverityCount,
+  Case, DesignCase, DesignReport, Input, InvalidSetting, NoWays, Options, Outcome, Report,
+  SeverityIsNan, Way, WayIsNan, WrongSeverityCount,
 }
 
 // Running a case again gives the severity that's shown, and fails if the report is about failures.
@@ -76,6 +76,12 @@ pub fn design_cases_are_real<E>(
     :reached(found) | :too_rare(found) | :stalled(found) | :unsure(found) => found
   }
 
+  prove every at, way in report.ways {
+    rare.report_of(way.outcome).is_measured_by_way(severities, at)
+  } by {
+    way_is_measured(rare.report_of(way.outcome), inputs, ways, at, severities)
+  }
+
   cases = report.typical_cases(count)
   (report, cases)
 }
@@ -113,7 +119,7 @@ pub fn cases_of_way_are_real<E>(
     :reached(found) | :stalled(found) | :too_rare(found) | :unsure(found) => found
   }
 
-  prove report.is_measured_by_way(severities, index)
+  proof way_is_measured(report, inputs, ways, index, severities)
   cases = report.typical_cases(count)
   prove every case in cases {
     models.gives_one(severities, case.values, index, case.severity)
@@ -126,4 +132,16 @@ pub fn cases_of_way_are_real<E>(
   }
 
   (outcome, cases)
+}
+
+proof fn way_is_measured<E>(
+  report: Report,
+  inputs: [Input],
+  ways: [Way],
+  index: Size,
+  severities: fn([F64]) -> List<F64> fails E,
+) {
+  require report.comes_from_way(inputs, ways, index, severities)
+
+  claim report.is_measured_by_way(severities, index)
 }
