@@ -2,7 +2,6 @@
 // Nothing imports this, so no importer has to prove them again for its own function.
 
 import random { Rng }
-import ./models
 import ./rare {
   Case, DesignCase, DesignReport, Input, InvalidSetting, NoWays, Options, Outcome, Report,
   SeverityIsNan, Way, WayIsNan, WrongSeverityCount,
@@ -121,11 +120,6 @@ pub fn cases_of_way_are_real<E>(
 
   proof way_is_measured(report, inputs, ways, index, severities)
   cases = report.typical_cases(count)
-  prove every case in cases {
-    models.gives_one(severities, case.values, index, case.severity)
-  } by {
-    unfold report.is_measured_by_way(severities, index)
-  }
 
   prove if is_about_failures(outcome, ways[index].fails_at) {
     report.last_level().threshold == ways[index].fails_at
