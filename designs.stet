@@ -48,7 +48,7 @@ pub type DesignReport {
   }
 
 // One way's outcome, and its last batch if it's settled.
-type Climb { outcome: Outcome, failures: List<Failure> }
+internal data Climb { outcome: Outcome, failures: List<Failure> }
 
 // The open ways hardly matter if the overall probability is at least this many times their
 // ceilings.
@@ -68,9 +68,6 @@ pub fn estimate_ways<E>(
 ) -> DesignOutcome fails NoWays | InvalidSetting | WrongSeverityCount | WayIsNan | E {
   claim if succeeds { is_first_that_fits(result) }
   claim if succeeds { design_report_of(result).is_about(ways, options) }
-  claim if succeeds {
-    design_report_of(result).comes_from(inputs, ways, severities)
-  }
 
   if ways.is_empty() { fail NoWays {} }
   if ways.any(way => way.fails_at.is_nan()) { fail InvalidSetting.fails_at }
@@ -80,8 +77,8 @@ pub fn estimate_ways<E>(
   outcome_of_design(DesignReport(ways, climbs, options))
 }
 
-// An importer proves these two functions again for its own function, so keep their claims easy, and
-// run slow/importer.sh after a change.
+// An importer proves these two functions' claims again, and may not manage one about its own
+// function, so those are in proved.stet. Run slow/importer.sh after a change.
 fn climb_each<E>(
   inputs: [Input],
   ways: [Way],
@@ -96,10 +93,6 @@ fn climb_each<E>(
     every at, one in result { one.is_of_way(ways, at, options) }
   }
 
-  claim if succeeds {
-    every at, one in result { one.comes_from(inputs, ways, at, severities) }
-  }
-
   var climbs = List<Climb>()
   for index in 0..ways.size {
     climbs.push(climb_way(inputs, ways, index, options, edit rng, severities))
@@ -108,7 +101,7 @@ fn climb_each<E>(
   climbs
 }
 
-fn climb_way<E>(
+internal fn climb_way<E>(
   inputs: [Input],
   ways: [Way],
   index: Size,
@@ -120,7 +113,6 @@ fn climb_way<E>(
   require 1 <= options.batch_size <= 1 << 56
 
   claim if succeeds { result.is_of_way(ways, index, options) }
-  claim if succeeds { result.comes_from(inputs, ways, index, severities) }
 
   outcome = climb(inputs, ways[index].fails_at, options, edit rng, scores => {
     models.measure(inputs, ways, index, scores, severities)
@@ -287,24 +279,11 @@ spec fn DesignReport.is_about(self, ways: [Way], options: Options) -> Bool {
     }
 }
 
-spec fn Climb.is_of_way(self, ways: [Way], index: Int, options: Options) -> Bool {
+internal spec fn Climb.is_of_way(self, ways: [Way], index: Int, options: Options) -> Bool {
   opaque
   0 <= index < ways.size
     and is_climb_to(@outcome, ways[index].fails_at, options)
     and (@outcome is not :reached(_) or models.are_failures_of(@failures, ways, index))
-}
-
-spec fn Climb.comes_from<E>(
-  self,
-  inputs: [Input],
-  ways: [Way],
-  index: Size,
-  severities: fn([F64]) -> List<F64> fails E,
-) -> Bool {
-  opaque
-  report_of(@outcome).comes_from_way(inputs, ways, index, severities)
-    and (not report_of(@outcome).is_measured_by_way(severities, index)
-      or models.are_real(@failures, severities))
 }
 
 spec fn DesignReport.is_made_from(self, climbs: [Climb]) -> Bool {
@@ -333,21 +312,4 @@ spec fn are_true_cases(pooled: [WeightedCase], reports: [WayReport], ways: [Way]
       way.outcome is :reached(_) and weighted.case.failed.get(at) == true
     }
   }
-}
-
-// From this, proved.stet shows that the severities of the overall cases, and of each way's own, are
-// what the function gives.
-spec fn DesignReport.comes_from<E>(
-  self,
-  inputs: [Input],
-  ways: [Way],
-  severities: fn([F64]) -> List<F64> fails E,
-) -> Bool {
-  is_measured = every at, way in @ways { report_of(way.outcome).is_measured_by_way(severities, at) }
-  (every at, way in @ways {
-    report_of(way.outcome).comes_from_way(inputs, ways, at, severities)
-  })
-    and (not is_measured or every weighted in @pooled {
-      models.gives(severities, weighted.case.values, weighted.case.severities)
-    })
 }

@@ -2,9 +2,10 @@
 // Nothing imports this, so no importer has to prove them again for its own function.
 
 import random { Rng }
+import ./models { Failure }
 import ./rare {
-  Case, DesignCase, DesignReport, Input, InvalidSetting, NoWays, Options, Outcome, Report,
-  SeverityIsNan, Way, WayIsNan, WrongSeverityCount,
+  Case, DesignCase, DesignReport, Input, InvalidSetting, NoWays, Options, Outcome, SeverityIsNan,
+  Way, WayIsNan, WrongSeverityCount,
 }
 
 // Running a case again gives the severity that's shown, and fails if the report is about failures.
@@ -40,9 +41,9 @@ spec fn is_about_failures(outcome: Outcome, fails_at: F64) -> Bool {
     or (outcome is :unsure(report) and report.last_level().threshold == fails_at)
 }
 
-// Running a design's case again gives the severities that are shown. It fails in just the ways that
-// it says, and at least one of those is settled.
-pub fn design_cases_are_real<E>(
+// A design's case fails in just the ways that it says, going by its severities, and at least one of
+// those ways is settled.
+pub fn design_cases_fail_as_they_say<E>(
   inputs: [Input],
   severities: fn([F64]) -> List<F64> fails E,
   ways: [Way],
@@ -53,11 +54,9 @@ pub fn design_cases_are_real<E>(
     fails NoWays | InvalidSetting | WrongSeverityCount | WayIsNan | E {
   claim if succeeds {
     every case in result.1 {
-      severities(case.values) returns actual
-        and identical(actual, case.severities)
-        and actual.size == ways.size
+      case.severities.size == ways.size
         and case.failed.size == ways.size
-        and every at, way in ways { case.failed[at] == (actual[at] >= way.fails_at) }
+        and every at, way in ways { case.failed[at] == (case.severities[at] >= way.fails_at) }
     }
   }
 
@@ -75,17 +74,12 @@ pub fn design_cases_are_real<E>(
     :reached(found) | :too_rare(found) | :stalled(found) | :unsure(found) => found
   }
 
-  prove every at, way in report.ways {
-    rare.report_of(way.outcome).is_measured_by_way(severities, at)
-  } by {
-    way_is_measured(rare.report_of(way.outcome), inputs, ways, at, severities)
-  }
-
   cases = report.typical_cases(count)
   (report, cases)
 }
 
-// What cases_are_real says of an estimate is true of each way's own report.
+// This is the climb that estimate_ways makes for each way. What cases_are_real says of an estimate
+// is true of its report, and each failure that it hands on has the severities of its values.
 pub fn cases_of_way_are_real<E>(
   inputs: [Input],
   severities: fn([F64]) -> List<F64> fails E,
@@ -94,8 +88,9 @@ pub fn cases_of_way_are_real<E>(
   edit rng: Rng,
   options: Options,
   count: Size,
-) -> (Outcome, List<Case>) fails NoWays | InvalidSetting | WrongSeverityCount | WayIsNan | E {
-  require index < ways.size
+) -> (Outcome, List<Case>, List<Failure>) fails WrongSeverityCount | WayIsNan | E {
+  require index < ways.size and not ways[index].fails_at.is_nan()
+  require 1 <= options.batch_size <= 1 << 56
 
   claim if succeeds {
     every case in result.1 {
@@ -108,34 +103,23 @@ pub fn cases_of_way_are_real<E>(
   }
 
   claim if succeeds { result.1.size == min(count, options.batch_size) }
-
-  design = match rare.estimate_ways(inputs, severities, ways, edit rng, options) {
-    :reached(found) | :too_rare(found) | :stalled(found) | :unsure(found) => found
+  claim if succeeds {
+    every failure in result.2 {
+      severities(failure.case.values) returns actual and identical(actual, failure.case.severities)
+    }
   }
 
-  outcome = design.ways[index].outcome
-  report = match outcome {
+  climb = rare.climb_way(inputs, ways, index, options, edit rng, severities)
+  report = match climb.outcome {
     :reached(found) | :stalled(found) | :too_rare(found) | :unsure(found) => found
   }
 
-  proof way_is_measured(report, inputs, ways, index, severities)
+  prove report.is_measured_by_way(severities, index)
+  prove models.are_real(climb.failures, severities)
   cases = report.typical_cases(count)
-
-  prove if is_about_failures(outcome, ways[index].fails_at) {
+  prove if is_about_failures(climb.outcome, ways[index].fails_at) {
     report.last_level().threshold == ways[index].fails_at
   }
 
-  (outcome, cases)
-}
-
-proof fn way_is_measured<E>(
-  report: Report,
-  inputs: [Input],
-  ways: [Way],
-  index: Size,
-  severities: fn([F64]) -> List<F64> fails E,
-) {
-  require report.comes_from_way(inputs, ways, index, severities)
-
-  claim report.is_measured_by_way(severities, index)
+  (climb.outcome, cases, climb.failures)
 }

@@ -221,7 +221,7 @@ spec fn has_very_safe_level(report: Report) -> Bool {
   any level in report.levels() { level.odds().high < 1e-12 }
 }
 
-internal spec fn report_of(outcome: Outcome) -> Report {
+spec fn report_of(outcome: Outcome) -> Report {
   match outcome {
     :reached(report) | :stalled(report) | :too_rare(report) | :unsure(report) => report
   }

@@ -47,24 +47,7 @@ internal spec fn Report.is_measured_by<E>(self, severity: fn([F64]) -> F64 fails
   }
 }
 
-// Its severities come from measuring the way at this index. That implies is_measured_by_way, but
-// it's a slow search for a real function, so only proved.stet draws the conclusion.
-internal spec fn Report.comes_from_way<E>(
-  self,
-  inputs: [Input],
-  ways: [Way],
-  index: Size,
-  severities: fn([F64]) -> List<F64> fails E,
-) -> Bool {
-  opaque
-  identical(@inputs, inputs) and every sample in @last_batch {
-    not (if models.measure(inputs, ways, index, sample.scores, severities) returns severity {
-      not identical(severity, sample.severity)
-    })
-  }
-}
-
-// It's like is_measured_by, for one of the severities that a function gives.
+// The same, for one of the severities that a function gives.
 internal spec fn Report.is_measured_by_way<E>(
   self,
   severities: fn([F64]) -> List<F64> fails E,
