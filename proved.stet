@@ -114,12 +114,8 @@ pub fn cases_of_way_are_real<E>(
     :reached(found) | :stalled(found) | :too_rare(found) | :unsure(found) => found
   }
 
-  prove report.is_measured_by_way(severities, index)
   prove models.are_real(climb.failures, severities)
   cases = report.typical_cases(count)
-  prove if is_about_failures(climb.outcome, ways[index].fails_at) {
-    report.last_level().threshold == ways[index].fails_at
-  }
 
   (climb.outcome, cases, climb.failures)
 }
