@@ -1,7 +1,8 @@
 # Notes
 
 ## Open questions about the spec
-- **Does an open way count against another way's sole share?** Here it does, since curing the settled way wouldn't save a case that the open way fails too. The alternative is to look only at the settled ways, as the overall probability does.
+- **What does a way report if the calls run out before its first batch?** Here it's out of calls with no report, since it has no level, and its ceiling is 1. The alternative is to hold back a batch for each later way, but then the ways wouldn't use up the limit in my order.
+- **Is a way settled if it reaches failure, but there aren't the calls to run its last batch again?** Here it isn't, since its overlaps can't be counted without those calls. It's out of calls and open, and keeps its report, which is about failures. The alternative is to stop it a level sooner, which would find less.
 
 ## Rules that must always hold
 1. Every sample in a level meets that level's threshold.
@@ -24,6 +25,12 @@ With several ways to fail, those rules hold of each way's outcome and report, an
 15. A way's units change no probability, interval or share.
 16. The design is `:reached` just when some way is settled, the ceilings add up to at most a tenth of the overall probability, and the overall interval meets rule 9. Otherwise it's `:too_rare` if every way is, `:stalled` if some way is, and else `:unsure`.
 
+With a limit on calls, for one way or several:
+
+17. My function is never called more often than the limit, which is for the whole estimate.
+18. A limit that an estimate doesn't need changes none of its results, for any seed.
+19. Otherwise a climb goes on for as long as the whole of its next level fits in the calls that are left. Then I'm told `:out_of_calls`, however wide or narrow the interval is, and these rules hold of its report too.
+
 ## Other rules
 - A severity that equals the failure threshold fails.
 - Uncertainty is a relative standard error and a 95% interval.
@@ -39,6 +46,8 @@ With several ways to fail, those rules hold of each way's outcome and report, an
 - A distribution's deviation, scale, shape or width has to be above 0. For a constant, use a discrete input with one value.
 - Markers are ranked by how unlikely each input's range is, so a narrow band counts even at the input's usual value.
 - Inputs may share a name. A marker's index tells them apart.
-- The ways are climbed in my order, with one stream of random numbers, so each gets what it would from estimating them one after another.
+- A stall or giving up takes no more calls, so I'm told of it even if none are left.
+- The ways are climbed in my order, with one stream of random numbers, so until the calls run out, each gets what it would from estimating them one after another.
+- A way's last batch is run again before the next way starts. Once a way is out of calls, less than a batch is left, so no later way starts.
 - A NaN for any way fails the estimate, whichever way is being climbed. If there are several, I'm told of the first.
 - The sum of the ceilings may be above 1.
