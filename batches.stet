@@ -105,6 +105,11 @@ pub spec fn keeps_the_seeds(before: [Sample], after: [Sample], bar: Bar) -> Bool
   }
 }
 
+// Wandering makes one call for each sample that it replaces.
+pub fn calls_to_wander(batch: [Sample], bar: Bar) -> Size {
+  batch.size - batch.count(sample => bar.is_cleared_by(sample.severity))
+}
+
 // Replaces the samples that don't clear the bar, by starting a Markov chain at each one that does.
 // The strides are tuned along the way, and are a good start for the next batch.
 pub fn wander<E>(

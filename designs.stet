@@ -114,7 +114,8 @@ internal fn climb_way<E>(
 
   claim if succeeds { result.is_of_way(ways, index, options) }
 
-  outcome = climb(inputs, ways[index].fails_at, options, edit rng, scores => {
+  var budget = Budget { calls_left: options.max_calls }
+  outcome = climb(inputs, ways[index].fails_at, options, edit budget, edit rng, scores => {
     models.measure(inputs, ways, index, scores, severities)
   })
 
@@ -213,7 +214,7 @@ fn ceiling_of(outcome: Outcome) -> F64? {
 
   match outcome {
     :reached(_) => none
-    :stalled(report) | :too_rare(report) | :unsure(report) =>
+    :stalled(report) | :too_rare(report) | :unsure(report) | :out_of_calls(report) =>
       report.levels().map(level => level.odds().high).min()
   }
 }

@@ -259,7 +259,7 @@ test "the overall figures and outcome are the ones that the ways call for" (draw
         expect way.shares is not none and way.ceiling is none
         estimates += alone.odds().probability
       }
-      :stalled(alone) | :too_rare(alone) | :unsure(alone) => {
+      :stalled(alone) | :too_rare(alone) | :unsure(alone) | :out_of_calls(alone) => {
         lowest = alone.levels().map(level => level.odds().high).sorted()[0]
         expect way.shares is none and way.ceiling == lowest
         ceilings += lowest

@@ -29,8 +29,11 @@ pub fn cases_are_real<E>(
 
   outcome = rare.estimate(inputs, severity, fails_at, edit rng, options)
   cases = match outcome {
-    :reached(report) | :stalled(report) | :too_rare(report) | :unsure(report) =>
-      report.typical_cases(count)
+    :reached(report)
+      | :stalled(report)
+      | :too_rare(report)
+      | :unsure(report)
+      | :out_of_calls(report) => report.typical_cases(count)
   }
 
   (outcome, cases)
@@ -111,7 +114,8 @@ pub fn cases_of_way_are_real<E>(
 
   climb = rare.climb_way(inputs, ways, index, options, edit rng, severities)
   report = match climb.outcome {
-    :reached(found) | :stalled(found) | :too_rare(found) | :unsure(found) => found
+    :reached(found) | :stalled(found) | :too_rare(found) | :unsure(found) | :out_of_calls(found) =>
+      found
   }
 
   prove models.are_real(climb.failures, severities)

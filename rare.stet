@@ -13,6 +13,7 @@ part designs, proofs/ways
 
 import random { Rng }
 import ./batches
+import ./budgets { Budget }
 import ./inputs as distributions
 import ./levels { Ladder }
 import ./markers
@@ -47,6 +48,8 @@ pub data Options {
   keep_fraction: F64 = 0.1,
   // The climb ends at a level that's less likely than this. The default is the limit of an F64.
   give_up_below: F64 = F64.smallest_normal(),
+  // The most calls of your function that the whole estimate may make, or none for no limit.
+  max_calls: Int? = none,
 }
 
 pub type Outcome =
@@ -59,12 +62,16 @@ pub type Outcome =
   // It would be `reached` or `too_rare`, but the interval is too wide to go by. The report is about
   // failures just if its last level's threshold is the failure threshold.
   | unsure(Report)
+  // The next level would have passed `max_calls`, so a higher limit would take it further. The
+  // interval may be of any width.
+  | out_of_calls(Report)
 
 pub table InvalidSetting | rule: Str {
   fails_at               | "can't be NaN"
   batch_size             | "has to be from 2 to 2^56"
   keep_fraction          | "has to be above 0 and below 1"
   give_up_below          | "has to be from F64.smallest_normal() to 1"
+  max_calls              | "can't be below batch_size"
 }
 
 InvalidSetting is Shown {
@@ -99,7 +106,11 @@ pub fn estimate<E>(
 
   goal = Severity.of(fails_at) else fail InvalidSetting.fails_at
   options.check()
-  climb(inputs, goal, options, edit rng, scores => batches.measure(inputs, scores, severity))
+
+  var budget = Budget { calls_left: options.max_calls }
+  climb(inputs, goal, options, edit budget, edit rng, scores => {
+    batches.measure(inputs, scores, severity)
+  })
 }
 
 fn Options.check(self) fails InvalidSetting {
@@ -108,6 +119,7 @@ fn Options.check(self) fails InvalidSetting {
   if @batch_size < 2 or Size.of(@batch_size) is none { fail :batch_size }
   if not (0.0 < @keep_fraction < 1.0) { fail :keep_fraction }
   if not (F64.smallest_normal() <= @give_up_below <= 1.0) { fail :give_up_below }
+  if @max_calls is some(limit) and limit < @batch_size { fail :max_calls }
 }
 
 fn Options.keep_count(self) -> Size {
@@ -127,6 +139,7 @@ fn climb<E>(
   inputs: [Input],
   fails_at: Severity,
   options: Options,
+  edit budget: Budget,
   edit rng: Rng,
   severity_at: fn([F64]) -> Severity fails E,
 ) -> Outcome fails E {
@@ -141,6 +154,7 @@ fn climb<E>(
 
   claim if succeeds { report_of(result).comes_from(inputs, severity_at) }
 
+  _ = budget.spend(options.batch_size)
   var batch = batches.draw(inputs.size, options.batch_size, edit rng, severity_at)
   var ladder = Ladder(batch, fails_at), strides = Strides(inputs.size)
   while not ladder.has_reached_failure() {
@@ -154,6 +168,11 @@ fn climb<E>(
     bar = ladder.next_bar(options.keep_count()) else return :stalled(Report(inputs, ladder, batch))
     if ladder.top().probability < options.give_up_below {
       return outcome_of_giving_up(Report(inputs, ladder, batch))
+    }
+
+    // This comes last, since a climb that stalls or gives up needs no more calls.
+    if not budget.spend(batches.calls_to_wander(batch, bar)) {
+      return :out_of_calls(Report(inputs, ladder, batch))
     }
 
     spec lower = ladder
@@ -195,6 +214,7 @@ spec fn is_truthful(outcome: Outcome, fails_at: F64, options: Options) -> Bool {
     :unsure(report) => not has_tight_interval(report)
       and (report.last_level().threshold == fails_at
         or (has_given_up(report, fails_at, options) and not has_very_safe_level(report)))
+    :out_of_calls(report) => report.last_level().threshold < fails_at
   }
 }
 
@@ -209,7 +229,7 @@ spec fn can_be_relied_on(outcome: Outcome) -> Bool {
   match outcome {
     :reached(report) => has_tight_interval(report)
     :too_rare(report) => has_tight_interval(report) or has_very_safe_level(report)
-    :stalled(_) | :unsure(_) => true
+    :stalled(_) | :unsure(_) | :out_of_calls(_) => true
   }
 }
 
@@ -223,7 +243,11 @@ spec fn has_very_safe_level(report: Report) -> Bool {
 
 spec fn report_of(outcome: Outcome) -> Report {
   match outcome {
-    :reached(report) | :stalled(report) | :too_rare(report) | :unsure(report) => report
+    :reached(report)
+      | :stalled(report)
+      | :too_rare(report)
+      | :unsure(report)
+      | :out_of_calls(report) => report
   }
 }
 

@@ -19,7 +19,11 @@ fn run(
 
 fn Outcome.report(self) -> Report {
   match self {
-    :reached(report) | :stalled(report) | :too_rare(report) | :unsure(report) => report
+    :reached(report)
+      | :stalled(report)
+      | :too_rare(report)
+      | :unsure(report)
+      | :out_of_calls(report) => report
   }
 }
 
@@ -444,4 +448,106 @@ test "a marker gives the failing range in the input's own units" {
     estimate([Input.uniform("x", 0.0, 1000.0)], x => x[0], 999.0, edit rng).report().markers()[0]
   expect mark.usual == 500.0 and mark.median.is_near(999.5, 0.04)
   expect mark.low.is_near(999.05, 0.02) and mark.high.is_near(999.95, 0.02)
+}
+
+// Returns the outcome, and how often the function was called.
+fn run_counted(
+  input_count: Size,
+  severity: fn([F64]) -> F64,
+  fails_at: F64,
+  options: Options,
+  seed: Int = 1,
+) -> (Outcome, Int) {
+  var rng = random.new(seed), calls = 0
+  outcome = estimate(normals(input_count), x => {
+    calls += 1
+    severity(x)
+  }, fails_at, edit rng, options)
+
+  (outcome, calls)
+}
+
+test "a climb that runs out of calls keeps the levels that it found" {
+  (outcome, calls) = run_counted(1, x => x[0], 50.0, Options { max_calls: 50_000 })
+  expect outcome is :out_of_calls(_) and calls == 45_998
+  report = outcome.report()
+  unlimited = run(1, x => x[0], 50.0, Options { give_up_below: 1e-7 }).report()
+  expect report.levels() == unlimited.levels()[..5]
+  last = report.last_level()
+  expect last.threshold.is_near(3.70, 0.005) and last.probability.is_near(1.002e-4, 0.0005e-4)
+  expect report.typical_cases(10_000).count(case => case.values[0] >= last.threshold) == 10_000
+}
+
+test "a limit that's just enough changes nothing, and one call fewer loses the last level" {
+  (enough, calls) = run_counted(1, x => x[0], 4.75, Options { max_calls: 64_943 })
+  expect enough is :reached(_) and calls == 64_943 and enough.report().levels().size == 8
+  expect enough.report().odds().probability.is_near(9.081e-7, 0.0005e-7)
+  expect enough == run(1, x => x[0], 4.75, Options {})
+
+  (short, fewer_calls) = run_counted(1, x => x[0], 4.75, Options { max_calls: 64_942 })
+  expect short is :out_of_calls(_) and fewer_calls == 63_997 and short.report().levels().size == 7
+  expect short.report().last_level().threshold.is_near(4.732, 0.0005)
+}
+
+test "a limit of one batch gives the first level, which is enough for a certain failure" {
+  (rare, calls) = run_counted(1, x => x[0], 4.75, Options { max_calls: 10_000 })
+  expect rare is :out_of_calls(_) and calls == 10_000
+  expect rare.report().levels().map(level => level.probability) == [1.0]
+  expect run_counted(1, x => x[0], -10.0, Options { max_calls: 10_000 }) is (:reached(_), 10_000)
+}
+
+test "a limit below the batch size is refused before the function is called" {
+  options = Options { max_calls: each(9999, 0, -1, Int.min_value()) }
+  expect run(1, _ => panic("it was called"), 4.75, options) fails InvalidSetting.max_calls
+}
+
+test "a climb stalls or gives up as usual, with calls to spare or with none left" {
+  capped = Options { max_calls: each(1_000_000, 36_696) }
+  expect run_counted(1, x => min(x[0], 3.0), 4.0, capped) is (:stalled(report), 36_696)
+    and report.last_level().threshold == 3.0
+
+  impatient = Options { give_up_below: 1e-7, max_calls: each(1_000_000, 81_994) }
+  expect run_counted(1, x => x[0], 50.0, impatient) is (:too_rare(_), 81_994)
+}
+
+test "a climb that's out of calls says so, even if its interval is too wide to go by" {
+  (outcome, _) = run_counted(1, x => x[0], 50.0, Options { batch_size: 20, max_calls: 200 })
+  expect outcome is :out_of_calls(_) and outcome.report().odds().low == 0.0
+}
+
+// The first level takes a whole batch, and each later one replaces the samples that weren't
+// counted.
+fn calls_for(climbed: [Level]) -> Int {
+  batch_size = climbed[0].counted
+  batch_size + climbed[1..].sum(level => batch_size - level.counted)
+}
+
+type Slack = Int where -1 <= it <= 1
+
+test "a limit keeps just the levels that fit, and changes nothing if they all do" (
+  shape: Shape,
+  seed: u32,
+  batch_size: BatchSize,
+  percent: Percent,
+  goal: Goal,
+  level_count: u8,
+  slack: Slack,
+) {
+  options = Options { batch_size, keep_fraction: F64(percent) / 100.0, give_up_below: 1e-6 }
+  (unlimited, needed) = run_counted(2, x => shape.severity(x), F64(goal), options, seed)
+  all = unlimited.report().levels()
+  expect needed == calls_for(all)
+
+  // The limit is at the end of some level, or one call to either side.
+  limit = max(calls_for(all[..1 + level_count % all.size]) + slack, batch_size)
+  limited = Options { ..options, max_calls: limit }
+  (outcome, calls) = run_counted(2, x => shape.severity(x), F64(goal), limited, seed)
+  expect calls <= limit
+  if needed <= limit {
+    expect outcome == unlimited and calls == needed
+  } else {
+    climbed = outcome.report().levels()
+    expect outcome is :out_of_calls(_) and climbed == all[..climbed.size]
+    expect calls == calls_for(climbed) and calls_for(all[..climbed.size + 1]) > limit
+  }
 }

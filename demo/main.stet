@@ -56,5 +56,6 @@ fn main() {
     :too_rare(report) => Console.print("A flood is less likely than {report.odds()}.")
     :unsure(_) =>
       Console.print("The chance of a flood is too uncertain to give. Try a larger batch.")
+    :out_of_calls(_) => Console.print("The estimate ran out of calls. Try a higher limit.")
   }
 }
