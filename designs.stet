@@ -22,7 +22,7 @@ pub data WayReport {
   // It's none for an open way.
   shares: Shares?,
   // For an open way, the lowest top of any of its levels' intervals. It fails no more often than
-  // that. It's none for a settled way.
+  // that. It's 1 if the way has no level, and none for a settled way.
   ceiling: F64?,
 }
 
@@ -58,7 +58,8 @@ const least_margin_over_ceilings = 10.0
 //
 // `severities` is given one value for each input, and returns one severity for each way, both in
 // their order. It should always return the same numbers for the same values. If it fails, so does
-// the estimate. The options apply to each way separately.
+// the estimate. The options apply to each way separately, apart from `max_calls`, which the ways
+// use up in their order.
 pub fn estimate_ways<E>(
   inputs: [Input],
   severities: fn([F64]) -> List<F64> fails E,
@@ -93,9 +94,9 @@ fn climb_each<E>(
     every at, one in result { one.is_of_way(ways, at, options) }
   }
 
-  var climbs = List<Climb>()
+  var climbs = List<Climb>(), budget = Budget { calls_left: options.max_calls }
   for index in 0..ways.size {
-    climbs.push(climb_way(inputs, ways, index, options, edit rng, severities))
+    climbs.push(climb_way(inputs, ways, index, options, edit budget, edit rng, severities))
   }
 
   climbs
@@ -106,6 +107,7 @@ internal fn climb_way<E>(
   ways: [Way],
   index: Size,
   options: Options,
+  edit budget: Budget,
   edit rng: Rng,
   severities: fn([F64]) -> List<F64> fails E,
 ) -> Climb fails WrongSeverityCount | WayIsNan | E {
@@ -114,12 +116,18 @@ internal fn climb_way<E>(
 
   claim if succeeds { result.is_of_way(ways, index, options) }
 
-  var budget = Budget { calls_left: options.max_calls }
   outcome = climb(inputs, ways[index].fails_at, options, edit budget, edit rng, scores => {
     models.measure(inputs, ways, index, scores, severities)
   })
 
-  failures = if outcome is :reached(report) { report.failures(ways, index, severities) } else { [] }
+  :reached(report) = outcome else return Climb { outcome, failures: [] }
+
+  // Its overlaps can't be counted unless its last batch is run again, so until then it's open.
+  if not budget.spend(options.batch_size) {
+    return Climb { outcome: :out_of_calls(report), failures: [] }
+  }
+
+  failures = report.failures(ways, index, severities)
   Climb { outcome, failures }
 }
 
@@ -210,13 +218,19 @@ pub fn DesignReport.typical_cases(self, count: Size) -> List<DesignCase> {
 // Failure is no likelier than any level, and the last level's interval may be far the widest.
 fn ceiling_of(outcome: Outcome) -> F64? {
   claim (result is none) == (outcome is :reached(_))
-  claim if result is some(ceiling) { is_lowest_top(ceiling, report_of(outcome)) }
+  claim if result is some(ceiling) { is_ceiling(ceiling, report_of(outcome)) }
 
   match outcome {
     :reached(_) => none
-    :stalled(report) | :too_rare(report) | :unsure(report) | :out_of_calls(report) =>
+    :out_of_calls(none) => 1.0
+    :stalled(report) | :too_rare(report) | :unsure(report) | :out_of_calls(some(report)) =>
       report.levels().map(level => level.odds().high).min()
   }
+}
+
+// Nothing is known of a way that has no report, so it may always fail.
+spec fn is_ceiling(ceiling: F64, report: Report?) -> Bool {
+  if report is some(found) { is_lowest_top(ceiling, found) } else { ceiling == 1.0 }
 }
 
 spec fn is_lowest_top(ceiling: F64, report: Report) -> Bool {
@@ -231,7 +245,7 @@ spec fn is_settled_or_open(way: WayReport) -> Bool {
   } else {
     way.shares is none
       and way.ceiling is some(ceiling)
-      and is_lowest_top(ceiling, report_of(way.outcome))
+      and is_ceiling(ceiling, report_of(way.outcome))
   }
 }
 
@@ -301,8 +315,9 @@ spec fn is_climb_to(outcome: Outcome, fails_at: F64, options: Options) -> Bool {
   opaque
   is_truthful(outcome, fails_at, options)
     and can_be_relied_on(outcome)
-    and has_full_levels(report_of(outcome), options)
-    and keeps_the_worst(report_of(outcome).levels(), fails_at, options)
+    and if report_of(outcome) is some(report) {
+      has_full_levels(report, options) and keeps_the_worst(report.levels(), fails_at, options)
+    }
 }
 
 // Each case fails in just the ways that it says, and one of those is settled.

@@ -18,6 +18,28 @@ fn assess(
   estimate_ways(two_normals(), severities, ways_at(thresholds), edit rng, options)
 }
 
+// Returns the outcome, and how often the function was called.
+fn assess_counted(
+  severities: fn([F64]) -> List<F64>,
+  thresholds: [F64],
+  options: Options,
+  seed: Int = 1,
+) -> (DesignOutcome, Int) {
+  var rng = random.new(seed), calls = 0
+  outcome = estimate_ways(
+    two_normals(),
+    x => {
+      calls += 1
+      severities(x)
+    },
+    ways_at(thresholds),
+    edit rng,
+    options,
+  )
+
+  (outcome, calls)
+}
+
 fn DesignOutcome.report(self) -> DesignReport {
   match self {
     :reached(report) | :too_rare(report) | :stalled(report) | :unsure(report) => report
@@ -213,18 +235,26 @@ fn Drawn.severities(self, x: [F64]) -> List<F64> {
   @modes[..@way_count].map(mode => mode.0.severity(x))
 }
 
-fn Drawn.assess(self) -> DesignOutcome {
-  var rng = random.new(@seed)
-  ways = ways_at(@modes[..@way_count].map(mode => F64(mode.1)))
-  options = Options { batch_size: @batch_size, give_up_below: 1e-3 }
-  estimate_ways(two_normals(), x => @severities(x), ways, edit rng, options)
+// Returns the outcome, and how often the function was called.
+fn Drawn.assess(self, max_calls: Int?) -> (DesignOutcome, Int) {
+  thresholds = @modes[..@way_count].map(mode => F64(mode.1))
+  options = Options { batch_size: @batch_size, give_up_below: 1e-3, max_calls }
+  assess_counted(x => @severities(x), thresholds, options, @seed)
+}
+
+type SpareCalls = Int where 0 <= it <= 1000
+
+// Returns the outcome with no limit, and then with one that may cut it short.
+fn Drawn.each_outcome(self, spare_calls: SpareCalls) -> DesignOutcome {
+  @assess(each(none, some(@batch_size + spare_calls))).0
 }
 
 test "each typical case is real, and each way appears as often as its shares say" (
   drawn: Drawn,
   count: u8,
+  spare_calls: SpareCalls,
 ) {
-  report = drawn.assess().report()
+  report = drawn.each_outcome(spare_calls).report()
   cases = report.typical_cases(count)
   expect cases.size == if report.odds is none { 0 } else { min(Int(count), drawn.batch_size) }
   for case in cases {
@@ -248,8 +278,11 @@ test "each typical case is real, and each way appears as often as its shares say
   }
 }
 
-test "the overall figures and outcome are the ones that the ways call for" (drawn: Drawn) {
-  outcome = drawn.assess()
+test "the overall figures and outcome are the ones that the ways call for" (
+  drawn: Drawn,
+  spare_calls: SpareCalls,
+) {
+  outcome = drawn.each_outcome(spare_calls)
   report = outcome.report()
   expect report.ways.size == drawn.way_count
   var estimates = 0.0, ceilings = 0.0
@@ -259,10 +292,14 @@ test "the overall figures and outcome are the ones that the ways call for" (draw
         expect way.shares is not none and way.ceiling is none
         estimates += alone.odds().probability
       }
-      :stalled(alone) | :too_rare(alone) | :unsure(alone) | :out_of_calls(alone) => {
+      :stalled(alone) | :too_rare(alone) | :unsure(alone) | :out_of_calls(some(alone)) => {
         lowest = alone.levels().map(level => level.odds().high).sorted()[0]
         expect way.shares is none and way.ceiling == lowest
         ceilings += lowest
+      }
+      :out_of_calls(none) => {
+        expect way.shares is none and way.ceiling == 1.0
+        ceilings += 1.0
       }
     }
   }
@@ -298,6 +335,9 @@ test "bad ways and settings are refused before the function is called" {
     (1.0, Options { batch_size: 1 }, InvalidSetting.batch_size),
     (1.0, Options { keep_fraction: 1.0 }, InvalidSetting.keep_fraction),
     (1.0, Options { give_up_below: 0.0 }, InvalidSetting.give_up_below),
+    (1.0, Options { max_calls: 9999 }, InvalidSetting.max_calls),
+    (1.0, Options { max_calls: 0 }, InvalidSetting.max_calls),
+    (1.0, Options { max_calls: -1 }, InvalidSetting.max_calls),
   )
 
   _ = assess(x => {
@@ -350,4 +390,102 @@ test "the function's own failure ends the estimate of several ways" {
   }, ways_at([1.0, 1.0]), edit rng, quick) fails Canceled {}
 
   expect calls == last_call
+}
+
+// The first way's outcome with no limit is what estimating it alone gives.
+fn first_way_alone() -> Outcome {
+  var rng = random.new(1)
+  estimate(two_normals(), x => x[0], 4.75, edit rng)
+}
+
+test "a very safe way that runs out of calls can still be ruled out" {
+  (outcome, calls) = assess_counted(x => [x[0], x[1]], [4.75, 50.0], Options { max_calls: 200_000 })
+  ways = outcome.report().ways
+  expect calls <= 200_000
+  expect ways[0].outcome is :reached(_) and ways[0].outcome == first_way_alone()
+  expect ways[1].outcome is :out_of_calls(_)
+    and ways[1].ceiling is some(ceiling)
+    and ceiling < 1e-10
+  expect outcome is :reached(_) and outcome.odds().probability.is_near(9.430e-7, 0.0005e-7)
+}
+
+test "a way that runs out of calls too soon to rule it out makes the design unsure" {
+  (outcome, calls) = assess_counted(x => [x[0], x[1]], [4.75, 50.0], Options { max_calls: 115_000 })
+  ways = outcome.report().ways
+  expect calls <= 115_000
+  expect ways[0].outcome == first_way_alone() and ways[1].outcome is :out_of_calls(some(_))
+  expect outcome is :unsure(_)
+}
+
+// A way that always fails takes one batch to climb, and another to be run again.
+test "a way that the calls don't stretch to has no report, and may always fail" {
+  options = Options { ..quick, max_calls: each(2000, 2999) }
+  (outcome, calls) = assess_counted(x => [x[0], x[1], x[1]], [-10.0, 3.0, 3.0], options)
+  report = outcome.report()
+  expect calls == 2000 and report.ways[0].outcome is :reached(_)
+  expect report.ways[1..].all(way => way.outcome is :out_of_calls(none) and way.ceiling == 1.0)
+  expect outcome is :unsure(_) and report.total_ceiling == 2.0
+}
+
+test "a way that reaches failure stays open if its last batch can't be run again" {
+  (unlimited, needed) = assess_counted(x => [x[0]], [3.0], quick)
+  options = Options { ..quick, max_calls: needed - each(1, 1000) }
+  (outcome, calls) = assess_counted(x => [x[0]], [3.0], options)
+  way = outcome.report().ways[0]
+  expect calls == needed - 1000 and outcome is :unsure(_) and outcome.report().odds is none
+  expect unlimited.report().ways[0].outcome is :reached(report)
+    and way.outcome == :out_of_calls(report)
+    and way.ceiling == report.odds().high
+}
+
+fn levels_of(outcome: Outcome) -> List<Level> {
+  match outcome {
+    :out_of_calls(none) => []
+    :reached(report)
+      | :stalled(report)
+      | :too_rare(report)
+      | :unsure(report)
+      | :out_of_calls(some(report)) => copy report.levels()
+  }
+}
+
+// The calls for each level of a way, and then for running its last batch again if it's settled.
+fn steps_of(outcome: Outcome, batch_size: Int) -> List<Int> {
+  var steps: List<Int> = [batch_size]
+  for level in levels_of(outcome)[1..] { steps.push(batch_size - level.counted) }
+  if outcome is :reached(_) { steps.push(batch_size) }
+  steps
+}
+
+type StepSlack = Int where -1 <= it <= 1
+
+test "the ways use up one limit in order, and it changes nothing if they don't need it" (
+  drawn: Drawn,
+  step_count: u8,
+  slack: StepSlack,
+) {
+  (unlimited, needed) = drawn.assess(none)
+  steps = unlimited.report().ways.flat_map(way => steps_of(way.outcome, drawn.batch_size))
+  expect needed == steps.sum()
+
+  // The limit is at the end of some step, or one call to either side.
+  limit = max(steps[..1 + step_count % steps.size].sum() + slack, drawn.batch_size)
+  (outcome, calls) = drawn.assess(limit)
+  expect calls <= limit and (outcome == unlimited) == (needed <= limit)
+
+  var steps_left =
+    List.filled_by(steps.size, at => steps[..at + 1].sum()).count(total => total <= limit)
+  expect calls == steps[..steps_left].sum()
+  for at, way in outcome.report().ways {
+    full = unlimited.report().ways[at].outcome
+    own_steps = steps_of(full, drawn.batch_size).size
+    if own_steps <= steps_left {
+      expect way.outcome == full
+    } else {
+      expect way.outcome is :out_of_calls(_)
+      expect levels_of(way.outcome) == levels_of(full)[..steps_left]
+    }
+
+    steps_left -= min(own_steps, steps_left)
+  }
 }

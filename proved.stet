@@ -2,6 +2,7 @@
 // Nothing imports this, so no importer has to prove them again for its own function.
 
 import random { Rng }
+import ./budgets { Budget }
 import ./models { Failure }
 import ./rare {
   Case, DesignCase, DesignReport, Input, InvalidSetting, NoWays, Options, Outcome, SeverityIsNan,
@@ -28,20 +29,25 @@ pub fn cases_are_real<E>(
   claim if succeeds { result.1.size == min(count, options.batch_size) }
 
   outcome = rare.estimate(inputs, severity, fails_at, edit rng, options)
-  cases = match outcome {
+  cases = cases_of(outcome, count)
+  (outcome, cases)
+}
+
+fn cases_of(outcome: Outcome, count: Size) -> List<Case> {
+  match outcome {
+    :out_of_calls(none) => []
     :reached(report)
       | :stalled(report)
       | :too_rare(report)
       | :unsure(report)
-      | :out_of_calls(report) => report.typical_cases(count)
+      | :out_of_calls(some(report)) => report.typical_cases(count)
   }
-
-  (outcome, cases)
 }
 
 spec fn is_about_failures(outcome: Outcome, fails_at: F64) -> Bool {
   outcome is :reached(_)
-    or (outcome is :unsure(report) and report.last_level().threshold == fails_at)
+    or (outcome is :unsure(report) | :out_of_calls(some(report))
+      and report.last_level().threshold == fails_at)
 }
 
 // A design's case fails in just the ways that it says, going by its severities, and at least one of
@@ -88,6 +94,7 @@ pub fn cases_of_way_are_real<E>(
   severities: fn([F64]) -> List<F64> fails E,
   ways: [Way],
   index: Size,
+  edit budget: Budget,
   edit rng: Rng,
   options: Options,
   count: Size,
@@ -105,21 +112,19 @@ pub fn cases_of_way_are_real<E>(
     }
   }
 
-  claim if succeeds { result.1.size == min(count, options.batch_size) }
+  claim if succeeds and result.0 is not :out_of_calls(none) {
+    result.1.size == min(count, options.batch_size)
+  }
+
   claim if succeeds {
     every failure in result.2 {
       severities(failure.case.values) returns actual and identical(actual, failure.case.severities)
     }
   }
 
-  climb = rare.climb_way(inputs, ways, index, options, edit rng, severities)
-  report = match climb.outcome {
-    :reached(found) | :stalled(found) | :too_rare(found) | :unsure(found) | :out_of_calls(found) =>
-      found
-  }
-
+  climb = rare.climb_way(inputs, ways, index, options, edit budget, edit rng, severities)
   prove models.are_real(climb.failures, severities)
-  cases = report.typical_cases(count)
+  cases = cases_of(climb.outcome, count)
 
   (climb.outcome, cases, climb.failures)
 }

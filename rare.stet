@@ -62,9 +62,10 @@ pub type Outcome =
   // It would be `reached` or `too_rare`, but the interval is too wide to go by. The report is about
   // failures just if its last level's threshold is the failure threshold.
   | unsure(Report)
-  // The next level would have passed `max_calls`, so a higher limit would take it further. The
-  // interval may be of any width.
-  | out_of_calls(Report)
+  // Going on would have passed `max_calls`, so a higher limit would take it further. The interval
+  // may be of any width. There's a report unless earlier ways left too few calls for a first batch,
+  // so `estimate` always gives one.
+  | out_of_calls(Report?)
 
 pub table InvalidSetting | rule: Str {
   fails_at               | "can't be NaN"
@@ -97,12 +98,17 @@ pub fn estimate<E>(
 ) -> Outcome fails InvalidSetting | SeverityIsNan | E {
   claim if succeeds { is_truthful(result, fails_at, options) }
   claim if succeeds { can_be_relied_on(result) }
-  claim if succeeds { has_full_levels(report_of(result), options) }
   claim if succeeds {
-    keeps_the_worst(report_of(result).levels(), fails_at, options)
+    report_of(result) is some(report) and has_full_levels(report, options)
   }
 
-  claim if succeeds { report_of(result).is_measured_by(severity) }
+  claim if succeeds {
+    report_of(result) is some(report) and keeps_the_worst(report.levels(), fails_at, options)
+  }
+
+  claim if succeeds {
+    report_of(result) is some(report) and report.is_measured_by(severity)
+  }
 
   goal = Severity.of(fails_at) else fail InvalidSetting.fails_at
   options.check()
@@ -147,14 +153,14 @@ fn climb<E>(
 
   claim if succeeds { is_truthful(result, fails_at, options) }
   claim if succeeds { can_be_relied_on(result) }
-  claim if succeeds { has_full_levels(report_of(result), options) }
-  claim if succeeds {
-    keeps_the_worst(report_of(result).levels(), fails_at, options)
+  claim if succeeds and report_of(result) is some(report) { has_full_levels(report, options) }
+  claim if succeeds and report_of(result) is some(report) {
+    keeps_the_worst(report.levels(), fails_at, options)
   }
 
-  claim if succeeds { report_of(result).comes_from(inputs, severity_at) }
+  claim if succeeds and report_of(result) is some(report) { report.comes_from(inputs, severity_at) }
 
-  _ = budget.spend(options.batch_size)
+  if not budget.spend(options.batch_size) { return :out_of_calls(none) }
   var batch = batches.draw(inputs.size, options.batch_size, edit rng, severity_at)
   var ladder = Ladder(batch, fails_at), strides = Strides(inputs.size)
   while not ladder.has_reached_failure() {
@@ -214,7 +220,7 @@ spec fn is_truthful(outcome: Outcome, fails_at: F64, options: Options) -> Bool {
     :unsure(report) => not has_tight_interval(report)
       and (report.last_level().threshold == fails_at
         or (has_given_up(report, fails_at, options) and not has_very_safe_level(report)))
-    :out_of_calls(report) => report.last_level().threshold < fails_at
+    :out_of_calls(_) => true
   }
 }
 
@@ -241,13 +247,10 @@ spec fn has_very_safe_level(report: Report) -> Bool {
   any level in report.levels() { level.odds().high < 1e-12 }
 }
 
-spec fn report_of(outcome: Outcome) -> Report {
+spec fn report_of(outcome: Outcome) -> Report? {
   match outcome {
-    :reached(report)
-      | :stalled(report)
-      | :too_rare(report)
-      | :unsure(report)
-      | :out_of_calls(report) => report
+    :reached(report) | :stalled(report) | :too_rare(report) | :unsure(report) => report
+    :out_of_calls(report) => report
   }
 }
 

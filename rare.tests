@@ -19,11 +19,8 @@ fn run(
 
 fn Outcome.report(self) -> Report {
   match self {
-    :reached(report)
-      | :stalled(report)
-      | :too_rare(report)
-      | :unsure(report)
-      | :out_of_calls(report) => report
+    :reached(report) | :stalled(report) | :too_rare(report) | :unsure(report) => report
+    :out_of_calls(report) => report else panic("there's no level")
   }
 }
 
