@@ -1,0 +1,77 @@
+// Tries a limit on calls at sizes that are too slow for an unoptimized test.
+import random
+import rare { DesignOutcome, Input, Options, Way }
+import ./known_answers { normals }
+
+data Wrong { problem: Text, seed: Int }
+
+data Run { outcome: DesignOutcome, calls: Int }
+
+fn run(
+  inputs: [Input],
+  severities: fn([F64]) -> List<F64>,
+  thresholds: [F64],
+  seed: Int,
+  max_calls: Int?,
+) -> Run {
+  var rng = random.new(seed), calls = 0
+  ways = thresholds.map(fails_at => Way { name: "way", fails_at })
+  outcome = rare.estimate_ways(
+    inputs,
+    x => {
+      calls += 1
+      severities(x)
+    },
+    ways,
+    edit rng,
+    Options { max_calls },
+  )
+
+  Run { outcome, calls }
+}
+
+fn check_beam() {
+  beam = [
+    Input.gumbel("load", 40.0, 4.0),
+    Input.normal("strength", 100.0, 5.0),
+    Input.normal("stiffness", 5000.0, 300.0),
+  ]
+
+  for seed in 1..=20 {
+    unlimited = run(beam, x => [x[0] - x[1], x[0] / x[2]], [0.0, 0.02], seed, none)
+    limited = run(beam, x => [x[0] - x[1], x[0] / x[2]], [0.0, 0.02], seed, unlimited.calls)
+    if limited != unlimited { fail Wrong { problem: "the beam's results changed", seed } }
+  }
+}
+
+fn check_very_safe_way() {
+  unlimited = run(normals(2), x => [x[0], x[1]], [4.75, 50.0], 1, none)
+  limited = run(normals(2), x => [x[0], x[1]], [4.75, 50.0], 1, 200_000)
+  is_right = unlimited.calls == 2_856_503
+    and limited.calls <= 200_000
+    and unlimited.outcome is :reached(full)
+    and limited.outcome is :reached(short)
+    and short.ways[0] == full.ways[0]
+  if not is_right { fail Wrong { problem: "a very safe way", seed: 1 } }
+}
+
+// The rule of thumb is to allow 10,000 calls for each factor of ten, and 10,000 more.
+fn check_allowance(factors_of_ten: Int, fails_at: F64) {
+  options = Options { max_calls: 10_000 * (factors_of_ten + 1) }
+  for seed in 1..=100 {
+    var rng = random.new(seed)
+    if rare.estimate(normals(1), x => x[0], fails_at, edit rng, options) is not :reached(_) {
+      fail Wrong { problem: "too few calls were allowed for 1e-{factors_of_ten}", seed }
+    }
+  }
+}
+
+fn main() {
+  check_beam()
+  check_very_safe_way()
+  check_allowance(1, 1.2816)
+  check_allowance(3, 3.0902)
+  check_allowance(6, 4.7534)
+  check_allowance(9, 5.9978)
+  check_allowance(12, 7.0345)
+}
