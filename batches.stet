@@ -73,6 +73,11 @@ pub spec fn has_score_count(batch: [Sample], count: Int) -> Bool {
   every sample in batch { sample.scores.size == count }
 }
 
+// A climb makes all its calls through this, since a claim can't count those of a parameter.
+fn call<E>(severity_at: fn([F64]) -> Severity fails E, scores: [F64]) -> Severity fails E {
+  severity_at(scores)
+}
+
 // Returns independent samples.
 pub fn draw<E>(
   input_count: Size,
@@ -82,6 +87,7 @@ pub fn draw<E>(
 ) -> List<Sample> fails E {
   claim if succeeds { result.size == size }
   claim if succeeds { has_score_count(result, input_count) }
+  claim call.calls.size <= size and (fails or call.calls.size == size) except [severity_at]
 
   // This has to stand alone, since a claim that calls severity_at is dropped if that has effects.
   claim if succeeds { is_measured(result, severity_at) }
@@ -89,7 +95,7 @@ pub fn draw<E>(
   var batch = List<Sample>()
   for family in 0..size {
     scores = List.filled_by(input_count, _ => rng.normal())
-    batch.push(Sample { scores, severity: severity_at(scores), family })
+    batch.push(Sample { scores, severity: call(severity_at, scores), family })
   }
 
   batch
@@ -127,28 +133,48 @@ pub fn wander<E>(
   claim strides.shares.size == old strides.shares.size
   claim has_score_count(batch, strides.shares.size)
   claim if is_measured(old batch, severity_at) { is_measured(batch, severity_at) }
+  claim call.calls.size <= calls_to_wander(old batch, bar) except [severity_at]
+  claim if succeeds { call.calls.size == calls_to_wander(old batch, bar) } except [severity_at]
 
   size = batch.size
-  batch.retain(sample => bar.is_cleared_by(sample.severity))
-
-  // The first chains may get one more step than the rest, so chance has to pick which they are.
-  rng.shuffle(edit batch)
+  keep_seeds(edit batch, bar, edit rng)
   chain_count = batch.size
   strides.fit(batch)
 
   // Tuning a chain by its own history skews it a little, so a larger batch is tuned more gently.
   gain = 1.0 / F64(size).sqrt()
 
-  for _ in chain_count..size {
+  for filled in chain_count..size {
+    invariant batch.size == filled and call.calls.size == filled - chain_count
+    invariant strides.shares.size == old strides.shares.size
+    invariant has_score_count(batch, strides.shares.size) and keeps_the_seeds(old batch, batch, bar)
+    invariant if is_measured(old batch, severity_at) { is_measured(batch, severity_at) }
+
     current = next_in_turn(batch, chain_count)
     scores = propose(current.scores, strides, edit rng)
-    severity = severity_at(scores)
+    severity = call(severity_at, scores)
     is_accepted = bar.is_cleared_by(severity)
 
     // A rejected move has to repeat the sample. Trying again would thin out the cases near the bar.
     batch.push(if is_accepted { Sample { ..current, scores, severity } } else { current })
     strides.tune(is_accepted, gain)
   }
+}
+
+// This is apart from wander, so that an importer doesn't have to prove it again.
+fn keep_seeds(edit batch: List<Sample>, bar: Bar, edit rng: Rng) {
+  proved require batch.any(sample => bar.is_cleared_by(sample.severity))
+
+  claim 1 <= batch.size == old batch.size - calls_to_wander(old batch, bar)
+  claim keeps_the_seeds(old batch, batch, bar)
+  claim every sample in batch {
+    any seed in old batch { identical(sample, seed) }
+  }
+
+  batch.retain(sample => bar.is_cleared_by(sample.severity))
+
+  // The first chains may get one more step than the rest, so chance has to pick which they are.
+  rng.shuffle(edit batch)
 }
 
 // The chains take turns, so each one's latest sample is chain_count places back.

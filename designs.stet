@@ -69,12 +69,17 @@ pub fn estimate_ways<E>(
 ) -> DesignOutcome fails NoWays | InvalidSetting | WrongSeverityCount | WayIsNan | E {
   claim if succeeds { is_first_that_fits(result) }
   claim if succeeds { design_report_of(result).is_about(ways, options) }
+  claim options.allows(calls_made()) except [severities]
+  claim if succeeds and design_report_of(result).ways.any(way => way.outcome is :out_of_calls(_)) {
+    not options.allows(calls_made() + options.batch_size)
+  } except [severities]
 
   if ways.is_empty() { fail NoWays {} }
   if ways.any(way => way.fails_at.is_nan()) { fail InvalidSetting.fails_at }
   options.check()
 
-  climbs = climb_each(inputs, ways, options, edit rng, severities)
+  var budget = Budget { calls_left: options.max_calls }
+  climbs = climb_each(inputs, ways, options, edit budget, edit rng, severities)
   outcome_of_design(DesignReport(ways, climbs, options))
 }
 
@@ -84,6 +89,7 @@ fn climb_each<E>(
   inputs: [Input],
   ways: [Way],
   options: Options,
+  edit budget: Budget,
   edit rng: Rng,
   severities: fn([F64]) -> List<F64> fails E,
 ) -> List<Climb> fails WrongSeverityCount | WayIsNan | E {
@@ -94,8 +100,20 @@ fn climb_each<E>(
     every at, one in result { one.is_of_way(ways, at, options) }
   }
 
-  var climbs = List<Climb>(), budget = Budget { calls_left: options.max_calls }
+  claim (old budget).allows(calls_made()) except [severities]
+  claim if succeeds { budget.is_left_of(old budget, calls_made()) } except [severities]
+  claim if succeeds and result.any(one => one.outcome is :out_of_calls(_)) {
+    not budget.allows(options.batch_size)
+  }
+
+  var climbs = List<Climb>()
   for index in 0..ways.size {
+    invariant climbs.size == index and every at, one in climbs { one.is_of_way(ways, at, options) }
+    invariant budget.is_left_of(old budget, calls_made())
+    invariant if climbs.any(one => one.outcome is :out_of_calls(_)) {
+      not budget.allows(options.batch_size)
+    }
+
     climbs.push(climb_way(inputs, ways, index, options, edit budget, edit rng, severities))
   }
 
@@ -115,6 +133,13 @@ internal fn climb_way<E>(
   require 1 <= options.batch_size <= 1 << 56
 
   claim if succeeds { result.is_of_way(ways, index, options) }
+  claim if succeeds {
+    (result.outcome is :out_of_calls(none)) == not (old budget).allows(options.batch_size)
+  }
+
+  claim if succeeds and result.outcome is :out_of_calls(_) { not budget.allows(options.batch_size) }
+  claim (old budget).allows(calls_made()) except [severities]
+  claim if succeeds { budget.is_left_of(old budget, calls_made()) } except [severities]
 
   outcome = climb(inputs, ways[index].fails_at, options, edit budget, edit rng, scores => {
     models.measure(inputs, ways, index, scores, severities)
@@ -227,6 +252,9 @@ fn ceiling_of(outcome: Outcome) -> F64? {
       report.levels().map(level => level.odds().high).min()
   }
 }
+
+// The caller's function is run for each sample of a climb, and for each case that's run again.
+spec fn calls_made() -> Int { batches.call.calls.size + models.case_of.calls.size }
 
 // Nothing is known of a way that has no report, so it may always fail.
 spec fn is_ceiling(ceiling: F64, report: Report?) -> Bool {

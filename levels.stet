@@ -132,7 +132,7 @@ pub fn Ladder.next_bar(self, keep_count: Size) -> Bar? {
 }
 
 pub fn Ladder.add(edit self, batch: [Sample]) {
-  require not batch.is_empty()
+  proved require not batch.is_empty()
   proved require not @has_reached_failure()
   proved require batch.size == @top().severities.size
   proved require every sample in batch { sample.severity > @top().threshold }

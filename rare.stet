@@ -110,6 +110,15 @@ pub fn estimate<E>(
     report_of(result) is some(report) and report.is_measured_by(severity)
   }
 
+  claim options.allows(batches.call.calls.size) except [severity]
+  claim if succeeds and result is :out_of_calls(_) {
+    not options.allows(batches.call.calls.size + options.batch_size)
+  } except [severity]
+
+  claim if succeeds and result is :out_of_calls(some(report)) {
+    could_climb_on(report, fails_at, options)
+  }
+
   goal = Severity.of(fails_at) else fail InvalidSetting.fails_at
   options.check()
 
@@ -121,6 +130,7 @@ pub fn estimate<E>(
 
 fn Options.check(self) fails InvalidSetting {
   claim if succeeds { 2 <= @batch_size <= 1 << 56 }
+  claim if succeeds and @max_calls is some(limit) { limit >= @batch_size }
 
   if @batch_size < 2 or Size.of(@batch_size) is none { fail :batch_size }
   if not (0.0 < @keep_fraction < 1.0) { fail :keep_fraction }
@@ -160,6 +170,18 @@ fn climb<E>(
 
   claim if succeeds and report_of(result) is some(report) { report.comes_from(inputs, severity_at) }
 
+  claim if succeeds {
+    (result is :out_of_calls(none)) == not (old budget).allows(options.batch_size)
+  }
+
+  claim if succeeds and result is :out_of_calls(some(report)) {
+    could_climb_on(report, fails_at, options)
+  }
+
+  claim if succeeds and result is :out_of_calls(_) { not budget.allows(options.batch_size) }
+  claim (old budget).allows(batches.call.calls.size) except [severity_at]
+  claim if succeeds { budget.is_left_of(old budget, batches.call.calls.size) } except [severity_at]
+
   if not budget.spend(options.batch_size) { return :out_of_calls(none) }
   var batch = batches.draw(inputs.size, options.batch_size, edit rng, severity_at)
   var ladder = Ladder(batch, fails_at), strides = Strides(inputs.size)
@@ -170,6 +192,7 @@ fn climb<E>(
     invariant batch.size == options.batch_size and ladder.levels[0].counted == batch.size
     invariant ladder.is_topped_by(batch)
     invariant keeps_the_worst(ladder.levels, fails_at, options)
+    invariant budget.is_left_of(old budget, batches.call.calls.size)
 
     bar = ladder.next_bar(options.keep_count()) else return :stalled(Report(inputs, ladder, batch))
     if ladder.top().probability < options.give_up_below {
@@ -220,8 +243,23 @@ spec fn is_truthful(outcome: Outcome, fails_at: F64, options: Options) -> Bool {
     :unsure(report) => not has_tight_interval(report)
       and (report.last_level().threshold == fails_at
         or (has_given_up(report, fails_at, options) and not has_very_safe_level(report)))
-    :out_of_calls(_) => true
+    :out_of_calls(none) => true
+    // A way that reaches failure can still lack the calls to run its last batch again.
+    :out_of_calls(some(report)) => could_climb_on(report, fails_at, options)
+      or (report.last_level().threshold == fails_at and has_tight_interval(report))
   }
+}
+
+// The climb hasn't reached failure or stalled, and isn't due to give up.
+spec fn could_climb_on(report: Report, fails_at: F64, options: Options) -> Bool {
+  report.last_level().threshold < fails_at
+    and not (report.last_level().probability < options.give_up_below)
+    and report.last_level().severities.any(severity => severity != report.last_level().threshold)
+}
+
+// A limit that's below 0 is refused with no call.
+spec fn Options.allows(self, calls: Int) -> Bool {
+  if @max_calls is some(limit) { calls <= max(limit, 0) }
 }
 
 spec fn has_given_up(report: Report, fails_at: F64, options: Options) -> Bool {

@@ -191,6 +191,11 @@ internal fn Report.failures<E>(
     models.are_real(result, severities)
   }
 
+  claim models.case_of.calls.size <= @last_level().severities.size except [severities]
+  claim if succeeds { models.case_of.calls.size == @last_level().severities.size } except [
+    severities,
+  ]
+
   var failures = List<Failure>()
   for sample in @last_batch {
     case = models.case_of(@inputs, ways, index, sample, severities)
