@@ -28,6 +28,26 @@ fn main() {
 }
 END
 
+# The claims about the limit have to hold for a function that makes an estimate of its own.
+cat > example_limit <<'END'
+import random
+import odds/rare { Input, Options }
+
+fn main() {
+  inputs = [Input.normal("x", 0.0, 1.0)]
+  options = Options { batch_size: 100, max_calls: 300 }
+  var rng = random.new(1), calls = 0
+  outcome = rare.estimate(inputs, x => {
+    calls += 1
+    var inner_rng = random.new(2)
+    inner = rare.estimate(inputs, y => x[0] + y[0], 9.0, edit inner_rng, options)
+    if inner is :out_of_calls(some(report)) { report.last_level().threshold } else { 9.0 }
+  }, 50.0, edit rng, options)
+
+  Console.print("{outcome is :out_of_calls(_)} after {calls} calls")
+}
+END
+
 stet new importer tool empty
 cd importer
 stet add "$package" odds/rare

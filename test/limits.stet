@@ -66,7 +66,31 @@ fn check_allowance(factors_of_ten: Int, fails_at: F64) {
   }
 }
 
+fn check_largest() {
+  var rng = random.new(1), calls = 0
+  outcome = rare.estimate(
+    normals(1),
+    x => {
+      calls += 1
+      x[0]
+    },
+    50.0,
+    edit rng,
+    Options { batch_size: 1_000_000, max_calls: 5_000_000 },
+  )
+
+  if outcome is not :out_of_calls(_) or not (4_100_000 < calls <= 5_000_000) {
+    fail Wrong { problem: "a million samples", seed: 1 }
+  }
+
+  highest = run(normals(1), x => [x[0]], [4.75], 1, Int.max_value())
+  if highest != run(normals(1), x => [x[0]], [4.75], 1, none) {
+    fail Wrong { problem: "the highest limit", seed: 1 }
+  }
+}
+
 fn main() {
+  check_largest()
   check_beam()
   check_very_safe_way()
   check_allowance(1, 1.2816)
