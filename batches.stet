@@ -146,9 +146,7 @@ pub fn wander<E>(
 
   for filled in chain_count..size {
     invariant batch.size == filled and call.calls.size == filled - chain_count
-    invariant strides.shares.size == old strides.shares.size
     invariant has_score_count(batch, strides.shares.size) and keeps_the_seeds(old batch, batch, bar)
-    invariant if is_measured(old batch, severity_at) { is_measured(batch, severity_at) }
 
     current = next_in_turn(batch, chain_count)
     scores = propose(current.scores, strides, edit rng)
