@@ -31,3 +31,41 @@ Each is a gap that README.md or NOTES.md names, and that could hurt a user.
 - **Known answers,** over 40 or 100 seeds each: resonances, bands down to 1e-9 wide and out to five deviations, ten bands at once, a hundred inputs, products, ratios, dice, counts of failed parts, and nested, identical and near-certain ways. Bands between inputs were right or unsure.
 - **Edges:** far tails of the distributions, hopeless climbs, repeated discrete values, no inputs and a batch of 2.
 - **Importers:** README.md's examples, and functions that log, fail, read the clock, loop, recurse or nest an estimate. Each passed `stet prove` within a minute, and ran.
+
+## 2027-01-09, of d78a615
+This is a second review of the same code, and looks where the first didn't. The settings, inputs and seeds are as above.
+
+### Bugs
+**1. If one failure sets off another, the overall odds are a fraction of the truth, and far below one way's own estimate.** A bolt snaps if its strength is 52.5 or less, and the beam is then a tenth as stiff, so it sags too. Each margin is a way of its own, as README.md advises.
+```stet
+fn model(x: [F64]) -> List<F64> {
+  stiffness = if x[0] <= 52.5 { 500.0 } else { 5000.0 }
+  [-x[0], x[1] / stiffness]
+}
+
+inputs = [Input.normal("bolt", 100.0, 10.0), Input.normal("load", 40.0, 4.0)]
+ways = [Way { name: "snaps", fails_at: -52.5 }, Way { name: "sags", fails_at: 0.0128 }]
+rare.estimate_ways(inputs, model, ways, edit rng)
+```
+- The right answer is 1.018e-6. The bolt snaps with a chance of 1.017e-6, and a sound beam sags with a chance of 1e-9. Adding a way can't make a design safer, and README.md only allows that the overall odds may, "by chance", come "a little below one way's own estimate".
+- The outcome is `:reached`, at 5.74e-7, with an interval of 4.33e-7 to 7.61e-7. The same report gives "snaps" alone 1.15e-6, with an interval of 8.65e-7 to 1.52e-6. So it says that any failure is surely rarer than one kind of failure. With "sags" left out, the overall odds are 1.15e-6.
+- Of a hundred runs, 94 are reached, at about half the truth, and none of their intervals holds it. With batches of 100,000, seed 1 says 4.94e-7, with a top of 5.34e-7.
+- It grows with the number of ways that are set off. Take a, failing at 4.75, and three more ways, each a standard normal input of its own plus 20 if a is 4.75 or more, failing at 6. The truth is 1.02e-6, and seed 1 is reached at 2.68e-7. With nine such ways, it's reached at 9.83e-8, ten times too low.
+- It needs no jump. With a stiffness of 5000 / (1 + exp((55 - bolt) / 2)), 35 of a hundred runs are reached. In 28 of them, the whole overall interval is below that of "snaps".
+- README.md warns that a way which looks mild until it's close can be missed, and that explains why "sags" alone gets 1.07e-9. But these failures weren't missed. "Snaps" points straight at them, and its climb found them and got their chance right. The overall odds are even right if "sags" is left open, by giving up below 2e-8.
+
+**2. A design's one typical case is usually of its least likely way, if that way is listed in the middle (minor).** Take three ways: a, b and c, failing at 4.75, 5.05 and 4.75. Their shares are 0.45, 0.10 and 0.45.
+- The right answer is that `typical_cases(1)`, which README.md's example prints, fails in the second way about one time in ten. Rule 14 says that the cases are a fair pick, and the method's comment says that each way appears about as often as its share says.
+- It fails in the second way alone in 81 of a hundred runs, including seed 1. If that way is listed first, it's picked in none.
+- Two cases can both be of the rarest ways. With five ways, each an input of its own, failing at 3, 3.2, 2.78, 3.2 and 3, the shares are 0.2, 0.1, 0.4, 0.1 and 0.2. In all of a hundred runs, `typical_cases(2)` shows just the two with 0.1.
+
+### For the owner to decide
+1. **A way's own figure can be ruled out by the report that it's in, with no warning.** This is the gap in rule 6. In bug 1, "sags" is `:reached` at 1.07e-9, yet it has a share of 1 in failures that are hundreds of times as likely. Giving up below 2e-8, it has a ceiling of 1.4e-8, though it fails in the bolt's cases, whose chance is 1.15e-6. Should a way be called unsure when another way's failures contradict it?
+2. **A tiny share is usually a half or less of the truth, if the way implies others.** With two ways that are both a, failing at 2 and 5.5, the second's share is 8.3e-7, and the median of a hundred runs is half of that. With ways at 1, 1.5, 2 and 5.5, the last gets a quarter. No accuracy is promised for so small a share, but a user with graded damage states might multiply it by the overall odds. The way's own `odds()` are the ones to use.
+
+### What else was tried, with no bug found
+- **Settings:** `keep_fraction` from 0.001 to 0.97, and batches of 150 to 600, on a sum and on a band with a tail. Counting only the reached runs, at least nine intervals in ten held the truth.
+- **Known answers,** over 20 to 60 seeds each: tails down to 1e-88, fifteen bands at once, a band at seven deviations, a band that gates a tail, any of 200, all of 20, sums of uniforms near their top, rounded severities, 30 coins, a million discrete values, a Weibull's lower tail and custom quantiles.
+- **`odds_of`** at up to ten severities, over 200 seeds each, for climbs that reached failure, stalled, ran out of calls or had ties. It was centered on the truth, and its intervals were honest.
+- **Markers** among many ignored inputs. One came first only for a very narrow band between inputs, which README.md names as a limit: 9 of 60 reached runs for |a - b| <= 1e-6.
+- **An importer** with `must only panic explicitly`, a generic wrapper and a custom input, which runs estimates in several tasks at once. It passed `stet prove` and `stet release`, and equal seeds gave equal odds.
