@@ -489,3 +489,23 @@ test "the ways use up one limit in order, and it changes nothing if they don't n
     steps_left -= min(own_steps, steps_left)
   }
 }
+
+// The bolt snaps with a chance of 1.017e-6, and leaves the beam this stiff. A sound beam has a
+// stiffness of 5,000, and sags with a chance of 1e-9.
+fn bolted_beam(x: [F64], stiffness_if_snapped: F64) -> List<F64> {
+  strength = 100.0 + 10.0 * x[0]
+  load = 40.0 + 4.0 * x[1]
+  [-strength, load / if strength <= 52.5 { stiffness_if_snapped } else { 5000.0 }]
+}
+
+const snaps_and_sags: List<F64> = [-52.5, 0.0128]
+
+test "a failure that sets off another still counts in full" {
+  outcome = assess(x => bolted_beam(x, 500.0), snaps_and_sags)
+  expect outcome.odds().probability.is_near(1.146e-6, 0.002e-6)
+}
+
+test "ways that don't set each other off just add up" {
+  outcome = assess(x => bolted_beam(x, 5000.0), snaps_and_sags)
+  expect outcome is :reached(_) and outcome.odds().probability.is_near(1.147e-6, 0.0005e-6)
+}
