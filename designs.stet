@@ -47,6 +47,13 @@ pub type DesignReport {
       and overall.probability <= total_estimate_of(@ways.map(way => way.outcome))
   }
 
+  // Failing in any way is never said to be surely rarer than failing in one of them.
+  claim every way in @ways {
+    if way.outcome is :reached(own) and @odds is some(overall) {
+      not (overall.high < own.odds().low)
+    }
+  }
+
 // One way's outcome, and its last batch if it's settled.
 internal data Climb { outcome: Outcome, failures: List<Failure> }
 
