@@ -1,8 +1,7 @@
 # Notes
 
 ## Open questions about the spec
-- **What does a way report if the calls run out before its first batch?** Here it's out of calls with no report, since it has no level, and its ceiling is 1. The alternative is to hold back a batch for each later way, but then the ways wouldn't use up the limit in my order.
-- **Is a way settled if it reaches failure, but there aren't the calls to run its last batch again?** Here it isn't, since its overlaps can't be counted without those calls. It's out of calls and open, and keeps its report, which is about failures. The alternative is to stop it a level sooner, which would find less.
+None.
 
 ## Rules that must always hold
 1. Every sample in a level meets that level's threshold.
@@ -20,7 +19,7 @@ With several ways to fail, those rules hold of each way's outcome and report, an
 
 11. No way is dropped unnoticed. Each is settled and counted in the overall probability, or else it's open and its ceiling is added to the top of the overall interval.
 12. No failure counts twice. The overall probability never exceeds 1, or the sum of the settled ways' estimates.
-13. The overall interval is honest, as in rule 6.
+13. The overall interval is honest, as in rule 6. A failure that a settled way's climb found counts in full, even if another way's climb missed it. The top of the overall interval is never below the bottom of a settled way's.
 14. Each typical case really fails in just the ways that it says, and they're a fair pick of the settled ways' failures.
 15. A way's units change no probability, interval or share.
 16. The design is `:reached` just when some way is settled, the ceilings add up to at most a tenth of the overall probability, and the overall interval meets rule 9. Otherwise it's `:too_rare` if every way is, `:stalled` if some way is, and else `:unsure`.

@@ -2,6 +2,9 @@
 //
 // A case that fails in n settled ways can be found by n climbs, so each of them gets 1/n of the
 // credit for it. Each way's estimate is scaled by its mean credit, and those are added up.
+//
+// But a climb misses the failures that its severity doesn't point toward, and credit that went to
+// it would be lost. So where one climb found far less of an overlap than the other, it gives way.
 
 part proofs/credit
 
@@ -10,6 +13,13 @@ import ./odds { Odds }
 
 // A way whose climb reached failure, with its index, its own estimate and its last batch.
 pub data Settled { index: Size, odds: Odds, failures: List<Failure> }
+
+// A settled way's climb, as one that may have a part in the credit for a case.
+data Finder { index: Size, gaps: List<Gap> }
+
+// A climb has missed some of its overlap with the way at this index. Its stake in those cases is
+// below the 1 that it has in others.
+data Gap { index: Size, stake: F64 }
 
 // The weight is in proportion to the part of the overall probability that the case stands for.
 pub data WeightedCase { case: DesignCase, weight: F64 }
@@ -47,6 +57,45 @@ pub spec fn total_estimate(settled: [Settled]) -> F64 {
   total_estimate(settled[..settled.size - 1]) + last.odds.probability
 }
 
+// The odds that this way fails and the one at the index does too, or none if no such case was
+// found.
+fn Settled.overlap_with(self, index: Size) -> Odds? {
+  proved require every failure in @failures { index < failure.case.failed.size }
+
+  families = @failures.filter_map(failure => {
+    if failure.case.failed[index] { failure.family } else { none }
+  })
+
+  if families.size == @failures.size { return @odds }
+  kinship = try odds.running_kinship(families).last()
+  probability = @odds.probability * (F64(families.size) / F64(@failures.size))
+  odds.with_uncertainty(probability, kinship, @failures.size)
+}
+
+// Returns an item for each of these ways.
+fn finders_of(settled: [Settled]) -> List<Finder> {
+  proved require can_be_merged(settled)
+
+  settled.map(way => Finder {
+    index: way.index,
+    gaps: settled.filter_map(other => gap_in(way, other)),
+  })
+}
+
+// Compares what two climbs found of their overlap. Returns none unless the first found far less.
+fn gap_in(way: Settled, other: Settled) -> Gap? {
+  theirs = try other.overlap_with(way.index)
+  fraction =
+    F64(way.failures.count(failure => failure.case.failed[other.index])) / F64(way.failures.size)
+
+  // The overlap's own interval won't do here, since a few stray cases give it a top of 1.
+  if not (fraction * way.odds.high < theirs.low) { return none }
+
+  // Squaring leaves it next to no credit, but keeps some for the cases that it did find.
+  found = fraction * way.odds.probability / theirs.probability
+  Gap { index: other.index, stake: found * found }
+}
+
 // Returns the odds that at least one of these ways fails, or none if there aren't any. The total
 // ceiling of the other ways is added to the top of the interval.
 pub fn odds_of_any(settled: [Settled], total_ceiling: F64) -> Odds? {
@@ -57,13 +106,13 @@ pub fn odds_of_any(settled: [Settled], total_ceiling: F64) -> Odds? {
     0.0 <= overall.probability <= 1.0 and overall.probability <= total_estimate(settled)
   }
 
-  indexes = settled.map(way => way.index)
-  var total = credited_odds(try settled.first(), indexes)
+  finders = finders_of(settled)
+  var total = credited_odds(try settled.first(), finders[0], finders)
   for at in 1..settled.size {
     // No way is credited with more than its own estimate.
     invariant 0.0 <= total.probability <= total_estimate(settled[..at])
 
-    credited = credited_odds(settled[at], indexes)
+    credited = credited_odds(settled[at], finders[at], finders)
     proof sums_keep_order(
       total.probability,
       total_estimate(settled[..at]),
@@ -73,23 +122,27 @@ pub fn odds_of_any(settled: [Settled], total_ceiling: F64) -> Odds? {
     total = odds.sum(total, credited)
   }
 
+  // Chance can leave the top below the bottom of one way's interval.
+  var high = total.high
+  for way in settled { high = max(high, way.odds.low) }
+
   // Chance can take the sum past 1. The bottom is scaled down with it, to keep the interval's
   // width.
   Odds {
     ..total,
     probability: min(total.probability, 1.0),
     low: total.low / max(total.probability, 1.0),
-    high: min(total.high + total_ceiling, 1.0),
+    high: min(high + total_ceiling, 1.0),
   }
 }
 
-fn credited_odds(way: Settled, settled_indexes: [Size]) -> Odds {
+fn credited_odds(way: Settled, own: Finder, finders: [Finder]) -> Odds {
   proved require 0.0 <= way.odds.probability <= 1.0 and not way.failures.is_empty()
-  proved require every failure in way.failures { can_credit(failure.case, settled_indexes) }
+  proved require every failure in way.failures { can_credit(failure.case, own, finders) }
 
   claim 0.0 <= result.probability <= way.odds.probability
 
-  credits = way.failures.map(failure => (failure.family, credit_for(failure.case, settled_indexes)))
+  credits = way.failures.map(failure => (failure.family, credit_for(failure.case, own, finders)))
   var total = 0.0, count = 0.0
   for at, (_, credit) in credits {
     // Adding 1 to a float as large as 1e20 changes nothing, so the count stays finite.
@@ -116,11 +169,11 @@ pub fn pool(take settled: List<Settled>) -> List<WeightedCase> {
   claim result.is_empty() == (old settled).is_empty()
   claim every weighted in result { is_among(weighted.case, old settled) }
 
-  indexes = settled.map(way => way.index)
+  finders = finders_of(settled)
   var pooled = List<WeightedCase>()
-  for way in take settled {
+  for at, way in take settled {
     for failure in take way.failures {
-      weight = way.odds.probability * credit_for(failure.case, indexes)
+      weight = way.odds.probability * credit_for(failure.case, finders[at], finders)
       pooled.push(WeightedCase { case: failure.case, weight })
     }
   }
@@ -178,15 +231,34 @@ pub fn shares(pooled: [WeightedCase], way_count: Size) -> List<Shares> {
   })
 }
 
-spec fn can_credit(case: DesignCase, settled_indexes: [Size]) -> Bool {
-  (every index in settled_indexes { index < case.failed.size })
-    and any index in settled_indexes { case.failed[index] }
+spec fn Finder.can_judge(self, case: DesignCase) -> Bool {
+  @index < case.failed.size and every gap in @gaps { gap.index < case.failed.size }
 }
 
-fn credit_for(case: DesignCase, settled_indexes: [Size]) -> F64 {
-  proved require can_credit(case, settled_indexes)
+spec fn can_credit(case: DesignCase, own: Finder, finders: [Finder]) -> Bool {
+  own.can_judge(case) and every finder in finders { finder.can_judge(case) }
+}
+
+// The part of the credit for a case that goes to the climb which found it.
+fn credit_for(case: DesignCase, own: Finder, finders: [Finder]) -> F64 {
+  proved require can_credit(case, own, finders)
 
   claim 0.0 <= result <= 1.0
 
-  1.0 / F64(settled_indexes.count(index => case.failed[index]))
+  stake = own.stake_in(case)
+  var total = 0.0
+  for finder in finders { total += finder.stake_in(case) }
+  if stake < total { stake / total } else { 1.0 }
+}
+
+fn Finder.stake_in(self, case: DesignCase) -> F64 {
+  proved require @can_judge(case)
+
+  if not case.failed[@index] { return 0.0 }
+  var stake = 1.0
+  for gap in @gaps {
+    if case.failed[gap.index] and gap.stake < stake { stake = gap.stake }
+  }
+
+  stake
 }
