@@ -509,3 +509,13 @@ test "ways that don't set each other off just add up" {
   outcome = assess(x => bolted_beam(x, 5000.0), snaps_and_sags)
   expect outcome is :reached(_) and outcome.odds().probability.is_near(1.147e-6, 0.0005e-6)
 }
+
+test "a way that fails in far more of another's cases than it allows isn't settled or too rare" {
+  options = each(Options {}, Options { give_up_below: 2e-8 })
+  outcome = assess(x => bolted_beam(x, 500.0), snaps_and_sags, options)
+  [snaps, sags] = outcome.report().ways else panic("there are two ways")
+  expect snaps.outcome is :reached(own) and own.odds().probability.is_near(1.146e-6, 0.0005e-6)
+  expect sags.outcome is :unsure(_) and sags.ceiling == 1.0 and sags.shares is none
+  expect outcome is :unsure(_) and outcome.odds().high == 1.0
+  expect outcome.odds().probability.is_near(1.146e-6, 0.0005e-6)
+}

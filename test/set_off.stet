@@ -1,5 +1,5 @@
 // Repeats estimates of designs in which one failure sets off others, with no warning.
-import rare { Options }
+import rare { Input, Options }
 import ./known_answers { chance_above, normals }
 import ./seeds { Verdict, check_count, observe_runs }
 
@@ -25,7 +25,20 @@ fn check_any_set_off(way_count: Size, cause: Size) {
   }
 }
 
+// The beam softens as the bolt nears its limit, so its climb finds that in only some runs.
+fn check_softening_beam() {
+  verdicts = observe_runs(
+    [Input.normal("strength", 100.0, 10.0), Input.normal("load", 40.0, 4.0)],
+    x => [-x[0], x[1] / (5000.0 / (1.0 + ((55.0 - x[0]) / 2.0).exp()))],
+    [-52.5, 0.0128],
+    run => Verdict(run, 5.69e-6),
+  )
+
+  check_count("a softening beam, misleading", verdicts.count(run => run.misleads()), 0, 5)
+}
+
 fn main() {
+  check_softening_beam()
   check_any_set_off(6, cause: 0)
   check_any_set_off(6, cause: 5)
   check_any_set_off(2, cause: 1)
