@@ -519,3 +519,41 @@ test "a way that fails in far more of another's cases than it allows isn't settl
   expect outcome is :unsure(_) and outcome.odds().high == 1.0
   expect outcome.odds().probability.is_near(1.146e-6, 0.0005e-6)
 }
+
+// How the climb of a way ends, if it never sees what sets that way off.
+type Ending = reached | too_rare | stalled | out_of_calls
+
+// A cause fails once in a million, and most or all of its failures set off another way. By itself
+// that way fails at most once in a trillion.
+data SetOff { ending: Ending, is_cause_first: Bool, is_always: Bool, seed: u32 }
+
+fn SetOff.cause(self) -> Size {
+  if @is_cause_first or @ending is :out_of_calls { 0 } else { 1 }
+}
+
+fn SetOff.assess(self) -> DesignOutcome {
+  trigger = if @is_always { 4.75 } else { 4.85 }
+  cap = if @ending is :stalled { 7.0 } else { F64.infinity() }
+  fails_at = if @ending is :reached { 7.0 } else { 50.0 }
+  options = Options {
+    batch_size: 2000,
+    give_up_below: if @ending is :too_rare { 1e-13 } else { 1e-300 },
+    max_calls: if @ending is :out_of_calls { 42_000 } else { none },
+  }
+
+  thresholds = if @cause() == 0 { [4.75, fails_at] } else { [fails_at, 4.75] }
+  assess_counted(x => {
+    effect = if x[0] >= trigger { 99.0 } else { min(x[1], cap) }
+    if @cause() == 0 { [x[0], effect] } else { [effect, x[0]] }
+  }, thresholds, options, @seed).0
+}
+
+test "however its climb ends, a way isn't said to be far rarer than what sets it off" (
+  drawn: SetOff,
+) {
+  ways = drawn.assess().report().ways
+  if ways[drawn.cause()].outcome is not :reached(_) { return }
+  effect = ways[1 - drawn.cause()]
+  allowed = if effect.outcome is :reached(own) { some(own.odds().high) } else { effect.ceiling }
+  expect allowed is some(top) and top > 1e-8
+}
