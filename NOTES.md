@@ -13,7 +13,7 @@ None.
 7. The tail curve never calls a worse outcome more likely, and it agrees with the estimate.
 8. An input that failure holds to one narrow range doesn't spoil my estimate, wherever it is in the list and wherever the range lies.
 9. When I'm told `:reached`, the top of my interval is at most 1,000 times its bottom, which is above 0. The same goes for `:too_rare`, unless the top of some level's interval is below 1e-12.
-10. I'm told `:unsure` only in place of a `:reached` or a `:too_rare` that would break rule 9. It changes neither when the climb ends nor any figure, and these rules hold of its report too.
+10. I'm told `:unsure` only in place of a `:reached` or a `:too_rare` that would break rule 9 or rule 17. It changes neither when the climb ends nor any figure, and these rules hold of its report too.
 
 With several ways to fail, those rules hold of each way's outcome and report, and so do these:
 
@@ -23,12 +23,13 @@ With several ways to fail, those rules hold of each way's outcome and report, an
 14. Each typical case really fails in just the ways that it says, and they're a fair pick of the settled ways' failures.
 15. A way's units change no probability, interval or share.
 16. The design is `:reached` just when some way is settled, the ceilings add up to at most a tenth of the overall probability, and the overall interval meets rule 9. Otherwise it's `:too_rare` if every way is, `:stalled` if some way is, and else `:unsure`.
+17. A way is contradicted when another way's failures show, beyond chance, that it fails more often than its interval or its ceiling allows. It's then never settled or too rare, and its ceiling is 1, so its design is never reached. Chance alone contradicts a way in at most one run in a hundred.
 
 With a limit on calls, for one way or several:
 
-17. My function is never called more often than the limit, which is for the whole estimate.
-18. A limit that an estimate doesn't need changes none of its results, for any seed.
-19. Otherwise a climb goes on for as long as the whole of its next level fits in the calls that are left. Then I'm told `:out_of_calls`, however wide or narrow the interval is, and these rules hold of its report too.
+18. My function is never called more often than the limit, which is for the whole estimate.
+19. A limit that an estimate doesn't need changes none of its results, for any seed.
+20. Otherwise a climb goes on for as long as the whole of its next level fits in the calls that are left. Then I'm told `:out_of_calls`, however wide or narrow the interval is, and these rules hold of its report too.
 
 ## Other rules
 - A severity that equals the failure threshold fails.
@@ -50,3 +51,6 @@ With a limit on calls, for one way or several:
 - A way's last batch is run again before the next way starts. Once a way is out of calls, less than a batch is left, so no later way starts.
 - A NaN for any way fails the estimate, whichever way is being climbed. If there are several, I'm told of the first.
 - The sum of the ceilings may be above 1.
+- Any way whose last batch was run again can contradict another, even if it's contradicted itself. An unsure climb's last batch isn't run again, so it can't.
+- A way's own failures outside the other way count toward contradicting it, so it can be contradicted by a way that's no likelier than itself.
+- The one run in a hundred is for the whole design, so with more ways it takes more evidence to contradict one.

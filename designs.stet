@@ -22,8 +22,11 @@ pub data WayReport {
   // It's none for an open way.
   shares: Shares?,
   // For an open way, the lowest top of any of its levels' intervals. It fails no more often than
-  // that. It's 1 if the way has no level, and none for a settled way.
+  // that. It's 1 if the way has no level or is contradicted, and none for a settled way.
   ceiling: F64?,
+  // The index of the first way whose failures show that this one fails more often than its own
+  // climb allows. This way is then open, and the figures in its report are too low.
+  contradicted_by: Size?,
 }
 
 pub type DesignReport {
@@ -38,7 +41,7 @@ pub type DesignReport {
   batch_size: Size,
 }
   claim every way in @ways { is_settled_or_open(way) }
-  claim identical(@total_ceiling, total_ceiling_of(@ways.map(way => way.outcome)))
+  claim identical(@total_ceiling, total_ceiling_of(@ways.map(way => way.ceiling)))
   claim (@odds is not none) == @ways.any(way => way.outcome is :reached(_))
   claim @pooled.is_empty() == (@odds is none)
   // No failure is counted twice.
@@ -76,6 +79,10 @@ pub fn estimate_ways<E>(
 ) -> DesignOutcome fails NoWays | InvalidSetting | WrongSeverityCount | WayIsNan | E {
   claim if succeeds { is_first_that_fits(result) }
   claim if succeeds { design_report_of(result).is_about(ways, options) }
+  claim if succeeds and result is :reached(report) {
+    every way in report.ways { way.contradicted_by is none }
+  }
+
   claim options.allows(calls_made()) except [severities]
   claim if succeeds and design_report_of(result).ways.any(way => way.outcome is :out_of_calls(_)) {
     not options.allows(calls_made() + options.batch_size)
@@ -185,6 +192,7 @@ fn DesignReport.new(ways: [Way], take climbs: List<Climb>, options: Options) -> 
 
   claim result.is_about(ways, options) and result.is_made_from(old climbs)
 
+  contradicted_by = contradictions_among(climbs, ways, options)
   var outcomes = List<Outcome>(), settled = List<Settled>()
   for index, one in take climbs {
     invariant outcomes.size == index and lists_the_reached(settled, outcomes, ways)
@@ -195,21 +203,31 @@ fn DesignReport.new(ways: [Way], take climbs: List<Climb>, options: Options) -> 
 
     spec earlier = outcomes
     spec earlier_settled = settled
-    if one.outcome is :reached(report) {
+    outcome = if contradicted_by[index] is none {
+      one.outcome
+    } else {
+      outcome_if_contradicted(one.outcome)
+    }
+
+    if outcome is :reached(report) {
       settled.push(Settled { index, odds: report.odds(), failures: one.failures })
     }
 
-    outcomes.push(one.outcome)
+    outcomes.push(outcome)
     proof one_more_way(earlier, outcomes, earlier_settled, settled, ways)
   }
 
   spec all_settled = settled
   spec all_outcomes = outcomes
-  var total_ceiling = 0.0
-  for at, outcome in outcomes {
-    invariant identical(total_ceiling, total_ceiling_of(outcomes[..at]))
+  ceilings = List.filled_by(outcomes.size, at => {
+    if contradicted_by[at] is none { ceiling_of(outcomes[at]) } else { 1.0 }
+  })
 
-    if ceiling_of(outcome) is some(ceiling) { total_ceiling += ceiling }
+  var total_ceiling = 0.0
+  for at, each in ceilings {
+    invariant identical(total_ceiling, total_ceiling_of(ceilings[..at]))
+
+    if each is some(ceiling) { total_ceiling += ceiling }
   }
 
   overall = overlaps.odds_of_any(settled, total_ceiling)
@@ -220,7 +238,8 @@ fn DesignReport.new(ways: [Way], take climbs: List<Climb>, options: Options) -> 
     reports.push(WayReport {
       name: ways[index].name,
       shares: if outcome is :reached(_) { shares[index] } else { none },
-      ceiling: ceiling_of(outcome),
+      ceiling: ceilings[index],
+      contradicted_by: contradicted_by[index],
       outcome,
     })
   }
@@ -275,7 +294,9 @@ spec fn is_lowest_top(ceiling: F64, report: Report) -> Bool {
 }
 
 spec fn is_settled_or_open(way: WayReport) -> Bool {
-  if way.outcome is :reached(_) {
+  if way.contradicted_by is not none {
+    way.outcome is not (:reached(_) | :too_rare(_)) and way.shares is none and way.ceiling == 1.0
+  } else if way.outcome is :reached(_) {
     way.shares is not none and way.ceiling is none
   } else {
     way.shares is none
@@ -284,10 +305,10 @@ spec fn is_settled_or_open(way: WayReport) -> Bool {
   }
 }
 
-spec fn total_ceiling_of(outcomes: [Outcome]) -> F64 {
-  last = outcomes.last() else return 0.0
-  before = total_ceiling_of(outcomes[..outcomes.size - 1])
-  if ceiling_of(last) is some(ceiling) { before + ceiling } else { before }
+spec fn total_ceiling_of(ceilings: [F64?]) -> F64 {
+  if ceilings.is_empty() { return 0.0 }
+  before = total_ceiling_of(ceilings[..ceilings.size - 1])
+  if ceilings[ceilings.size - 1] is some(ceiling) { before + ceiling } else { before }
 }
 
 spec fn total_estimate_of(outcomes: [Outcome]) -> F64 {

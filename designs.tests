@@ -294,8 +294,9 @@ test "the overall figures and outcome are the ones that the ways call for" (
       }
       :stalled(alone) | :too_rare(alone) | :unsure(alone) | :out_of_calls(some(alone)) => {
         lowest = alone.levels().map(level => level.odds().high).sorted()[0]
-        expect way.shares is none and way.ceiling == lowest
-        ceilings += lowest
+        ceiling = if way.contradicted_by is none { lowest } else { 1.0 }
+        expect way.shares is none and way.ceiling == ceiling
+        ceilings += ceiling
       }
       :out_of_calls(none) => {
         expect way.shares is none and way.ceiling == 1.0
@@ -508,6 +509,7 @@ test "a failure that sets off another still counts in full" {
 test "ways that don't set each other off just add up" {
   outcome = assess(x => bolted_beam(x, 5000.0), snaps_and_sags)
   expect outcome is :reached(_) and outcome.odds().probability.is_near(1.147e-6, 0.0005e-6)
+  expect outcome.report().ways.all(way => way.contradicted_by is none)
 }
 
 test "a way that fails in far more of another's cases than it allows isn't settled or too rare" {
@@ -516,8 +518,37 @@ test "a way that fails in far more of another's cases than it allows isn't settl
   [snaps, sags] = outcome.report().ways else panic("there are two ways")
   expect snaps.outcome is :reached(own) and own.odds().probability.is_near(1.146e-6, 0.0005e-6)
   expect sags.outcome is :unsure(_) and sags.ceiling == 1.0 and sags.shares is none
+  expect sags.contradicted_by == 0 and snaps.contradicted_by is none
   expect outcome is :unsure(_) and outcome.odds().high == 1.0
   expect outcome.odds().probability.is_near(1.146e-6, 0.0005e-6)
+}
+
+test "a contradicted way keeps its report, and finding that out takes no calls" {
+  (outcome, calls) = assess_counted(x => bolted_beam(x, 500.0), snaps_and_sags, Options {})
+  expect calls == 174_783
+  expect outcome.report().ways[1].outcome is :unsure(own)
+    and own.odds().probability.is_near(1.071e-9, 0.0005e-9)
+}
+
+test "a way can be contradicted by a later one" {
+  outcome = assess(x => bolted_beam(x, 500.0).reversed(), snaps_and_sags.reversed())
+  expect outcome.report().ways.map(way => way.contradicted_by) == [some(1), none]
+}
+
+test "a way that several contradict names the first, though a later one is likelier" {
+  outcome = assess(
+    x => [-x[0], if x[0] >= 4.75 { 20.0 } else { x[1] }, x[0], x[0]],
+    [3.0, 7.0, 5.0, 4.75],
+    Options { batch_size: 2000 },
+  )
+
+  expect outcome.report().ways.map(way => way.contradicted_by) == [none, some(2), none, none]
+}
+
+// Its interval holds either half of its chance, but its own climb found none of the other half.
+test "a way is contradicted if it's set off as often as it fails by itself" {
+  outcome = assess(x => [x[0], if x[0] >= 4.75 { 20.0 } else { x[1] }], [4.75, 4.75])
+  expect outcome.report().ways[1].contradicted_by == 0
 }
 
 // How the climb of a way ends, if it never sees what sets that way off.
@@ -556,4 +587,9 @@ test "however its climb ends, a way isn't said to be far rarer than what sets it
   effect = ways[1 - drawn.cause()]
   allowed = if effect.outcome is :reached(own) { some(own.odds().high) } else { effect.ceiling }
   expect allowed is some(top) and top > 1e-8
+  if effect.contradicted_by is some(witness) {
+    expect witness == drawn.cause() and effect.ceiling == 1.0
+    expect (effect.outcome is :stalled(_)) == (drawn.ending is :stalled)
+    expect (effect.outcome is :out_of_calls(_)) == (drawn.ending is :out_of_calls)
+  }
 }

@@ -92,6 +92,21 @@ pub fn sum(a: Odds, b: Odds) -> Odds {
   }
 }
 
+// Whether one estimate is so far above another, and above its interval, that two of the same
+// probability would be so in at most this fraction of runs. The rate has to be 0.01 or less.
+pub fn surely_exceeds(higher: Odds, lower: Odds, rate: F64) -> Bool {
+  // The margins are 1.96 standard errors, and a normal error passes z of them with a chance that's
+  // well below exp(-z² / 2).
+  surprise = -rate.ln()
+  stretch = (2.0 * surprise).sqrt() / 1.96
+
+  // An estimate from a stray case or two has no bottom. But it's right on average, so it's n times
+  // too high in at most one run in n.
+  margin_down = min(stretch * (higher.probability / higher.low).ln(), surprise)
+  margin_up = stretch * (lower.high.ln() - lower.probability.ln())
+  min(higher.probability, 1.0).ln() - lower.probability.ln() > margin_down.hypot(margin_up)
+}
+
 // The 97.5th percentile of Student's t, from Abramowitz and Stegun's series 26.7.5.
 fn student_t(degrees_of_freedom: F64) -> F64 {
   x = 1.0 / degrees_of_freedom

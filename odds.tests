@@ -105,3 +105,22 @@ test "a small, rough estimate can raise a sum's top, but can't take away the res
     expect 4e-6 < total.high < 4.25e-6
   }
 }
+
+test "estimates whose intervals only just part may differ by chance" {
+  lower = with_uncertainty(1e-6, 1.0 / 60.0, 10_000)
+  higher = with_uncertainty(1.75e-6, 1.0 / 60.0, 10_000)
+  expect higher.low > lower.high and not surely_exceeds(higher, lower, 0.005)
+  expect surely_exceeds(with_uncertainty(2e-6, 1.0 / 60.0, 10_000), lower, 0.005)
+}
+
+test "one stray case only counts if it's too much of a fluke" {
+  stray = with_uncertainty(1e-6, 1.0, 10_000)
+  expect not surely_exceeds(stray, with_uncertainty(1e-8, 1.0 / 60.0, 10_000), 0.005)
+  expect surely_exceeds(stray, with_uncertainty(each(1e-9, 1e-310), 1.0 / 60.0, 10_000), 0.005)
+}
+
+test "nothing exceeds an interval that reaches 1" {
+  past_one = Odds { probability: 1.2, relative_error: 0.01, low: 1.18, high: 1.22 }
+  (probability, kinship) = each((1.0, 0.001), (0.99, 0.01), (1e-9, 1.0))
+  expect not surely_exceeds(past_one, with_uncertainty(probability, kinship, 1000), 0.01)
+}

@@ -57,19 +57,19 @@ pub spec fn total_estimate(settled: [Settled]) -> F64 {
   total_estimate(settled[..settled.size - 1]) + last.odds.probability
 }
 
-// The odds that this way fails and the one at the index does too, or none if no such case was
-// found.
-fn Settled.overlap_with(self, index: Size) -> Odds? {
-  proved require every failure in @failures { index < failure.case.failed.size }
+// Takes a way's odds and its last batch. Returns the odds that it fails while the way at this index
+// does, or doesn't. They're none if the batch has no such case.
+pub fn odds_where(whole: Odds, failures: [Failure], index: Size, has_failed: Bool) -> Odds? {
+  proved require every failure in failures { index < failure.case.failed.size }
 
-  families = @failures.filter_map(failure => {
-    if failure.case.failed[index] { failure.family } else { none }
+  families = failures.filter_map(failure => {
+    if failure.case.failed[index] == has_failed { failure.family } else { none }
   })
 
-  if families.size == @failures.size { return @odds }
+  if families.size == failures.size { return whole }
   kinship = try odds.running_kinship(families).last()
-  probability = @odds.probability * (F64(families.size) / F64(@failures.size))
-  odds.with_uncertainty(probability, kinship, @failures.size)
+  probability = whole.probability * (F64(families.size) / F64(failures.size))
+  odds.with_uncertainty(probability, kinship, failures.size)
 }
 
 // Returns an item for each of these ways.
@@ -84,7 +84,7 @@ fn finders_of(settled: [Settled]) -> List<Finder> {
 
 // Compares what two climbs found of their overlap. Returns none unless the first found far less.
 fn gap_in(way: Settled, other: Settled) -> Gap? {
-  theirs = try other.overlap_with(way.index)
+  theirs = try odds_where(other.odds, other.failures, way.index, has_failed: true)
   fraction =
     F64(way.failures.count(failure => failure.case.failed[other.index])) / F64(way.failures.size)
 

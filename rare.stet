@@ -9,7 +9,7 @@ pub module
 // A guard that isn't proved could crash a program that imports this.
 must only panic explicitly
 
-part designs, proofs/ways
+part contradictions, designs, proofs/ways
 
 import random { Rng }
 import ./batches
@@ -59,8 +59,9 @@ pub type Outcome =
   | stalled(Report)
   // The last level is short of failure, and is already less likely than `give_up_below`.
   | too_rare(Report)
-  // It would be `reached` or `too_rare`, but the interval is too wide to go by. The report is about
-  // failures just if its last level's threshold is the failure threshold.
+  // It would be `reached` or `too_rare`, but the interval is too wide to go by, or another way of
+  // the design contradicts it. The report is about failures just if its last level's threshold is
+  // the failure threshold.
   | unsure(Report)
   // Going on would have passed `max_calls`, so a higher limit would take it further. The interval
   // may be of any width. There's a report unless earlier ways left too few calls for a first batch,

@@ -1,4 +1,5 @@
 // Repeats estimates of designs whose climbs miss nothing, and so disagree only by chance.
+import rare { Options }
 import ./known_answers { normals }
 import ./seeds { Verdict, check_count, observe_runs }
 
@@ -15,4 +16,42 @@ fn check_twelve_the_same() {
   check_count("twelve the same, whole shares", runs.count(run => run.1), 100, 100)
 }
 
-fn main() { check_twelve_the_same() }
+fn count_false_alarms(
+  problem: Str,
+  input_count: Size,
+  severities: fn([F64]) -> List<F64>,
+  thresholds: [F64],
+  batch_size: Int,
+) {
+  alarms = observe_runs(
+    normals(input_count),
+    severities,
+    thresholds,
+    run => run.design.ways.any(way => way.contradicted_by is not none),
+    Options { batch_size },
+    run_count: 1000,
+  )
+
+  check_count("{problem}, in batches of {batch_size}", alarms.count(has_alarm => has_alarm), 0, 10)
+}
+
+fn check_false_alarms(batch_size: Int) {
+  count_false_alarms("two the same", 1, x => [x[0], x[0]], [4.0, 4.0], batch_size)
+  count_false_alarms(
+    "eight the same",
+    1,
+    x => List.filled(8, x[0]),
+    List.filled(8, 3.0),
+    batch_size,
+  )
+  count_false_alarms("common ones", 2, x => [x[0], x[1], x[0]], [0.0, -1.0, -9.0], batch_size)
+
+  // The likeliest way's last batch has a stray case of the others in some runs.
+  count_false_alarms("stray cases", 1, x => List.filled(4, x[0]), [1.0, 4.0, 4.5, 4.9], batch_size)
+}
+
+fn main() {
+  check_twelve_the_same()
+  check_false_alarms(100)
+  check_false_alarms(1000)
+}
