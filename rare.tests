@@ -439,6 +439,28 @@ test "a narrow band and a tail are the first two markers of ten" {
   expect outcome.report().markers()[..2].map(mark => mark.index).sorted() == [2, 7]
 }
 
+// Failure needs an input to be in one of a few ranges, which are 10^-narrowness wide. Each center
+// is in halves of a deviation, and may repeat.
+data Ranges { centers: [HalfScore; 4], narrowness: Narrowness }
+type HalfScore = Int where -4 <= it <= 4
+type Narrowness = Int where 2 <= it <= 4
+
+fn Ranges.severity(self, score: F64) -> F64 {
+  -(@centers.map(center => (score - F64(center) / 2.0).abs()).min() else never)
+}
+
+test "an input that's held to a few unlikely ranges is a strong marker, wherever they lie" (
+  ranges: Ranges,
+  seed: u32,
+) {
+  var rng = random.new(seed)
+  half_width = 0.5 * F64(10).powi(-ranges.narrowness)
+  outcome = estimate(normals(6), x => ranges.severity(x[3]), -half_width, edit rng, small)
+  :reached(report) = outcome else return
+  first = report.markers()[0]
+  expect first.index == 3 and first.strength >= 2.0
+}
+
 test "a marker gives the failing range in the input's own units" {
   var rng = random.new(1)
   mark =
