@@ -1,7 +1,7 @@
 # Notes
 
 ## Open questions about the spec
-None.
+- **Do the markers have to be right when the last batch comes from only a handful of the first batch's samples?** That happens with batches of 1,000 or fewer, and in some unsure runs. An ignored input can then look as if it's held to a few ranges too, and sometimes outranks one that is. Here the markers are given anyway, and the README warns of it. The alternative is to give none.
 
 ## Rules that must always hold
 1. Every sample in a level meets that level's threshold.
@@ -13,23 +13,24 @@ None.
 7. The tail curve never calls a worse outcome more likely, and it agrees with the estimate.
 8. An input that failure holds to one narrow range doesn't spoil my estimate, wherever it is in the list and wherever the range lies.
 9. When I'm told `:reached`, the top of my interval is at most 1,000 times its bottom, which is above 0. The same goes for `:too_rare`, unless the top of some level's interval is below 1e-12.
-10. I'm told `:unsure` only in place of a `:reached` or a `:too_rare` that would break rule 9 or rule 17. It changes neither when the climb ends nor any figure, and these rules hold of its report too.
+10. I'm told `:unsure` only in place of a `:reached` or a `:too_rare` that would break rule 9 or rule 18. It changes neither when the climb ends nor any figure, and these rules hold of its report too.
+11. The markers don't rank an input that my function ignores above one that failure holds to a few unlikely ranges. The open question gives the one limit.
 
 With several ways to fail, those rules hold of each way's outcome and report, and so do these:
 
-11. No way is dropped unnoticed. Each is settled and counted in the overall probability, or else it's open and its ceiling is added to the top of the overall interval.
-12. No failure counts twice. The overall probability never exceeds 1, or the sum of the settled ways' estimates.
-13. The overall interval is honest, as in rule 6. A failure that a settled way's climb found counts in full, even if another way's climb missed it. The top of the overall interval is never below the bottom of a settled way's.
-14. Each typical case really fails in just the ways that it says, and they're a fair pick of the settled ways' failures.
-15. A way's units change no probability, interval or share.
-16. The design is `:reached` just when some way is settled, the ceilings add up to at most a tenth of the overall probability, and the overall interval meets rule 9. Otherwise it's `:too_rare` if every way is, `:stalled` if some way is, and else `:unsure`.
-17. A way is contradicted when another way's failures show, beyond chance, that it fails more often than its interval or its ceiling allows. It's then never settled or too rare, and its ceiling is 1, so its design is never reached. Chance alone contradicts a way in at most one run in a hundred.
+12. No way is dropped unnoticed. Each is settled and counted in the overall probability, or else it's open and its ceiling is added to the top of the overall interval.
+13. No failure counts twice. The overall probability never exceeds 1, or the sum of the settled ways' estimates.
+14. The overall interval is honest, as in rule 6. A failure that a settled way's climb found counts in full, even if another way's climb missed it. The top of the overall interval is never below the bottom of a settled way's.
+15. Each typical case really fails in just the ways that it says, and they're a fair pick of the settled ways' failures.
+16. A way's units change no probability, interval or share.
+17. The design is `:reached` just when some way is settled, the ceilings add up to at most a tenth of the overall probability, and the overall interval meets rule 9. Otherwise it's `:too_rare` if every way is, `:stalled` if some way is, and else `:unsure`.
+18. A way is contradicted when another way's failures show, beyond chance, that it fails more often than its interval or its ceiling allows. It's then never settled or too rare, and its ceiling is 1, so its design is never reached. Chance alone contradicts a way in at most one run in a hundred.
 
 With a limit on calls, for one way or several:
 
-18. My function is never called more often than the limit, which is for the whole estimate.
-19. A limit that an estimate doesn't need changes none of its results, for any seed.
-20. Otherwise a climb goes on for as long as the whole of its next level fits in the calls that are left. Then I'm told `:out_of_calls`, however wide or narrow the interval is, and these rules hold of its report too.
+19. My function is never called more often than the limit, which is for the whole estimate.
+20. A limit that an estimate doesn't need changes none of its results, for any seed.
+21. Otherwise a climb goes on for as long as the whole of its next level fits in the calls that are left. Then I'm told `:out_of_calls`, however wide or narrow the interval is, and these rules hold of its report too.
 
 ## Other rules
 - A severity that equals the failure threshold fails.
@@ -44,7 +45,7 @@ With a limit on calls, for one way or several:
 - Typical cases that tie in severity are spaced by the rank of their first input.
 - A severity or a failure threshold may be infinite.
 - A distribution's deviation, scale, shape or width has to be above 0. For a constant, use a discrete input with one value.
-- Markers are ranked by how unlikely each input's range is, so a narrow band counts even at the input's usual value.
+- Markers are ranked by how unlikely each input's range or few ranges are, so a narrow band counts even at the input's usual value, and so do rare discrete values.
 - Inputs may share a name. A marker's index tells them apart.
 - A stall or giving up takes no more calls, so I'm told of it even if none are left.
 - The ways are climbed in my order, with one stream of random numbers, so until the calls run out, each gets what it would from estimating them one after another.

@@ -142,6 +142,15 @@ fn rank_of(score: F64) -> Rank {
   }
 }
 
+// The chance that a standard normal score is between these two.
+pub fn chance_between(low: F64, high: F64) -> F64 {
+  if low < 0.0 {
+    rank_of(high).below - rank_of(low).below
+  } else {
+    rank_of(low).above - rank_of(high).above
+  }
+}
+
 fn Rank.is_past(self, other: Rank) -> Bool {
   if @below < 0.5 { @below > other.below } else { @above < other.above }
 }

@@ -28,6 +28,20 @@ test "a single case is its own range" {
   expect mark.strength == F64.infinity()
 }
 
+// The 200 scores are spread fairly over 20 narrow ranges, which are spread fairly themselves.
+fn strength_in_twenty_ranges(family_count: Size) -> F64 {
+  batch = List.filled_by(200, at => {
+    score = score_at((F64(at % 20) + 0.5) / 20.0 + F64(at / 20) * 1e-7)
+    Sample { scores: [score], severity: 0.0, family: at % family_count }
+  })
+
+  strongest_first([Input.normal("x", 0.0, 1.0)], batch)[0].strength
+}
+
+test "scores that bunch make a strong marker, unless each bunch is just one family" {
+  expect strength_in_twenty_ranges(200) > 4.0 and strength_in_twenty_ranges(20) < 0.1
+}
+
 // Finds by bisection the score that has this chance of a lower one.
 fn score_at(chance_below: F64) -> F64 {
   var low = -10.0, high = 10.0

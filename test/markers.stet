@@ -1,19 +1,19 @@
 // Repeats estimates in which failure holds an input to a few unlikely ranges.
 import random
-import rare { Input, Marker, Options }
+import rare { Input, Marker }
+import ./known_answers { normals }
 import ./seeds { check_count }
 
-// Returns the markers of each run that's reached, of those with seeds 1 to 100.
+// Returns the markers of each run that's reached or unsure, of those with seeds 1 to 100.
 fn markers_of_runs(
   inputs: [Input],
   severity: fn([F64]) -> F64,
   fails_at: F64,
-  options: Options = Options {},
 ) -> List<List<Marker>> {
   var runs = List<List<Marker>>()
   for seed in 1..=100 {
     var rng = random.new(seed)
-    if rare.estimate(inputs, severity, fails_at, edit rng, options) is :reached(report) {
+    if rare.estimate(inputs, severity, fails_at, edit rng) is :reached(report) | :unsure(report) {
       runs.push(report.markers())
     }
   }
@@ -46,7 +46,29 @@ fn check_two_rare_modes() {
   check_count("two rare modes, right", right, 95, 100)
 }
 
+// Two bands slow the climb so much that only a few families are left, and most runs are unsure.
+fn check_two_bands_and_a_tail() {
+  runs =
+    markers_of_runs(normals(6), x => min(1.0 - 100.0 * (x[4].abs() - 1.0).abs(), x[5] - 3.0), 0.0)
+  right = runs.count(marks => marks[..2].all(mark => mark.index >= 4))
+  check_count("two bands and a tail, right", right, 98, 100)
+}
+
+// A seventh of the failures are outside the bands. Only the first input is ignored.
+fn check_mostly_in_bands() {
+  runs = markers_of_runs(
+    normals(3),
+    x => if (x[2].abs() - 1.0).abs() < 0.01 { x[1] + 4.0 } else { x[1] },
+    3.0,
+  )
+
+  right = runs.count(marks => marks[2].index == 0 and marks[1].strength >= 1.0)
+  check_count("mostly in two bands, right", right, 100, 100)
+}
+
 fn main() {
+  check_two_bands_and_a_tail()
+  check_mostly_in_bands()
   check_two_resonances()
   check_two_rare_modes()
 }
