@@ -593,3 +593,21 @@ test "however its climb ends, a way isn't said to be far rarer than what sets it
     expect (effect.outcome is :out_of_calls(_)) == (drawn.ending is :out_of_calls)
   }
 }
+
+// Thresholds in tenths of a deviation.
+type Likely = Int where 0 <= it <= 20
+type Rare = Int where 30 <= it <= 55
+
+test "a share times the overall probability is near that way's own chance, however small it is" (
+  likelier: [Likely; 3],
+  rare: Rare,
+  place: WayCount,
+  seed: u32,
+) {
+  var thresholds = likelier.map(tenths => F64(tenths) / 10.0)
+  thresholds.insert(place - 1, F64(rare) / 10.0)
+  outcome = assess_counted(x => List.filled(4, x[0]), thresholds, quick, seed).0
+  :reached(own) = outcome.report().ways[place - 1].outcome else return
+  chance = outcome.shares(place - 1).share * outcome.odds().probability
+  expect (chance / own.odds().probability).is_near(1.0, 0.25)
+}
