@@ -609,5 +609,9 @@ test "a share times the overall probability is near that way's own chance, howev
   outcome = assess_counted(x => List.filled(4, x[0]), thresholds, quick, seed).0
   :reached(own) = outcome.report().ways[place - 1].outcome else return
   chance = outcome.shares(place - 1).share * outcome.odds().probability
-  expect (chance / own.odds().probability).is_near(1.0, 0.25)
+
+  // Where its own estimate is off by chance, the other ways' cases may pull it toward the truth.
+  truth = 0.5 * (F64(rare) / 10.0 / F64(2).sqrt()).erfc()
+  estimated = own.odds().probability
+  expect 0.75 * min(estimated, truth) <= chance <= 1.25 * max(estimated, truth)
 }

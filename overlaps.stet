@@ -15,7 +15,7 @@ import ./odds { Odds }
 pub data Settled { index: Size, odds: Odds, failures: List<Failure> }
 
 // A settled way's climb, as one that may have a part in the credit for a case.
-data Finder { index: Size, gaps: List<Gap> }
+data Finder { index: Size, probability: F64, gaps: List<Gap> }
 
 // A climb has missed some of its overlap with the way at this index. Its stake in those cases is
 // below the 1 that it has in others.
@@ -78,6 +78,7 @@ fn finders_of(settled: [Settled]) -> List<Finder> {
 
   settled.map(way => Finder {
     index: way.index,
+    probability: way.odds.probability,
     gaps: settled.filter_map(other => gap_in(way, other)),
   })
 }
@@ -173,7 +174,7 @@ pub fn pool(take settled: List<Settled>) -> List<WeightedCase> {
   var pooled = List<WeightedCase>()
   for at, way in take settled {
     for failure in take way.failures {
-      weight = way.odds.probability * credit_for(failure.case, finders[at], finders)
+      weight = weight_of(failure.case, finders[at], finders)
       pooled.push(WeightedCase { case: failure.case, weight })
     }
   }
@@ -249,6 +250,22 @@ fn credit_for(case: DesignCase, own: Finder, finders: [Finder]) -> F64 {
   var total = 0.0
   for finder in finders { total += finder.stake_in(case) }
   if stake < total { stake / total } else { 1.0 }
+}
+
+// Here a climb's part is in proportion to how densely it samples the case, so a rare way's share
+// comes from its own batch, and not from a stray case in a likelier way's. That's Veach and
+// Guibas's balance heuristic. It runs a little low, since the densities are estimates, so it's only
+// used for fractions of the total.
+fn weight_of(case: DesignCase, own: Finder, finders: [Finder]) -> F64 {
+  proved require can_credit(case, own, finders)
+
+  // The densities are relative to its own, since 1 over a tiny probability could overflow.
+  var density = 0.0
+  for finder in finders {
+    density += finder.stake_in(case) * own.probability / finder.probability
+  }
+
+  own.probability * own.stake_in(case) / density
 }
 
 fn Finder.stake_in(self, case: DesignCase) -> F64 {
