@@ -1,4 +1,5 @@
-// Repeats estimates of designs whose ways have known shares.
+// Repeats estimates of designs whose ways have known shares, and checks their typical cases too.
+import rare { DesignCase }
 import ./known_answers { chance_above, normals }
 import ./seeds { check_count, observe_runs }
 
@@ -13,7 +14,28 @@ fn check_damage_states(thresholds: [F64], last_share: F64) {
   check_count("states at {thresholds}, close", runs.count(run => run.1), 90, 100)
 }
 
+// Each way is an input of its own. Returns this many typical cases from each of 100 runs.
+fn cases_of_runs(thresholds: [F64], count: Size) -> List<DesignCase> {
+  observe_runs(
+    normals(thresholds.size),
+    x => copy x,
+    thresholds,
+    run => run.design.typical_cases(count),
+  ).flatten()
+}
+
+fn check_few_cases() {
+  middle = cases_of_runs([4.75, 5.05, 4.75], 1)
+  check_count("a tenth in the middle", middle.count(case => case.failed[1]), 2, 20)
+  first = cases_of_runs([5.05, 4.75, 4.75], 1)
+  check_count("a tenth listed first", first.count(case => case.failed[0]), 2, 20)
+  five = cases_of_runs([3.0, 3.2, 2.78, 3.2, 3.0], 2)
+  check_count("the likeliest of five", five.count(case => case.failed[2]), 60, 100)
+  check_count("the rarest of five", five.count(case => case.failed[1]), 8, 35)
+}
+
 fn main() {
+  check_few_cases()
   check_damage_states([2.0, 5.5], 8.35e-7)
   check_damage_states([1.0, 1.5, 2.0, 5.5], 1.197e-7)
 
