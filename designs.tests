@@ -615,3 +615,30 @@ test "a share times the overall probability is near that way's own chance, howev
   estimated = own.odds().probability
   expect 0.75 * min(estimated, truth) <= chance <= 1.25 * max(estimated, truth)
 }
+
+type FewCases = Int where 1 <= it <= 3
+
+test "over many seeds, each way appears as its share says, however few cases are asked for" (
+  tenths: [Likely; 3],
+  count: FewCases,
+) {
+  thresholds = tenths.map(each => F64(each) / 20.0)
+  var surplus = List.filled(3, 0.0)
+  for seed in 1..=200 {
+    report = assess_counted(
+      x => [x[0], x[1], -x[0]],
+      thresholds,
+      Options { batch_size: 30 },
+      seed,
+    ).0.report()
+    cases = report.typical_cases(count)
+    expect cases == report.typical_cases(count)
+    for at, way in report.ways {
+      shares = way.shares else continue
+      surplus[at] += F64(cases.count(case => case.failed[at])) - shares.share * F64(count)
+    }
+  }
+
+  // That's five standard errors, if each case were the toss of a coin.
+  expect surplus.all(total => total.abs() <= 2.5 * F64(200 * count).sqrt())
+}
