@@ -38,6 +38,8 @@ pub type DesignReport {
   // The open ways' ceilings, added up.
   pub readonly total_ceiling: F64,
   pooled: List<WeightedCase>,
+  // It's drawn once, so that the report gives the same cases each time.
+  pick_offset: F64,
   batch_size: Size,
 }
   claim every way in @ways { is_settled_or_open(way) }
@@ -94,7 +96,10 @@ pub fn estimate_ways<E>(
 
   var budget = Budget { calls_left: options.max_calls }
   climbs = climb_each(inputs, ways, options, edit budget, edit rng, severities)
-  outcome_of_design(DesignReport(ways, climbs, options))
+
+  // Drawing from a copy leaves the caller's stream just where the climbs did.
+  var spare = copy rng
+  outcome_of_design(DesignReport(ways, climbs, options, pick_offset: spare.float()))
 }
 
 // An importer proves these two functions' claims again, and may not manage one about its own
@@ -186,7 +191,12 @@ fn outcome_of_design(take report: DesignReport) -> DesignOutcome {
   }
 }
 
-fn DesignReport.new(ways: [Way], take climbs: List<Climb>, options: Options) -> DesignReport {
+fn DesignReport.new(
+  ways: [Way],
+  take climbs: List<Climb>,
+  options: Options,
+  pick_offset: F64,
+) -> DesignReport {
   proved require climbs.size == ways.size and 1 <= options.batch_size <= 1 << 56
   proved require every at, one in climbs { one.is_of_way(ways, at, options) }
 
@@ -250,12 +260,14 @@ fn DesignReport.new(ways: [Way], take climbs: List<Climb>, options: Options) -> 
     odds: overall,
     total_ceiling,
     pooled,
+    pick_offset,
     batch_size: options.batch_size,
   }
 }
 
 // Returns this many of the settled ways' failures, up to the batch size, or none at all if no way
-// is settled. Each way appears about as often as its share says. A case may appear more than once.
+// is settled. Each way appears about as often as its share says, which for a few cases is over many
+// seeds. A case may appear more than once.
 pub fn DesignReport.typical_cases(self, count: Size) -> List<DesignCase> {
   claim result.size == if @odds is none { 0 } else { min(count, @batch_size) }
   claim every case in result {
@@ -263,7 +275,7 @@ pub fn DesignReport.typical_cases(self, count: Size) -> List<DesignCase> {
   }
 
   if @pooled.is_empty() { return [] }
-  overlaps.pick(@pooled, min(count, @batch_size))
+  overlaps.pick(@pooled, min(count, @batch_size), @pick_offset)
 }
 
 // Failure is no likelier than any level, and the last level's interval may be far the widest.

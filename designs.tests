@@ -58,6 +58,7 @@ test "each way gets what estimating them one after another gives, even if names 
   expect report.ways[1].outcome
     == estimate(two_normals(), x => 100.0 * x[1], 400.0, edit alone, quick)
   expect report.ways[2].outcome == estimate(two_normals(), x => x[0], 50.0, edit alone, quick)
+  expect rng.next() == alone.next()
 }
 
 test "a way that's too rare is open, and has a ceiling" {

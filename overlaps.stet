@@ -187,8 +187,10 @@ pub fn pool(take settled: List<Settled>) -> List<WeightedCase> {
   pooled
 }
 
-// Returns this many cases, evenly spaced by weight.
-pub fn pick(pooled: [WeightedCase], count: Size) -> List<DesignCase> {
+// Returns this many cases, evenly spaced by weight. The offset is from 0 to 1, and says how far
+// into its space each pick is. It has to be random, or a few picks would always land on the same
+// groups.
+pub fn pick(pooled: [WeightedCase], count: Size, offset: F64) -> List<DesignCase> {
   proved require count == 0 or not pooled.is_empty()
 
   claim result.size == count
@@ -203,7 +205,7 @@ pub fn pick(pooled: [WeightedCase], count: Size) -> List<DesignCase> {
   }
 
   List.filled_by(count, at => {
-    target = total * ((F64(at) + 0.5) / F64(count))
+    target = total * ((F64(at) + offset) / F64(count))
 
     // The last case takes whatever the others leave.
     pooled[ends[..ends.size - 1].partition_point(end => end <= target)].case
