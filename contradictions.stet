@@ -9,9 +9,13 @@ part of rare
 const false_alarm_rate = 0.01
 
 // Returns an item for each way, which is the index of the first way that contradicts it.
-fn contradictions_among(climbs: [Climb], ways: [Way], options: Options) -> List<Size?> {
-  proved require climbs.size == ways.size
-  proved require every at, one in climbs { one.is_of_way(ways, at, options) }
+fn contradictions_among(climbs: [Climb]) -> List<Size?> {
+  proved require can_be_compared(climbs)
+
+  claim result.size == climbs.size
+  claim every at, found in result {
+    if found is some(witness) { witness < climbs.size and witness != at }
+  }
 
   // Each comparison gets an equal part of the false alarms.
   witness_count = climbs.count(one => one.outcome is :reached(_))
@@ -20,6 +24,10 @@ fn contradictions_among(climbs: [Climb], ways: [Way], options: Options) -> List<
 }
 
 fn first_against(climbs: [Climb], index: Size, rate: F64) -> Size? {
+  proved require can_be_compared(climbs) and index < climbs.size
+
+  claim if result is some(witness) { witness < climbs.size and witness != index }
+
   limits = limits_of(climbs[index].outcome)
   for witness in 0..climbs.size {
     if witness == index { continue }
@@ -43,6 +51,8 @@ fn limits_of(outcome: Outcome) -> List<Odds> {
 // How often the way at the index fails, going by the witness's climb wherever the witness fails,
 // and by its own elsewhere. It's none if it fails in none of the witness's cases.
 fn odds_shown(climbs: [Climb], index: Size, witness: Size) -> Odds? {
+  proved require can_be_compared(climbs) and index < climbs.size and witness < climbs.size
+
   inside = try climbs[witness].odds_where(index, has_failed: true)
   outside = climbs[index].odds_where(witness, has_failed: false) else return inside
   odds.sum(inside, outside)
@@ -50,15 +60,38 @@ fn odds_shown(climbs: [Climb], index: Size, witness: Size) -> Odds? {
 
 // It's none if no such case was found, or the last batch wasn't run again.
 fn Climb.odds_where(self, index: Size, has_failed: Bool) -> Odds? {
+  proved require if @outcome is :reached(_) {
+    every failure in @failures { index < failure.case.failed.size }
+  }
+
   :reached(report) = @outcome else return none
   overlaps.odds_where(report.odds(), @failures, index, has_failed)
 }
 
 // A way that's contradicted keeps its report, but not an outcome that could get it signed off.
-fn outcome_if_contradicted(take outcome: Outcome) -> Outcome {
+fn outcome_given(take outcome: Outcome, contradicted_by: Size?) -> Outcome {
+  if contradicted_by is none { return outcome }
   match take outcome {
     :reached(report) | :too_rare(report) | :unsure(report) => :unsure(report)
     :stalled(report) => :stalled(report)
     :out_of_calls(report) => :out_of_calls(report)
+  }
+}
+
+spec fn is_outcome_of(climb: Climb, contradicted_by: Size?, outcome: Outcome) -> Bool {
+  if contradicted_by is not none and climb.outcome is :reached(own) | :too_rare(own) {
+    outcome is :unsure(report) and identical(report, own)
+  } else {
+    identical(outcome, climb.outcome)
+  }
+}
+
+// Each failure says whether it fails in each of the ways.
+spec fn can_be_compared(climbs: [Climb]) -> Bool {
+  opaque
+  every one in climbs {
+    if one.outcome is :reached(_) {
+      every failure in one.failures { failure.case.failed.size == climbs.size }
+    }
   }
 }

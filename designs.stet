@@ -7,7 +7,8 @@ part of rare
 
 // It's the first of these that fits.
 pub type DesignOutcome =
-  // Some way is settled, the open ones hardly matter, and the overall interval is narrow enough.
+  // Some way is settled, none is contradicted, the open ones hardly matter, and the overall
+  // interval is narrow enough.
   | reached(DesignReport)
   // Every way is too rare.
   | too_rare(DesignReport)
@@ -43,6 +44,10 @@ pub type DesignReport {
   batch_size: Size,
 }
   claim every way in @ways { is_settled_or_open(way) }
+  claim every at, way in @ways {
+    if way.contradicted_by is some(witness) { witness < @ways.size and witness != at }
+  }
+
   claim identical(@total_ceiling, total_ceiling_of(@ways.map(way => way.ceiling)))
   claim (@odds is not none) == @ways.any(way => way.outcome is :reached(_))
   claim @pooled.is_empty() == (@odds is none)
@@ -59,7 +64,7 @@ pub type DesignReport {
     }
   }
 
-// One way's outcome, and its last batch if it's settled.
+// One way's own outcome, and its last batch if that's `reached`.
 internal data Climb { outcome: Outcome, failures: List<Failure> }
 
 // The open ways hardly matter if the overall probability is at least this many times their
@@ -179,6 +184,7 @@ fn outcome_of_design(take report: DesignReport) -> DesignOutcome {
   claim is_first_that_fits(result) and identical(design_report_of(result), old report)
 
   if report.odds is some(overall)
+      and report.ways.all(way => way.contradicted_by is none)
       and report.total_ceiling <= overall.probability / least_margin_over_ceilings
       and not is_too_wide(overall) {
     :reached(report)
@@ -202,23 +208,22 @@ fn DesignReport.new(
 
   claim result.is_about(ways, options) and result.is_made_from(old climbs)
 
-  contradicted_by = contradictions_among(climbs, ways, options)
+  contradicted_by = contradictions_among(climbs)
   var outcomes = List<Outcome>(), settled = List<Settled>()
   for index, one in take climbs {
     invariant outcomes.size == index and lists_the_reached(settled, outcomes, ways)
-    invariant every at, outcome in outcomes { identical(outcome, (old climbs)[at].outcome) }
+    invariant every at, outcome in outcomes {
+      is_outcome_of((old climbs)[at], contradicted_by[at], outcome)
+    }
+
+    invariant has_every_reached(settled, outcomes)
     invariant every way in settled {
       way.index < index and identical(way.failures, (old climbs)[way.index].failures)
     }
 
     spec earlier = outcomes
     spec earlier_settled = settled
-    outcome = if contradicted_by[index] is none {
-      one.outcome
-    } else {
-      outcome_if_contradicted(one.outcome)
-    }
-
+    outcome = outcome_given(one.outcome, contradicted_by[index])
     if outcome is :reached(report) {
       settled.push(Settled { index, odds: report.odds(), failures: one.failures })
     }
@@ -252,6 +257,10 @@ fn DesignReport.new(
       contradicted_by: contradicted_by[index],
       outcome,
     })
+  }
+
+  prove every at, way in reports { way.is_climb_to(ways[at].fails_at, options) } by {
+    still_a_climb((old climbs)[at], way, ways, at, options)
   }
 
   proof pooled_cases_are_true(pooled, reports, all_settled, all_outcomes, ways)
@@ -333,6 +342,7 @@ spec fn is_first_that_fits(outcome: DesignOutcome) -> Bool {
   opaque
   report = design_report_of(outcome)
   is_reached = report.odds is some(overall)
+    and (every way in report.ways { way.contradicted_by is none })
     and report.total_ceiling <= overall.probability / 10.0
     and overall.low > 0.0
     and overall.high <= 1000.0 * overall.low
@@ -358,8 +368,18 @@ spec fn DesignReport.is_about(self, ways: [Way], options: Options) -> Bool {
     and are_true_cases(@pooled, @ways, ways)
     and @ways.size == ways.size
     and every at, way in @ways {
-      way.name == ways[at].name and is_climb_to(way.outcome, ways[at].fails_at, options)
+      way.name == ways[at].name and way.is_climb_to(ways[at].fails_at, options)
     }
+}
+
+// A contradicted way may be unsure with a report that would be reached or too rare by itself.
+spec fn WayReport.is_climb_to(self, fails_at: F64, options: Options) -> Bool {
+  opaque
+  is_climb_to(@outcome, fails_at, options)
+    or (@contradicted_by is not none
+      and @outcome is :unsure(report)
+      and (is_climb_to(:reached(report), fails_at, options)
+        or is_climb_to(:too_rare(report), fails_at, options)))
 }
 
 internal spec fn Climb.is_of_way(self, ways: [Way], index: Int, options: Options) -> Bool {
@@ -371,7 +391,7 @@ internal spec fn Climb.is_of_way(self, ways: [Way], index: Int, options: Options
 
 spec fn DesignReport.is_made_from(self, climbs: [Climb]) -> Bool {
   @ways.size == climbs.size
-    and (every at, way in @ways { identical(way.outcome, climbs[at].outcome) })
+    and (every at, way in @ways { is_outcome_of(climbs[at], way.contradicted_by, way.outcome) })
     and every weighted in @pooled {
       any one in climbs {
         any failure in one.failures { identical(failure.case, weighted.case) }

@@ -19,7 +19,8 @@ data Finder { index: Size, probability: F64, gaps: List<Gap> }
 
 // A climb has missed some of its overlap with the way at this index. Its stake in those cases is
 // below the 1 that it has in others.
-data Gap { index: Size, stake: F64 }
+type Gap { index: Size, stake: F64 }
+  claim not (@stake < 0.0)
 
 // The weight is in proportion to the part of the overall probability that the case stands for.
 pub data WeightedCase { case: DesignCase, weight: F64 }
@@ -76,15 +77,41 @@ pub fn odds_where(whole: Odds, failures: [Failure], index: Size, has_failed: Boo
 fn finders_of(settled: [Settled]) -> List<Finder> {
   proved require can_be_merged(settled)
 
+  claim result.size == settled.size
+  claim every way in settled {
+    every failure in way.failures {
+      every finder in result { finder.can_judge(failure.case) }
+    }
+  }
+
   settled.map(way => Finder {
     index: way.index,
     probability: way.odds.probability,
-    gaps: settled.filter_map(other => gap_in(way, other)),
+    gaps: gaps_in(way, settled),
   })
+}
+
+fn gaps_in(way: Settled, settled: [Settled]) -> List<Gap> {
+  proved require every other in settled { can_compare(way, other) }
+
+  claim every gap in result {
+    any other in settled { gap.index == other.index }
+  }
+
+  var gaps = List<Gap>()
+  for other in settled {
+    if gap_in(way, other) is some(gap) { gaps.push(gap) }
+  }
+
+  gaps
 }
 
 // Compares what two climbs found of their overlap. Returns none unless the first found far less.
 fn gap_in(way: Settled, other: Settled) -> Gap? {
+  proved require can_compare(way, other)
+
+  claim if result is some(gap) { gap.index == other.index }
+
   theirs = try odds_where(other.odds, other.failures, way.index, has_failed: true)
   fraction =
     F64(way.failures.count(failure => failure.case.failed[other.index])) / F64(way.failures.size)
@@ -107,6 +134,10 @@ pub fn odds_of_any(settled: [Settled], total_ceiling: F64) -> Odds? {
     0.0 <= overall.probability <= 1.0 and overall.probability <= total_estimate(settled)
   }
 
+  claim if result is some(overall) {
+    every way in settled { not (overall.high < way.odds.low) }
+  }
+
   finders = finders_of(settled)
   var total = credited_odds(try settled.first(), finders[0], finders)
   for at in 1..settled.size {
@@ -124,7 +155,7 @@ pub fn odds_of_any(settled: [Settled], total_ceiling: F64) -> Odds? {
   }
 
   // Chance can leave the top below the bottom of one way's interval.
-  var high = total.high
+  var high = min(total.high + total_ceiling, 1.0)
   for way in settled { high = max(high, way.odds.low) }
 
   // Chance can take the sum past 1. The bottom is scaled down with it, to keep the interval's
@@ -133,7 +164,7 @@ pub fn odds_of_any(settled: [Settled], total_ceiling: F64) -> Odds? {
     ..total,
     probability: min(total.probability, 1.0),
     low: total.low / max(total.probability, 1.0),
-    high: min(high + total_ceiling, 1.0),
+    high,
   }
 }
 
@@ -234,6 +265,11 @@ pub fn shares(pooled: [WeightedCase], way_count: Size) -> List<Shares> {
   })
 }
 
+spec fn can_compare(one: Settled, other: Settled) -> Bool {
+  (every failure in one.failures { other.index < failure.case.failed.size })
+    and every failure in other.failures { one.index < failure.case.failed.size }
+}
+
 spec fn Finder.can_judge(self, case: DesignCase) -> Bool {
   @index < case.failed.size and every gap in @gaps { gap.index < case.failed.size }
 }
@@ -272,6 +308,8 @@ fn weight_of(case: DesignCase, own: Finder, finders: [Finder]) -> F64 {
 
 fn Finder.stake_in(self, case: DesignCase) -> F64 {
   proved require @can_judge(case)
+
+  claim 0.0 <= result <= 1.0
 
   if not case.failed[@index] { return 0.0 }
   var stake = 1.0

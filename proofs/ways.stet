@@ -37,6 +37,22 @@ proof fn one_more_way(
   claim lists_the_reached(settled, outcomes, ways)
 }
 
+proof fn still_a_climb(climb: Climb, way: WayReport, ways: [Way], at: Int, options: Options) {
+  require climb.is_of_way(ways, at, options), is_outcome_of(climb, way.contradicted_by, way.outcome)
+
+  claim 0 <= at < ways.size and way.is_climb_to(ways[at].fails_at, options)
+}
+
+// No way that's reached is left out.
+spec fn has_every_reached(settled: [Settled], outcomes: [Outcome]) -> Bool {
+  opaque
+  every outcome in outcomes {
+    if outcome is :reached(report) {
+      any way in settled { identical(way.odds.low, report.odds().low) }
+    }
+  }
+}
+
 proof fn pooled_cases_are_true(
   pooled: [WeightedCase],
   reports: [WayReport],
