@@ -17,25 +17,36 @@ fn contradictions_among(climbs: [Climb]) -> List<Size?> {
     if found is some(witness) { witness < climbs.size and witness != at }
   }
 
+  indexes = List.filled_by(climbs.size, index => Size(index))
+  splits = climbs.map(one => one.splits_by(indexes))
+
   // Each comparison gets an equal part of the false alarms.
   witness_count = climbs.count(one => one.outcome is :reached(_))
   rate = false_alarm_rate / (F64(witness_count) * F64(climbs.size - 1))
-  List.filled_by(climbs.size, index => first_against(climbs, index, rate))
+  List.filled_by(climbs.size, index => {
+    limits = limits_of(climbs[index].outcome)
+    indexes.find_where(witness => {
+      witness != index
+        and odds_shown(splits[witness][index], splits[index][witness]) is some(shown)
+        and limits.any(limit => odds.surely_exceeds(shown, limit, rate))
+    })
+  })
 }
 
-fn first_against(climbs: [Climb], index: Size, rate: F64) -> Size? {
-  proved require can_be_compared(climbs) and index < climbs.size
-
-  claim if result is some(witness) { witness < climbs.size and witness != index }
-
-  limits = limits_of(climbs[index].outcome)
-  for witness in 0..climbs.size {
-    if witness == index { continue }
-    shown = odds_shown(climbs, index, witness) else continue
-    if limits.any(limit => odds.surely_exceeds(shown, limit, rate)) { return witness }
+// Nothing is known of a way's overlaps unless its last batch was run again.
+fn Climb.splits_by(self, indexes: [Size]) -> List<Split> {
+  proved require if @outcome is :reached(_) {
+    every failure in @failures {
+      every index in indexes { index < failure.case.failed.size }
+    }
   }
 
-  none
+  claim result.size == indexes.size
+
+  :reached(report) =
+    @outcome else return List.filled(indexes.size, Split { inside: none, outside: none })
+
+  overlaps.splits_of(report.odds(), @failures, indexes)
 }
 
 // The odds that a way's figure rests on. A ceiling is the lowest top of any level.
@@ -48,24 +59,11 @@ fn limits_of(outcome: Outcome) -> List<Odds> {
   }
 }
 
-// How often the way at the index fails, going by the witness's climb wherever the witness fails,
-// and by its own elsewhere. It's none if it fails in none of the witness's cases.
-fn odds_shown(climbs: [Climb], index: Size, witness: Size) -> Odds? {
-  proved require can_be_compared(climbs) and index < climbs.size and witness < climbs.size
-
-  inside = try climbs[witness].odds_where(index, has_failed: true)
-  outside = climbs[index].odds_where(witness, has_failed: false) else return inside
-  odds.sum(inside, outside)
-}
-
-// It's none if no such case was found, or the last batch wasn't run again.
-fn Climb.odds_where(self, index: Size, has_failed: Bool) -> Odds? {
-  proved require if @outcome is :reached(_) {
-    every failure in @failures { index < failure.case.failed.size }
-  }
-
-  :reached(report) = @outcome else return none
-  overlaps.odds_where(report.odds(), @failures, index, has_failed)
+// How often a way fails, going by the witness's climb wherever the witness fails, and by its own
+// elsewhere. It's none if it fails in none of the witness's cases.
+fn odds_shown(witness: Split, own: Split) -> Odds? {
+  inside = try witness.inside
+  if own.outside is some(outside) { odds.sum(inside, outside) } else { inside }
 }
 
 // A way that's contradicted keeps its report, but not an outcome that could get it signed off.

@@ -73,6 +73,15 @@ pub fn with_uncertainty(probability: F64, kinship: F64, batch_size: Size) -> Odd
   }
 }
 
+// Takes the odds of a batch, and how many samples of each family are in some part of it. Returns
+// the odds of that part, or none if it's empty.
+pub fn part_of(whole: Odds, family_sizes: [F64], batch_size: Size) -> Odds? {
+  size = math.sum(family_sizes)
+  if size == 0.0 { return none }
+  kinship = math.dot(family_sizes, family_sizes) / size.powi(2)
+  with_uncertainty(whole.probability * (size / F64(batch_size)), kinship, batch_size)
+}
+
 // Adds two probabilities that were estimated independently. The result isn't capped at 1.
 pub fn sum(a: Odds, b: Odds) -> Odds {
   claim identical(result.probability, a.probability + b.probability)

@@ -124,3 +124,9 @@ test "nothing exceeds an interval that reaches 1" {
   (probability, kinship) = each((1.0, 0.001), (0.99, 0.01), (1e-9, 1.0))
   expect not surely_exceeds(past_one, with_uncertainty(probability, kinship, 1000), 0.01)
 }
+
+test "a part of a batch has the odds of its own samples" {
+  whole = with_uncertainty(1e-3, 0.01, 1000)
+  expect part_of(whole, [10.0, 0.0, 30.0], 1000) == with_uncertainty(4e-5, 0.625, 1000)
+  expect part_of(whole, [0.0, 0.0], 1000) is none
+}

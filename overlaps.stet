@@ -14,6 +14,10 @@ import ./odds { Odds }
 // A way whose climb reached failure, with its index, its own estimate and its last batch.
 pub data Settled { index: Size, odds: Odds, failures: List<Failure> }
 
+// The odds that one way fails while another does, and while it doesn't. Each is none if the first
+// way's last batch has no such case.
+pub data Split { inside: Odds?, outside: Odds? }
+
 // A settled way's climb, as one that may have a part in the credit for a case.
 data Finder { index: Size, probability: F64, gaps: List<Gap> }
 
@@ -58,19 +62,31 @@ pub spec fn total_estimate(settled: [Settled]) -> F64 {
   total_estimate(settled[..settled.size - 1]) + last.odds.probability
 }
 
-// Takes a way's odds and its last batch. Returns the odds that it fails while the way at this index
-// does, or doesn't. They're none if the batch has no such case.
-pub fn odds_where(whole: Odds, failures: [Failure], index: Size, has_failed: Bool) -> Odds? {
-  proved require every failure in failures { index < failure.case.failed.size }
+// Takes a way's odds and its last batch, and splits those odds by each of the ways at these
+// indexes.
+pub fn splits_of(whole: Odds, failures: [Failure], indexes: [Size]) -> List<Split> {
+  proved require every failure in failures {
+    every index in indexes { index < failure.case.failed.size }
+  }
 
-  families = failures.filter_map(failure => {
-    if failure.case.failed[index] == has_failed { failure.family } else { none }
+  claim result.size == indexes.size
+
+  // For each family and each way, how many of the cases do and don't fail in that way.
+  var families = Map<Size, List<(F64, F64)>>()
+  for failure in failures {
+    invariant every _, counts in families { counts.size == indexes.size }
+
+    edit counts =
+      families.get_or_insert_by(failure.family, () => List.filled(indexes.size, (0.0, 0.0)))
+    for at, index in indexes {
+      if failure.case.failed[index] { counts[at].0 += 1.0 } else { counts[at].1 += 1.0 }
+    }
+  }
+
+  List.filled_by(indexes.size, at => Split {
+    inside: odds.part_of(whole, families.map((_, counts) => counts[at].0), failures.size),
+    outside: odds.part_of(whole, families.map((_, counts) => counts[at].1), failures.size),
   })
-
-  if families.size == failures.size { return whole }
-  kinship = try odds.running_kinship(families).last()
-  probability = whole.probability * (F64(families.size) / F64(failures.size))
-  odds.with_uncertainty(probability, kinship, failures.size)
 }
 
 // Returns an item for each of these ways.
@@ -84,44 +100,46 @@ fn finders_of(settled: [Settled]) -> List<Finder> {
     }
   }
 
-  settled.map(way => Finder {
-    index: way.index,
-    probability: way.odds.probability,
-    gaps: gaps_in(way, settled),
+  indexes = settled.map(way => way.index)
+  splits = settled.map(way => splits_of(way.odds, way.failures, indexes))
+  List.filled_by(settled.size, at => Finder {
+    index: settled[at].index,
+    probability: settled[at].odds.probability,
+    gaps: gaps_of(settled, splits, at),
   })
 }
 
-fn gaps_in(way: Settled, settled: [Settled]) -> List<Gap> {
-  proved require every other in settled { can_compare(way, other) }
+// Each way's odds are split by each of the ways.
+fn gaps_of(settled: [Settled], splits: [List<Split>], at: Size) -> List<Gap> {
+  proved require at < settled.size and splits.size == settled.size
+  proved require every row in splits { row.size == settled.size }
 
   claim every gap in result {
     any other in settled { gap.index == other.index }
   }
 
   var gaps = List<Gap>()
-  for other in settled {
-    if gap_in(way, other) is some(gap) { gaps.push(gap) }
+  for place, other in settled {
+    stake = stake_in_overlap(settled[at].odds, splits[at][place], splits[place][at])
+    if stake < 1.0 { gaps.push(Gap { index: other.index, stake }) }
   }
 
   gaps
 }
 
-// Compares what two climbs found of their overlap. Returns none unless the first found far less.
-fn gap_in(way: Settled, other: Settled) -> Gap? {
-  proved require can_compare(way, other)
+// Compares what two climbs found of their overlap. It's 1 unless the first found far less.
+fn stake_in_overlap(whole: Odds, own: Split, other: Split) -> F64 {
+  claim not (result < 0.0)
 
-  claim if result is some(gap) { gap.index == other.index }
+  theirs = other.inside else return 1.0
+  found = own.inside?.probability else 0.0
 
-  theirs = try odds_where(other.odds, other.failures, way.index, has_failed: true)
-  fraction =
-    F64(way.failures.count(failure => failure.case.failed[other.index])) / F64(way.failures.size)
-
-  // The overlap's own interval won't do here, since a few stray cases give it a top of 1.
-  if not (fraction * way.odds.high < theirs.low) { return none }
+  // The overlap's own top won't do here, since a few stray cases give it a top of 1.
+  if found * (whole.high / whole.probability) >= theirs.low { return 1.0 }
 
   // Squaring leaves it next to no credit, but keeps some for the cases that it did find.
-  found = fraction * way.odds.probability / theirs.probability
-  Gap { index: other.index, stake: found * found }
+  fraction = found / theirs.probability
+  fraction * fraction
 }
 
 // Returns the odds that at least one of these ways fails, or none if there aren't any. The total
@@ -263,11 +281,6 @@ pub fn shares(pooled: [WeightedCase], way_count: Size) -> List<Shares> {
     share: failing[at] / total,
     sole_share: sole[at] / total,
   })
-}
-
-spec fn can_compare(one: Settled, other: Settled) -> Bool {
-  (every failure in one.failures { other.index < failure.case.failed.size })
-    and every failure in other.failures { one.index < failure.case.failed.size }
 }
 
 spec fn Finder.can_judge(self, case: DesignCase) -> Bool {

@@ -19,7 +19,7 @@ import ./levels { Ladder }
 import ./markers
 import ./models { Failure }
 import ./odds
-import ./overlaps { Settled, WeightedCase }
+import ./overlaps { Settled, Split, WeightedCase }
 import ./reports
 import ./strides { Strides }
 
