@@ -13,7 +13,7 @@
 7. The tail curve never calls a worse outcome more likely, and it agrees with the estimate.
 8. An input that failure holds to one narrow range doesn't spoil my estimate, wherever it is in the list and wherever the range lies.
 9. When I'm told `:reached`, the top of my interval is at most 1,000 times its bottom, which is above 0. The same goes for `:too_rare`, unless the top of some level's interval is below 1e-12.
-10. I'm told `:unsure` only in place of a `:reached` or a `:too_rare` that would break rule 9 or rule 18. It changes neither when the climb ends nor any figure, and these rules hold of its report too.
+10. I'm told `:unsure` only in place of a `:reached` or a `:too_rare` that would break rule 9 or rule 18. It changes neither when the climb ends nor any figure in its report, and these rules hold of that report too.
 11. The markers don't rank an input that my function ignores above one that failure holds to a few unlikely ranges. The open question gives the one limit.
 
 With several ways to fail, those rules hold of each way's outcome and report, and so do these:
