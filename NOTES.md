@@ -1,7 +1,7 @@
 # Notes
 
 ## Open questions about the spec
-- **Do the markers have to be right when the last batch comes from only a handful of the first batch's samples?** That happens with batches of 1,000 or fewer, and in some unsure runs. An ignored input can then look as if it's held to a few ranges too, and sometimes outranks one that is. Here the markers are given anyway, and the README warns of it. The alternative is to give none.
+None.
 
 ## Rules that must always hold
 1. Every sample in a level meets that level's threshold.
@@ -14,7 +14,7 @@
 8. An input that failure holds to one narrow range doesn't spoil my estimate, wherever it is in the list and wherever the range lies.
 9. When I'm told `:reached`, the top of my interval is at most 1,000 times its bottom, which is above 0. The same goes for `:too_rare`, unless the top of some level's interval is below 1e-12.
 10. I'm told `:unsure` only in place of a `:reached` or a `:too_rare` that would break rule 9 or rule 18. It changes neither when the climb ends nor any figure in its report, and these rules hold of that report too.
-11. The markers don't rank an input that my function ignores above one that failure holds to a few unlikely ranges. The open question gives the one limit.
+11. The markers don't rank an input that my function ignores above one that failure holds to a few unlikely ranges, unless the last batch comes from only a handful of the first batch's samples. The markers are given even then, and the README warns of it.
 
 With several ways to fail, those rules hold of each way's outcome and report, and so do these:
 
