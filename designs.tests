@@ -595,6 +595,28 @@ test "however its climb ends, a way isn't said to be far rarer than what sets it
   }
 }
 
+// Four bolts share a load, and each one's severity is multiplied by this factor if another snaps.
+// Returns the outcome, and how often the function was called.
+fn assess_joint(factor: F64) -> (DesignOutcome, Int) {
+  inputs = [Input.normal("load", 40.0, 4.0)] + List.filled(4, Input.normal("bolt", 100.0, 10.0))
+  var rng = random.new(1), calls = 0
+  outcome = estimate_ways(inputs, x => {
+    calls += 1
+    snapped = x[1..].count(strength => x[0] >= strength)
+    x[1..].map(strength => {
+      has_another_snapped = snapped > if x[0] >= strength { 1 } else { 0 }
+      x[0] / strength * if has_another_snapped { factor } else { 1.0 }
+    })
+  }, ways_at([1.0; 4]), edit rng)
+
+  (outcome, calls)
+}
+
+test "bolts that shed no load just add up" {
+  outcome = assess_joint(1.0).0
+  expect outcome is :reached(_) and outcome.odds().probability.is_near(5.89e-8, 0.005e-8)
+}
+
 // Thresholds in tenths of a deviation.
 type Likely = Int where 0 <= it <= 20
 type Rare = Int where 30 <= it <= 55

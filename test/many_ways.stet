@@ -3,7 +3,7 @@
 import math
 import random
 import rare { Odds, Options, Way }
-import ./known_answers { chance_above, normals }
+import ./known_answers { around_circle, chance_above, normals }
 
 data NoneSettled {}
 
@@ -26,14 +26,6 @@ fn check(
   }
 
   known_answers.judge(problem, estimates, truth)
-}
-
-// Each way is the distance in one direction, and the directions are spread evenly around a circle.
-fn around_circle(x: [F64], count: Size) -> List<F64> {
-  List.filled_by(count, at => {
-    angle = math.tau * F64(at) / F64(count)
-    x[0] * angle.cos() + x[1] * angle.sin()
-  })
 }
 
 // The chance of falling outside a regular polygon, by the midpoint rule over half of one side.

@@ -58,3 +58,16 @@ pub fn check_count(problem: Str, count: Int, least: Int, most: Int) {
     fail Wrong { problem: "{problem}: {count}, which isn't from {least} to {most}" }
   }
 }
+
+pub fn check_reached(
+  problem: Str,
+  inputs: [Input],
+  severities: fn([F64]) -> List<F64>,
+  thresholds: [F64],
+  truth: F64,
+  most_misleading: Int = 12,
+) {
+  verdicts = observe_runs(inputs, severities, thresholds, run => Verdict(run, truth))
+  check_count("{problem}, reached", verdicts.count(run => run.is_reached), 97, 100)
+  check_count("{problem}, misleading", verdicts.count(run => run.misleads()), 0, most_misleading)
+}
