@@ -617,6 +617,16 @@ test "bolts that shed no load just add up" {
   expect outcome is :reached(_) and outcome.odds().probability.is_near(5.89e-8, 0.005e-8)
 }
 
+test "bolts that set each other off contradict each other, though their climbs are the same" {
+  (outcome, calls) = assess_joint(3.0)
+  ways = outcome.report().ways
+  expect outcome is :unsure(_) and calls == 366_115
+  expect ways.map(way => way.contradicted_by) == [some(1), some(0), some(0), some(0)]
+  for at, sound in assess_joint(1.0).0.report().ways {
+    expect sound.outcome is :reached(own) and ways[at].outcome == :unsure(own)
+  }
+}
+
 // Thresholds in tenths of a deviation.
 type Likely = Int where 0 <= it <= 20
 type Rare = Int where 30 <= it <= 55
