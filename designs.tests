@@ -627,6 +627,77 @@ test "bolts that set each other off contradict each other, though their climbs a
   }
 }
 
+// What makes a way fail by itself. At six deviations, no two of these come together.
+type Cause = high | low | either | sum | difference | many_high | many_low
+
+fn Cause.deviations(self, x: [F64]) -> F64 {
+  match self {
+    :high => x[0]
+    :low => -x[0]
+    :either => x[1].abs()
+    :sum => (x[2] + x[3]).abs() / F64(2).sqrt()
+    :difference => (x[2] - x[3]).abs() / F64(2).sqrt()
+    :many_high => x[4..10].sum() / F64(6).sqrt()
+    :many_low => -x[4..10].sum() / F64(6).sqrt()
+  }
+}
+
+// How often one way's failure sets off another.
+type Link = always | half | never_does
+type ExtraTenths = Int where 0 <= it <= 3
+type LinkedCount = Int where 2 <= it <= 3
+
+// A design whose ways each have a cause of their own, and set each other off in any pattern.
+data Linked {
+  way_count: LinkedCount,
+  links: [[Link; 3]; 3],
+  extra_tenths: [ExtraTenths; 3],
+  is_capped: Bool,
+  seed: u32,
+}
+
+fn Linked.assess(self) -> DesignOutcome {
+  var rng = random.new(@seed), causes = copy Cause.all
+  rng.shuffle(edit causes)
+  inputs = List.filled(11, Input.normal("x", 0.0, 1.0))
+  estimate_ways(
+    inputs,
+    x => {
+      margins = List.filled_by(@way_count, at => {
+        causes[at].deviations(x) - 6.0 - F64(@extra_tenths[at]) / 10.0
+      })
+
+      List.filled_by(@way_count, at => {
+        var severity = margins[at]
+        for from, margin in margins {
+          link = @links[from][at]
+          is_linked = link is :always or (link is :half and x[10] > 0.0)
+          if from != at and margin >= 0.0 and is_linked { severity += 20.0 }
+        }
+
+        if @is_capped { min(severity, 0.0) } else { severity }
+      })
+    },
+    ways_at(List.filled(@way_count, 0.0)),
+    edit rng,
+    Options { batch_size: 5000 },
+  )
+}
+
+// Each climb finds just its own way's cause, so together they found the sum of their estimates.
+test "if a design is reached, what its climbs found counts in full, whatever sets off what" (
+  drawn: Linked,
+) {
+  set_time_limit(120s)
+  outcome = drawn.assess()
+  if outcome is not :reached(_) { return }
+  found = outcome.report().ways.filter_map(way => {
+    if way.outcome is :reached(own) { own.odds().probability } else { none }
+  })
+
+  expect 0.9 * found.sum() <= outcome.odds().probability <= found.sum()
+}
+
 // Thresholds in tenths of a deviation.
 type Likely = Int where 0 <= it <= 20
 type Rare = Int where 30 <= it <= 55
