@@ -104,7 +104,7 @@ pub fn estimate_ways<E>(
 
   // Drawing from a copy leaves the caller's stream just where the climbs did.
   var spare = copy rng
-  outcome_of_design(DesignReport(ways, climbs, options, pick_offset: spare.float()))
+  outcome_of_design(DesignReport(inputs.size, ways, climbs, options, pick_offset: spare.float()))
 }
 
 // An importer proves these two functions' claims again, and may not manage one about its own
@@ -124,6 +124,10 @@ fn climb_each<E>(
     every at, one in result { one.is_of_way(ways, at, options) }
   }
 
+  claim if succeeds {
+    every one in result { one.has_last_batch(inputs.size, ways.size) }
+  }
+
   claim (old budget).allows(calls_made()) except [severities]
   claim if succeeds { budget.is_left_of(old budget, calls_made()) } except [severities]
   claim if succeeds and result.any(one => one.outcome is :out_of_calls(_)) {
@@ -133,6 +137,7 @@ fn climb_each<E>(
   var climbs = List<Climb>()
   for index in 0..ways.size {
     invariant climbs.size == index and every at, one in climbs { one.is_of_way(ways, at, options) }
+    invariant every one in climbs { one.has_last_batch(inputs.size, ways.size) }
     invariant budget.is_left_of(old budget, calls_made())
     invariant if climbs.any(one => one.outcome is :out_of_calls(_)) {
       not budget.allows(options.batch_size)
@@ -157,6 +162,7 @@ internal fn climb_way<E>(
   require 1 <= options.batch_size <= 1 << 56
 
   claim if succeeds { result.is_of_way(ways, index, options) }
+  claim if succeeds { result.has_last_batch(inputs.size, ways.size) }
   claim if succeeds {
     (result.outcome is :out_of_calls(none)) == not (old budget).allows(options.batch_size)
   }
@@ -198,6 +204,7 @@ fn outcome_of_design(take report: DesignReport) -> DesignOutcome {
 }
 
 fn DesignReport.new(
+  input_count: Size,
   ways: [Way],
   take climbs: List<Climb>,
   options: Options,
@@ -205,10 +212,11 @@ fn DesignReport.new(
 ) -> DesignReport {
   proved require climbs.size == ways.size and 1 <= options.batch_size <= 1 << 56
   proved require every at, one in climbs { one.is_of_way(ways, at, options) }
+  proved require every one in climbs { one.has_last_batch(input_count, ways.size) }
 
   claim result.is_about(ways, options) and result.is_made_from(old climbs)
 
-  contradicted_by = contradictions_among(climbs)
+  contradicted_by = contradictions_among(climbs, input_count)
   var outcomes = List<Outcome>(), settled = List<Settled>()
   for index, one in take climbs {
     invariant outcomes.size == index and lists_the_reached(settled, outcomes, ways)

@@ -698,6 +698,64 @@ test "if a design is reached, what its climbs found counts in full, whatever set
   expect 0.9 * found.sum() <= outcome.odds().probability <= found.sum()
 }
 
+// The first way's climb found far less of the overlap, so it gives way. But the second's found none
+// of those cases, and too few were due to show that it missed them.
+test "a way that gives way is contradicted if that would lose the cases that it alone found" {
+  links = [[Link.never_does, :half, :never_does], [:always; 3], [:always; 3]]
+  drawn = Linked { way_count: 2, links, extra_tenths: [2, 1, 0], is_capped: false, seed: 0 }
+  expect drawn.assess().report().ways.map(way => way.contradicted_by) == [some(1), none]
+}
+
+// Takes two margins that fail at 0. If either does, both ways do, and their severities stop there.
+fn collapsed(margins: [F64; 2]) -> List<F64> {
+  if margins.any(margin => margin >= 0.0) { [0.0, 0.0] } else { copy margins[..] }
+}
+
+test "causes that are close together are told apart, among many inputs that don't matter" {
+  var rng = random.new(1)
+  outcome = estimate_ways(
+    List.filled(20, Input.normal("x", 0.0, 1.0)),
+    x => collapsed([1e-7 - (x[7] - 0.1).abs(), 1e-7 - (x[7] + 0.1).abs()]),
+    ways_at([0.0, 0.0]),
+    edit rng,
+  )
+
+  expect outcome.report().ways.map(way => way.contradicted_by) == [some(1), some(0)]
+}
+
+test "causes that are spread over many inputs are told apart" {
+  var rng = random.new(1)
+  outcome = estimate_ways(
+    List.filled(50, Input.normal("x", 0.0, 1.0)),
+    x => collapsed([x[..25].sum() - 30.0, x[25..].sum() - 30.0]),
+    ways_at([0.0, 0.0]),
+    edit rng,
+    Options { batch_size: 5000 },
+  )
+
+  expect outcome.report().ways.map(way => way.contradicted_by) == [some(1), some(0)]
+}
+
+// The second way's own figure is only about a quarter too low.
+test "if just one climb missed a part of their overlap, just that way is contradicted" {
+  outcome = assess(x => collapsed([max(x[0] - 4.75, x[1] - 4.95), x[0] - 4.75]), [0.0, 0.0])
+  expect outcome.report().ways.map(way => way.contradicted_by) == [none, some(0)]
+}
+
+test "ways that set each other off are contradicted in any units" {
+  scale = each(1.0, 1e-9, 1e200)
+  outcome = assess(
+    x => {
+      severities = collapsed([x[0] - 5.5, x[1] - 5.5])
+      [severities[0], scale * severities[1]]
+    },
+    [0.0, 0.0],
+    Options { batch_size: 3000 },
+  )
+
+  expect outcome.report().ways.map(way => way.contradicted_by) == [some(1), some(0)]
+}
+
 // Thresholds in tenths of a deviation.
 type Likely = Int where 0 <= it <= 20
 type Rare = Int where 30 <= it <= 55

@@ -5,6 +5,7 @@
 //
 // But a climb misses the failures that its severity doesn't point toward, and credit that went to
 // it would be lost. So where one climb found far less of an overlap than the other, it gives way.
+// If that isn't enough, as when each missed what the other found, a way is contradicted.
 
 part proofs/credit
 
@@ -125,6 +126,12 @@ fn gaps_of(settled: [Settled], splits: [List<Split>], at: Size) -> List<Gap> {
   }
 
   gaps
+}
+
+// The part of the credit for two ways' overlap that goes to the first, if no third way fails.
+pub fn credit_in_overlap(whole: Odds, own: Split, other_whole: Odds, other: Split) -> F64 {
+  stake = stake_in_overlap(whole, own, other)
+  stake / (stake + stake_in_overlap(other_whole, other, own))
 }
 
 // Compares what two climbs found of their overlap. It's 1 unless the first found far less.

@@ -17,6 +17,7 @@ import ./budgets { Budget }
 import ./inputs as distributions
 import ./levels { Ladder }
 import ./markers
+import ./misses { Overlap }
 import ./models { Failure }
 import ./odds
 import ./overlaps { Settled, Split, WeightedCase }
@@ -170,6 +171,9 @@ fn climb<E>(
   }
 
   claim if succeeds and report_of(result) is some(report) { report.comes_from(inputs, severity_at) }
+  claim if succeeds and result is :reached(report) {
+    batches.has_score_count(report.last_samples(), inputs.size)
+  }
 
   claim if succeeds {
     (result is :out_of_calls(none)) == not (old budget).allows(options.batch_size)

@@ -175,6 +175,8 @@ pub fn Report.levels(self) -> [Level] {
 
 pub fn Report.last_level(self) -> read Level { @ladder.top() }
 
+internal fn Report.last_samples(self) -> [Sample] { @last_batch }
+
 // Runs the last batch again, to see which ways each case fails in. The report has to be about
 // failures of the way at this index.
 internal fn Report.failures<E>(
@@ -187,6 +189,7 @@ internal fn Report.failures<E>(
   proved require @last_level().threshold == ways[index].fails_at
 
   claim if succeeds { models.are_failures_of(result, ways, index) }
+  claim if succeeds { result.size == @last_samples().size }
   claim if succeeds and @is_measured_by_way(severities, index) {
     models.are_real(result, severities)
   }

@@ -35,6 +35,25 @@ fn check_false_alarms(batch_size: Int) {
 
   // The likeliest way's last batch has a stray case of the others in some runs.
   count_false_alarms("stray cases", 1, x => List.filled(4, x[0]), [1.0, 4.0, 4.5, 4.9], batch_size)
+
+  // These climbs come at their overlaps from different sides.
+  count_false_alarms("neighbors", 2, x => [x[0], 0.866 * x[0] + 0.5 * x[1]], [4.0, 4.0], batch_size)
+  count_false_alarms(
+    "measured twice",
+    2,
+    x => [x[0], (x[0] - 4.75) * (0.1 * x[1]).exp()],
+    [4.75, 0.0],
+    batch_size,
+  )
+
+  // Each way has a small second route to failure, which its climb sometimes loses.
+  count_false_alarms(
+    "small routes",
+    2,
+    x => [max(x[0], x[1] - 0.6), max(x[0] - 0.6, x[1])],
+    [4.0, 4.0],
+    batch_size,
+  )
 }
 
 fn main() {

@@ -1,0 +1,253 @@
+// Finds the failures that one climb missed and another found, by where their cases lie.
+//
+// If two climbs missed nothing, their cases that fail in both ways are samples of one overlap. But
+// if the ways set each other off, each climb finds only the failures that start with its own way.
+// They may find equally many, so counting can't show that. This lines the cases up by one measure
+// after another, and looks for an end of the line that one climb has nearly to itself.
+
+import math
+import ./batches { Sample }
+import ./models { Failure }
+
+// A fair pick of one climb's cases that fail in some other way too. Each family's are together, and
+// each stands for the same chance.
+pub type Overlap { points: List<Point>, chance_each: F64 }
+
+// The chance of a part of an overlap that one climb missed, and of the rest of it if only that
+// climb found the rest. Both may be understated.
+pub data Miss { missed: F64, found_alone: F64 }
+
+// The severities are those of the two ways, in the design's order.
+data Point { family: Size, scores: [F64], severities: (F64, F64) }
+
+// Where a family's cases lie by some measure, and the chance that they stand for.
+data Span { low: F64, high: F64, chance: F64 }
+
+// A number of families, and the chance that they stand for.
+data Tally { count: F64 = 0.0, chance: F64 = 0.0 }
+
+// A climb hasn't missed a range unless the other found this many times as much there. A family's
+// size depends a little on where it lies, so counting families can't judge a small difference.
+const least_ratio = 4.0
+
+// How many of each climb's cases are used to tell which climb a point is nearer to.
+const landmark_count = 16
+
+// Each sample of a last batch has been run again, and has a severity for each way.
+pub spec fn is_last_batch(
+  samples: [Sample],
+  failures: [Failure],
+  input_count: Int,
+  way_count: Int,
+) -> Bool {
+  samples.size == failures.size
+    and batches.has_score_count(samples, input_count)
+    and every failure in failures {
+      failure.case.failed.size == way_count and failure.case.severities.size == way_count
+    }
+}
+
+pub spec fn Overlap.has_score_count(self, count: Int) -> Bool { have_score_count(@points, count) }
+
+spec fn have_score_count(points: [Point], count: Int) -> Bool {
+  every point in points { point.scores.size == count }
+}
+
+// Takes the probability and the last batch of the way at this index, and returns its overlap with
+// each way.
+pub fn overlaps_of(
+  index: Size,
+  probability: F64,
+  samples: [Sample],
+  failures: [Failure],
+  input_count: Size,
+  way_count: Size,
+) -> List<Overlap> {
+  proved require index < way_count and is_last_batch(samples, failures, input_count, way_count)
+
+  claim result.size == way_count
+    and every overlap in result { overlap.has_score_count(input_count) }
+
+  // For each way, the positions of the cases that fail in it.
+  var failing = List.filled(way_count, List<Size>())
+  for at in List.filled_by(failures.size, at => Size(at)).sorted_by(at => failures[at].family) {
+    invariant failing.size == way_count
+    invariant every positions in failing {
+      every position in positions { position < failures.size }
+    }
+
+    for way, has_failed in failures[at].case.failed {
+      if has_failed { failing[way].push(at) }
+    }
+  }
+
+  List.filled_by(way_count, way => {
+    // Every pair of ways is compared, so using all the cases would be slow. The miss that this many
+    // can show shrinks with the size of the batch just as the climb's error does.
+    picks = evenly_spaced(failing[way], 2 * failures.size.isqrt())
+    points = picks.map(at => {
+      severities = failures[at].case.severities
+      Point {
+        family: failures[at].family,
+        scores: samples[at].scores,
+        severities: (severities[min(index, way)], severities[max(index, way)]),
+      }
+    })
+
+    fraction = F64(failing[way].size) / F64(failures.size)
+    Overlap { points, chance_each: probability * fraction / F64(points.size) }
+  })
+}
+
+// Takes what another climb found of the same overlap, and returns this one's largest miss. If both
+// are fair samples of it, that's none in all but this fraction of runs.
+pub fn Overlap.largest_miss(self, other: Overlap, input_count: Size, rate: F64) -> Miss? {
+  proved require @has_score_count(input_count) and other.has_score_count(input_count)
+
+  if @points.is_empty() or other.points.is_empty() { return none }
+
+  // A capped severity says nothing, and nor does any one input if many share the blame. So the
+  // measures are which climb's cases a point is nearer to, each severity and each input.
+  rate_each = rate / (3.0 + F64(input_count))
+  own_landmarks = evenly_spaced(@points, landmark_count)
+  other_landmarks = evenly_spaced(other.points, landmark_count)
+  var misses = @misses_by(other, rate_each, point => {
+    point.distance_to(own_landmarks) - point.distance_to(other_landmarks)
+  })
+
+  misses += @misses_by(other, rate_each, point => point.severities.0)
+  misses += @misses_by(other, rate_each, point => point.severities.1)
+  for input in 0..input_count {
+    misses += @misses_by(other, rate_each, point => point.scores[input])
+  }
+
+  misses.max_by(miss => miss.missed + miss.found_alone)
+}
+
+fn evenly_spaced<T: Copy>(items: [T], most: Size) -> List<T> {
+  claim every pick in result {
+    any item in items { identical(item, pick) }
+  }
+
+  count = min(most, items.size)
+  List.filled_by(count, at => items[items.size.mul_div(2 * at + 1, 2 * count, :floor) else never])
+}
+
+// The squared distance to the nearest landmark. Relatives are left out, since they're close
+// together whatever their climb missed.
+fn Point.distance_to(self, landmarks: [Point]) -> F64 {
+  proved require have_score_count(landmarks, @scores.size)
+
+  var nearest = F64.infinity()
+  for landmark in landmarks {
+    if landmark.family == @family { continue }
+    nearest = min(nearest, math.sum_of_pairs(@scores, landmark.scores, (a, b) => (a - b) * (a - b)))
+  }
+
+  nearest
+}
+
+fn Overlap.misses_by(self, other: Overlap, rate: F64, measure: fn(Point) -> F64) -> List<Miss> {
+  own_spans = @spans(@points.map(measure))
+  other_spans = other.spans(other.points.map(measure))
+  at_high_end = misses_at_low_end(mirrored(own_spans), mirrored(other_spans), rate / 2.0)
+  at_high_end + misses_at_low_end(own_spans, other_spans, rate / 2.0)
+}
+
+// Takes each point's position, and returns a span for each family.
+fn Overlap.spans(self, positions: [F64]) -> List<Span> {
+  proved require positions.size == @points.size
+
+  var spans = List<Span>()
+  for at, position in positions {
+    is_relative = at > 0 and @points[at].family == @points[at - 1].family
+    if is_relative and edit spans.last() is some(span) {
+      span.low = min(span.low, position)
+      span.high = max(span.high, position)
+      span.chance += @chance_each
+    } else {
+      spans.push(Span { low: position, high: position, chance: @chance_each })
+    }
+  }
+
+  spans
+}
+
+fn mirrored(spans: [Span]) -> List<Span> {
+  spans.map(span => Span { ..span, low: -span.high, high: -span.low })
+}
+
+// Tries each range from the low end up to some cut, and returns the first climb's misses. It has
+// the benefit of the doubt: its families count as in a range if they reach into it, but the other's
+// only if they're wholly inside.
+fn misses_at_low_end(take own: List<Span>, take other: List<Span>, rate: F64) -> List<Miss> {
+  own.sort_by(span => span.low)
+  other.sort_by(span => span.high)
+  (own_total, other_total) = (Tally.of(own), Tally.of(other))
+
+  // Neighboring cuts give much the same answer, so n of them count as about √n tries.
+  least_surprise = ((own_total.count + other_total.count).sqrt() / rate).ln()
+  var own_inside = Tally {}, other_inside = Tally {}, next = 0, misses = List<Miss>()
+  for span in other {
+    other_inside.add(span)
+    while next < own.size and own[next].low <= span.high {
+      own_inside.add(own[next])
+      next += 1
+    }
+
+    missed = shortfall(own_inside.chance, other_inside.chance)
+    if missed > 0.0
+        and is_beyond_chance(own_inside, own_total, other_inside, other_total, least_surprise) {
+      own_outside = own_total.chance - own_inside.chance
+      other_outside = other_total.chance - other_inside.chance
+      misses.push(Miss { missed, found_alone: shortfall(other_outside, own_outside) })
+    }
+  }
+
+  misses
+}
+
+// Takes what two climbs found of a range. It's 0 unless the first found far less.
+fn shortfall(found: F64, found_by_other: F64) -> F64 {
+  if found_by_other >= least_ratio * found { found_by_other - found } else { 0.0 }
+}
+
+// Whether the first climb surely has too few families in a range. Each climb has a tally for the
+// range, and one for the whole overlap.
+fn is_beyond_chance(
+  own: Tally,
+  own_total: Tally,
+  other: Tally,
+  other_total: Tally,
+  least_surprise: F64,
+) -> Bool {
+  // This is the likelihood ratio test for two proportions.
+  fraction = own.count / own_total.count
+  pooled = (own.count + other.count) / (own_total.count + other_total.count)
+  are_different = fraction < pooled
+    and surprise(own, own_total, pooled) + surprise(other, other_total, pooled) > least_surprise
+
+  // They'd also differ if the other had missed the rest of the overlap. So this one has to fall
+  // short of its due, which goes by the other's climb inside the range, and by its own elsewhere.
+  due = other.chance / (other.chance + own_total.chance - own.chance)
+  are_different and fraction < due and surprise(own, own_total, due) > least_surprise / 2.0
+}
+
+// About minus the log of the chance that a count of families is so far from the expected fraction.
+fn surprise(inside: Tally, total: Tally, expected: F64) -> F64 {
+  math.sum_of(
+    [(inside.count, expected), (total.count - inside.count, 1.0 - expected)],
+    ((count, fraction)) => {
+      if count == 0.0 { 0.0 } else { count * (count / (total.count * fraction)).ln() }
+    },
+  )
+}
+
+fn Tally.of(spans: [Span]) -> Tally {
+  Tally { count: F64(spans.size), chance: math.sum_of(spans, span => span.chance) }
+}
+
+fn Tally.add(edit self, span: Span) {
+  @count += 1.0
+  @chance += span.chance
+}
