@@ -20,11 +20,11 @@ With several ways to fail, those rules hold of each way's outcome and report, an
 
 12. No way is dropped unnoticed. Each is settled and counted in the overall probability, or else it's open and its ceiling is added to the top of the overall interval.
 13. No failure counts twice. The overall probability never exceeds 1, or the sum of the settled ways' estimates.
-14. The overall interval is honest, as in rule 6. A failure that a settled way's climb found counts in full, even if another way's climb missed it. The top of the overall interval is never below the bottom of a settled way's.
+14. The overall interval is honest, as in rule 6. A failure that a settled way's climb found counts in full, even if another way's climb missed it or the ways set each other off. If it can't, rule 18 keeps the design from being reached. The README says what can still be missed. The top of the overall interval is never below the bottom of a settled way's.
 15. Each typical case really fails in just the ways that it says, and they're a fair pick of the settled ways' failures, however few I ask for. A report gives the same cases each time. A settled way's share times the overall probability is near the chance of that way, however small the share is.
 16. A way's units change no probability, interval or share.
 17. The design is `:reached` just when some way is settled, the ceilings add up to at most a tenth of the overall probability, and the overall interval meets rule 9. Otherwise it's `:too_rare` if every way is, `:stalled` if some way is, and else `:unsure`.
-18. A way is contradicted when another way's failures show, beyond chance, that it fails more often than its interval or its ceiling allows. It's then never settled or too rare, and its ceiling is 1, so its design is never reached. Chance alone contradicts a way in at most one run in a hundred.
+18. A way is contradicted when another way's failures show, beyond chance, that it fails more often than its interval or its ceiling allows. So is a way whose climb missed some of another's failures, if those can't be counted in full. It's then never settled or too rare, and its ceiling is 1, so its design is never reached. Chance alone contradicts a way in at most one run in a hundred, in all.
 
 With a limit on calls, for one way or several:
 
@@ -55,3 +55,5 @@ With a limit on calls, for one way or several:
 - Any way whose last batch was run again can contradict another, even if it's contradicted itself. An unsure climb's last batch isn't run again, so it can't.
 - A way's own failures outside the other way count toward contradicting it, so it can be contradicted by a way that's no likelier than itself.
 - The one run in a hundred is for the whole design, so with more ways it takes more evidence to contradict one.
+- Where ways set each other off, the failures aren't recounted. Each way that's shown to have missed some is contradicted, so the design may have no overall odds.
+- A climb that misses a route to failure for any other reason, such as a steep severity, is contradicted in the same way, since the two can't be told apart.
