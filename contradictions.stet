@@ -32,11 +32,18 @@ fn contradictions_among(climbs: [Climb], input_count: Size) -> List<Size?> {
 
   indexes = List.filled_by(climbs.size, index => Size(index))
   splits = climbs.map(one => one.splits_by(indexes))
+  prove every row in splits { row.size == climbs.size }
 
   // Each comparison gets an equal part of the false alarms.
   witness_count = climbs.count(one => one.outcome is :reached(_))
   rate = false_alarm_rate / (F64(witness_count) * F64(climbs.size - 1))
-  finds = List.filled_by(climbs.size, index => climbs[index].finds(index, input_count, climbs.size))
+  var finds = List<Finds?>()
+  for index, one in climbs {
+    invariant finds.size == index and are_of_design(finds, input_count, climbs.size)
+
+    finds.push(one.finds(index, input_count, climbs.size))
+  }
+
   List.filled_by(climbs.size, index => {
     limits = limits_of(climbs[index].outcome)
     too_likely = indexes.find_where(witness => {
@@ -61,9 +68,7 @@ fn first_missed(
 ) -> Size? {
   proved require index < finds.size and splits.size == finds.size
   proved require every row in splits { row.size == finds.size }
-  proved require every each in finds {
-    if each is some(found) { found.is_of_design(input_count, finds.size) }
-  }
+  proved require are_of_design(finds, input_count, finds.size)
 
   claim if result is some(witness) { witness < finds.size and witness != index }
 
@@ -177,7 +182,14 @@ spec fn Climb.has_last_batch(self, input_count: Int, way_count: Int) -> Bool {
   }
 }
 
+spec fn are_of_design(finds: [Finds?], input_count: Int, way_count: Int) -> Bool {
+  every each in finds {
+    if each is some(found) { found.is_of_design(input_count, way_count) }
+  }
+}
+
 spec fn Finds.is_of_design(self, input_count: Int, way_count: Int) -> Bool {
+  opaque
   @overlaps.size == way_count
     and every overlap in @overlaps { overlap.has_score_count(input_count) }
 }
