@@ -459,6 +459,15 @@ fn steps_of(outcome: Outcome, batch_size: Int) -> List<Int> {
   steps
 }
 
+// How a way's own climb ended. A limit can keep another way from contradicting it.
+fn Drawn.own_outcome(self, outcome: DesignOutcome, at: Size) -> Outcome {
+  way = outcome.report().ways[at]
+  :unsure(report) = way.outcome else return way.outcome
+  if way.contradicted_by is none { return way.outcome }
+  if report.last_level().threshold < F64(@modes[at].1) { return outcome_of_giving_up(report) }
+  if is_too_wide(report.odds()) { way.outcome } else { :reached(report) }
+}
+
 type StepSlack = Int where -1 <= it <= 1
 
 test "the ways use up one limit in order, and it changes nothing if they don't need it" (
@@ -466,8 +475,21 @@ test "the ways use up one limit in order, and it changes nothing if they don't n
   step_count: u8,
   slack: StepSlack,
 ) {
+  check_limit(drawn, step_count, slack)
+}
+
+// Here chance contradicts the third way, as it does for about one seed in a thousand.
+test "a contradicted way uses up the limit just as it would if it were settled" {
+  modes = [(Mode.first, Threshold(2)), (:second, 0), (:capped, 0), (:cliff, 0)]
+  drawn = Drawn { modes, way_count: 4, batch_size: 100, seed: 1 }
+  expect drawn.assess(none).0.report().ways[2].contradicted_by == 3
+  check_limit(drawn, u8(each(0..16)), each(-1, 0))
+}
+
+fn check_limit(drawn: Drawn, step_count: u8, slack: StepSlack) {
   (unlimited, needed) = drawn.assess(none)
-  steps = unlimited.report().ways.flat_map(way => steps_of(way.outcome, drawn.batch_size))
+  climbs = List.filled_by(drawn.way_count, at => drawn.own_outcome(unlimited, at))
+  steps = climbs.flat_map(full => steps_of(full, drawn.batch_size))
   expect needed == steps.sum()
 
   // The limit is at the end of some step, or one call to either side.
@@ -479,10 +501,10 @@ test "the ways use up one limit in order, and it changes nothing if they don't n
     List.filled_by(steps.size, at => steps[..at + 1].sum()).count(total => total <= limit)
   expect calls == steps[..steps_left].sum()
   for at, way in outcome.report().ways {
-    full = unlimited.report().ways[at].outcome
+    full = climbs[at]
     own_steps = steps_of(full, drawn.batch_size).size
     if own_steps <= steps_left {
-      expect way.outcome == full
+      expect drawn.own_outcome(outcome, at) == full
     } else {
       expect way.outcome is :out_of_calls(_)
       expect levels_of(way.outcome) == levels_of(full)[..steps_left]
