@@ -106,19 +106,20 @@ pub fn Overlap.largest_miss(self, other: Overlap, input_count: Size, rate: F64) 
 
   if @points.is_empty() or other.points.is_empty() { return none }
 
-  // A capped severity says nothing, and nor does any one input if many share the blame. So the
-  // measures are which climb's cases a point is nearer to, each severity and each input.
-  rate_each = rate / (3.0 + F64(input_count))
   own_landmarks = evenly_spaced(@points, landmark_count)
   other_landmarks = evenly_spaced(other.points, landmark_count)
-  var misses = @misses_by(other, rate_each, point => {
-    point.distance_to(own_landmarks) - point.distance_to(other_landmarks)
-  })
+  own_rows = @measures(own_landmarks, other_landmarks, input_count)
+  other_rows = other.measures(own_landmarks, other_landmarks, input_count)
 
-  misses += @misses_by(other, rate_each, point => point.severities.0)
-  misses += @misses_by(other, rate_each, point => point.severities.1)
-  for input in 0..input_count {
-    misses += @misses_by(other, rate_each, point => point.scores[input])
+  // Each end of each line gets an equal part of the false alarms.
+  measure_count = 3 + input_count
+  rate_each = rate / (2.0 * F64(measure_count))
+  var misses = List<Miss>()
+  for measure in 0..measure_count {
+    own_spans = @spans(own_rows.map(row => row[measure]))
+    other_spans = other.spans(other_rows.map(row => row[measure]))
+    misses += misses_at_low_end(mirrored(own_spans), mirrored(other_spans), rate_each)
+    misses += misses_at_low_end(own_spans, other_spans, rate_each)
   }
 
   misses.max_by(miss => miss.missed + miss.found_alone)
@@ -133,6 +134,25 @@ fn evenly_spaced<T: Copy>(items: [T], most: Size) -> List<T> {
   List.filled_by(count, at => items[items.size.mul_div(2 * at + 1, 2 * count, :floor) else never])
 }
 
+// Returns a row for each point: which climb's landmarks it's nearer to, each severity and each
+// input. A capped severity says nothing, and nor does any one input if many share the blame.
+fn Overlap.measures(self, first: [Point], second: [Point], input_count: Size) -> List<List<F64>> {
+  proved require @has_score_count(input_count)
+  proved require have_score_count(first, input_count) and have_score_count(second, input_count)
+
+  claim result.size == @points.size and every row in result { row.size == 3 + input_count }
+
+  var rows = List<List<F64>>()
+  for point in @points {
+    nearness = point.distance_to(first) - point.distance_to(second)
+    var row: List<F64> = [nearness, point.severities.0, point.severities.1]
+    row.extend(point.scores)
+    rows.push(row)
+  }
+
+  rows
+}
+
 // The squared distance to the nearest landmark. Relatives are left out, since they're close
 // together whatever their climb missed.
 fn Point.distance_to(self, landmarks: [Point]) -> F64 {
@@ -145,13 +165,6 @@ fn Point.distance_to(self, landmarks: [Point]) -> F64 {
   }
 
   nearest
-}
-
-fn Overlap.misses_by(self, other: Overlap, rate: F64, measure: fn(Point) -> F64) -> List<Miss> {
-  own_spans = @spans(@points.map(measure))
-  other_spans = other.spans(other.points.map(measure))
-  at_high_end = misses_at_low_end(mirrored(own_spans), mirrored(other_spans), rate / 2.0)
-  at_high_end + misses_at_low_end(own_spans, other_spans, rate / 2.0)
 }
 
 // Takes each point's position, and returns a span for each family.
