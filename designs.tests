@@ -617,19 +617,33 @@ test "however its climb ends, a way isn't said to be far rarer than what sets it
   }
 }
 
-// Four bolts share a load, and each one's severity is multiplied by this factor if another snaps.
+// Takes a load and then each bolt's strength. A bolt's severity is multiplied by this factor if
+// another has snapped.
+fn bolt_severities(x: [F64], factor: F64) -> List<F64> {
+  snapped = x[1..].count(strength => x[0] >= strength)
+  x[1..].map(strength => {
+    has_another_snapped = snapped > if x[0] >= strength { 1 } else { 0 }
+    x[0] / strength * if has_another_snapped { factor } else { 1.0 }
+  })
+}
+
+fn four_bolts() -> List<Input> {
+  [Input.normal("load", 40.0, 4.0)] + List.filled(4, Input.normal("bolt", 100.0, 10.0))
+}
+
 // Returns the outcome, and how often the function was called.
-fn assess_joint(factor: F64) -> (DesignOutcome, Int) {
-  inputs = [Input.normal("load", 40.0, 4.0)] + List.filled(4, Input.normal("bolt", 100.0, 10.0))
+fn assess_joint(factor: F64, max_calls: Int? = none) -> (DesignOutcome, Int) {
   var rng = random.new(1), calls = 0
-  outcome = estimate_ways(inputs, x => {
-    calls += 1
-    snapped = x[1..].count(strength => x[0] >= strength)
-    x[1..].map(strength => {
-      has_another_snapped = snapped > if x[0] >= strength { 1 } else { 0 }
-      x[0] / strength * if has_another_snapped { factor } else { 1.0 }
-    })
-  }, ways_at([1.0; 4]), edit rng)
+  outcome = estimate_ways(
+    four_bolts(),
+    x => {
+      calls += 1
+      bolt_severities(x, factor)
+    },
+    ways_at([1.0; 4]),
+    edit rng,
+    Options { max_calls },
+  )
 
   (outcome, calls)
 }
@@ -825,4 +839,110 @@ test "over many seeds, each way appears as its share says, however few cases are
 
   // That's five standard errors, if each case were the toss of a coin.
   expect surplus.all(total => total.abs() <= 2.5 * F64(200 * count).sqrt())
+}
+
+// Returns what the failure says, for a design whose only input is always 7.
+fn complaint_about(names: [Str], severities: [F64]) -> Text {
+  var rng = random.new(1)
+  seven = [Input.discrete("only", [(7.0, 1.0)])]
+  ways = names.map(name => Way { name, fails_at: 1.0 })
+  _ = estimate_ways(seven, _ => copy severities, ways, edit rng) catch e { return "{e}" }
+  panic("it didn't fail")
+}
+
+test "each failure of a design says what's wrong, and names just the first NaN" {
+  names = ["breaks", "sags", "twists"]
+  expect complaint_about([], []) == "there has to be at least one way to fail"
+  expect complaint_about(names, [7.0]) == "expected one severity for each way, 3 in all, but got 1"
+  expect complaint_about(names, [7.0, F64.nan(), F64.nan()])
+    == `the severity of "sags" (at index 1) is NaN when the inputs are [7]`
+}
+
+test "a bolt whose last batch can't be run again isn't contradicted, though the others are" {
+  (outcome, calls) = assess_joint(3.0, max_calls: 366_114)
+  ways = outcome.report().ways
+  expect calls == 356_115 and outcome is :unsure(_) and outcome.report().odds is none
+  expect ways.map(way => way.contradicted_by) == [some(1), some(0), some(0), none]
+  expect ways[..3].all(way => way.outcome is :unsure(_)) and ways[3].outcome is :out_of_calls(_)
+  expect ways[3].ceiling is some(ceiling) and ceiling.is_near(1.844e-8, 0.0005e-8)
+}
+
+test "a way that's settled beside contradicted ones has the whole of the overall probability" {
+  var rng = random.new(1), calls = 0
+  outcome = estimate_ways(
+    four_bolts() + [Input.normal("x", 0.0, 1.0)],
+    x => {
+      calls += 1
+      bolt_severities(x[..5], 3.0) + [x[5]]
+    },
+    ways_at([1.0, 1.0, 1.0, 1.0, 4.75]),
+    edit rng,
+  )
+
+  ways = outcome.report().ways
+  expect calls == 441_725 and outcome is :unsure(_)
+  expect ways[..4].all(way => way.contradicted_by is not none)
+  expect outcome.report().total_ceiling == 4.0 and outcome.odds().high == 1.0
+  expect outcome.shares(4) == Shares { share: 1.0, sole_share: 1.0 }
+  expect ways[4].outcome is :reached(own) and outcome.odds().probability == own.odds().probability
+  expect outcome.odds().probability.is_near(1.091e-6, 0.0005e-6)
+}
+
+test "a very safe way that's listed first leaves no calls for a likely one" {
+  options = Options { max_calls: 1_000_000 }
+  (safe_first, calls) = assess_counted(x => [x[1], x[0]], [50.0, 3.0], options)
+  expect calls == 999_966 and safe_first is :unsure(_)
+  expect safe_first.report().ways[1].outcome is :out_of_calls(none)
+
+  (safe_last, other_calls) = assess_counted(x => [x[0], x[1]], [3.0, 50.0], options)
+  expect other_calls == 992_595 and safe_last is :reached(_)
+  expect safe_last.odds().probability.is_near(1.377e-3, 0.0005e-3)
+}
+
+// The second way is very safe, and the third is NaN if the stiffness is below 0.
+fn assess_beam_with_a_root(options: Options) -> (DesignOutcome, Int) {
+  inputs = [
+    Input.gumbel("load", 40.0, 4.0),
+    Input.normal("strength", 100.0, 5.0),
+    Input.normal("stiffness", 5000.0, 300.0),
+  ]
+
+  var rng = random.new(1), calls = 0
+  outcome = estimate_ways(
+    inputs,
+    x => {
+      calls += 1
+      [x[0] - x[1], -x[2], -(x[2] / 10.0).sqrt()]
+    },
+    ways_at([0.0, 10_000.0, -18.5]),
+    edit rng,
+    options,
+  )
+
+  (outcome, calls)
+}
+
+test "a very safe way's climb can take the inputs to where another way is NaN" {
+  _ = assess_beam_with_a_root(Options {}) catch WayIsNan(e) {
+    expect e.index == 2 and e.values[2] < 0.0
+    return
+  }
+
+  expect false
+}
+
+test "giving up sooner keeps a very safe way's climb from another way's NaN" {
+  (outcome, calls) = assess_beam_with_a_root(Options { give_up_below: 1e-15 })
+  expect calls == 316_150 and outcome is :reached(_)
+  expect outcome.odds().probability.is_near(7.637e-7, 0.0005e-7)
+  expect outcome.report().ways[1].outcome is :too_rare(_)
+}
+
+test "a way that always fails and one that never does make a certain failure" {
+  thresholds = [-F64.infinity(), F64.infinity()]
+  (outcome, calls) = assess_counted(x => [x[0], x[1]], thresholds, Options { give_up_below: 1e-12 })
+  [certain, safe] = outcome.report().ways else panic("there are two ways")
+  expect certain.outcome is :reached(own) and own.levels().size == 1
+  expect safe.outcome is :too_rare(_)
+  expect calls == 146_996 and outcome is :reached(_) and outcome.odds().probability == 1.0
 }

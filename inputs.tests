@@ -82,3 +82,9 @@ test "a discrete input needs some weight, and none that's negative" {
   expect Input.discrete("x", []) fails InvalidInput { .. }
   expect Input.discrete("x", [(0.0, 2.0), (1.0, -1.0)]) fails InvalidInput { .. }
 }
+
+test "a refusal says which input needs what" {
+  var message = ""
+  _ = Input.normal("load", 40.0, 0.0) catch e { message = "{e}" }
+  expect message == `the input "load" needs a finite, positive deviation`
+}

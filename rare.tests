@@ -570,3 +570,36 @@ test "a limit keeps just the levels that fit, and changes nothing if they all do
     expect calls == calls_for(climbed) and calls_for(all[..climbed.size + 1]) > limit
   }
 }
+
+test "each failure of an estimate says what's wrong" {
+  var rng = random.new(1), messages = List<Text>()
+  seven = [Input.discrete("only", [(7.0, 1.0)])]
+  _ = estimate(seven, _ => F64.nan(), 1.0, edit rng) catch e { messages.push("{e}") }
+  _ = estimate(seven, x => x[0], 1.0, edit rng, Options { max_calls: 9999 }) catch e {
+    messages.push("{e}")
+  }
+
+  expect messages
+    == ["the severity is NaN when the inputs are [7]", "max_calls can't be below batch_size"]
+}
+
+// The three inputs share a name, and only the last one matters.
+fn last_of_three() -> Outcome {
+  var rng = random.new(1)
+  estimate(List.filled(3, Input.normal("x", 0.0, 1.0)), x => x[2], 4.75, edit rng)
+}
+
+test "a report shows its odds, and answers for no cases and for infinite severities" {
+  :reached(report) = last_of_three() else panic("it isn't reached")
+  expect "{report.odds()}" == "9.85e-7 (95% interval 7.72e-7 to 1.26e-6)"
+  expect report.typical_cases(0).is_empty()
+  expect report.odds_of(-F64.infinity())?.probability == 1.0
+  expect report.odds_of(F64.infinity()) is none
+}
+
+test "a marker's index tells apart inputs that share a name" {
+  marks = last_of_three().report().markers()
+  expect marks.map(mark => mark.name) == ["x", "x", "x"]
+  expect marks[0].index == 2 and marks[0].strength.is_near(5.25, 0.005)
+  expect marks[1..].all(mark => mark.strength < 0.2)
+}
