@@ -8,6 +8,7 @@
 import math
 import ./batches { Sample }
 import ./models { Failure }
+import ./spacing { evenly_spaced }
 
 // A fair pick of one climb's cases that fail in some other way too. Each family's are together, and
 // each stands for the same chance.
@@ -84,8 +85,8 @@ pub fn overlaps_of(
   List.filled_by(way_count, way => {
     // Every pair of ways is compared, so using all the cases would be slow. The miss that this many
     // can show shrinks with the size of the batch just as the climb's error does.
-    picks = evenly_spaced(failing[way], 2 * failures.size.isqrt())
-    points = picks.map(at => {
+    points = evenly_spaced(failing[way].size, 2 * failures.size.isqrt()).map(pick => {
+      at = failing[way][pick]
       severities = failures[at].case.severities
       Point {
         family: failures[at].family,
@@ -106,8 +107,8 @@ pub fn Overlap.largest_miss(self, other: Overlap, input_count: Size, rate: F64) 
 
   if @points.is_empty() or other.points.is_empty() { return none }
 
-  own_landmarks = evenly_spaced(@points, landmark_count)
-  other_landmarks = evenly_spaced(other.points, landmark_count)
+  own_landmarks = @landmarks()
+  other_landmarks = other.landmarks()
   own_rows = @measures(own_landmarks, other_landmarks, input_count)
   other_rows = other.measures(own_landmarks, other_landmarks, input_count)
 
@@ -125,13 +126,8 @@ pub fn Overlap.largest_miss(self, other: Overlap, input_count: Size, rate: F64) 
   misses.max_by(miss => miss.missed + miss.found_alone)
 }
 
-fn evenly_spaced<T: Copy>(items: [T], most: Size) -> List<T> {
-  claim every pick in result {
-    any item in items { identical(item, pick) }
-  }
-
-  count = min(most, items.size)
-  List.filled_by(count, at => items[items.size.mul_div(2 * at + 1, 2 * count, :floor) else never])
+fn Overlap.landmarks(self) -> List<Point> {
+  evenly_spaced(@points.size, landmark_count).map(at => @points[at])
 }
 
 // Returns a row for each point: which climb's landmarks it's nearer to, each severity and each

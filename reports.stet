@@ -6,6 +6,7 @@ import ./levels { Ladder, Level }
 import ./markers { Marker }
 import ./models { Failure, Way, WayIsNan, WrongSeverityCount }
 import ./odds { Odds }
+import ./spacing { evenly_spaced }
 
 // Describes the last level that a climb reached. That level is failure itself only if its threshold
 // is the failure threshold, as it always is after `:reached`.
@@ -154,9 +155,8 @@ pub fn Report.typical_cases(self, count: Size) -> List<Case> {
   // The chains take turns in the batch, so if ties stayed in its order, evenly spaced picks could
   // all land on one chain.
   ranked = @last_batch.sorted_by(sample => (sample.severity, sample.scores[..]))
-  size = min(count, ranked.size)
-  List.filled_by(size, at => {
-    sample = ranked[ranked.size.mul_div(2 * at + 1, 2 * size, :floor) else never]
+  evenly_spaced(ranked.size, count).map(at => {
+    sample = ranked[at]
     Case { values: batches.values_at(@inputs, sample.scores), severity: sample.severity }
   })
 }
