@@ -25,8 +25,9 @@ pub data WayReport {
   // For an open way, the lowest top of any of its levels' intervals. It fails no more often than
   // that. It's 1 if the way has no level or is contradicted, and none for a settled way.
   ceiling: F64?,
-  // The index of the first way whose failures show that this one fails more often than its own
-  // climb allows. This way is then open, and the figures in its report are too low.
+  // The index of the first way whose failures show either that this one fails more often than its
+  // own climb allows, or that its climb missed enough of their overlap to leave the overall odds
+  // too low. This way is then open, and the figures in its report are too low.
   contradicted_by: Size?,
 }
 

@@ -30,7 +30,7 @@ pub data Marker {
 const least_surprise = 5.0
 
 // It takes more families than ranges to show that an input is held to them.
-const too_few_families = 5
+const too_few_representatives = 5
 
 pub fn strongest_first(inputs: [Input], batch: [Sample]) -> List<Marker> {
   require not batch.is_empty()
@@ -59,7 +59,11 @@ fn representatives_of(batch: [Sample]) -> List<Size> {
 
   // With so few, each family could be in a range of its own. The whole batch overstates every
   // input's bunching, but one that's held to ranges still bunches more than one that's free.
-  if positions.size <= too_few_families { List.filled_by(batch.size, at => at) } else { positions }
+  if positions.size <= too_few_representatives {
+    List.filled_by(batch.size, at => at)
+  } else {
+    positions
+  }
 }
 
 fn marker(input: Input, index: Size, take scores: List<F64>) -> Marker {

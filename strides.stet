@@ -25,8 +25,9 @@ const share_per_width = 0.4
 // Measuring more seeds would only stretch a range to its rarest outliers.
 const most_measured = 100
 
-// Relatives stay close together, so with so few families, any input could look narrow.
-const too_few_families = 5.0
+// Relatives stay close together, so with so few families, any input could look narrow. The count is
+// 1 over the kinship, so a small family counts for less than a large one.
+const too_few_effective_families = 5.0
 
 pub fn Strides.new(input_count: Size) -> Strides {
   claim result.shares.size == input_count
@@ -50,7 +51,7 @@ pub fn Strides.fit(edit self, seeds: [Sample]) {
 
   measured = seeds.first_items(most_measured)
   kinships = odds.running_kinship(measured.map(seed => seed.family))
-  if 1.0 / kinships[measured.size - 1] <= too_few_families { return }
+  if 1.0 / kinships[measured.size - 1] <= too_few_effective_families { return }
   for at in 0..@shares.size {
     width = width_of(measured.map(seed => seed.scores[at]))
     @shares[at] = if width < narrow_width { share_per_width * width } else { 1.0 }
