@@ -85,7 +85,7 @@ fn first_missed(
 
     // Each climb's part of the credit is lost wherever only the other found the cases.
     (own_split, other_split) = (splits[index][witness], splits[witness][index])
-    credit = overlaps.credit_in_overlap(own.odds, own_split, other.odds, other_split)
+    credit = credits.credit_in_overlap(own.odds, own_split, other.odds, other_split)
     credit * miss.missed + (1.0 - credit) * miss.found_alone
   })
 

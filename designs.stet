@@ -254,9 +254,9 @@ fn DesignReport.new(
     if each is some(ceiling) { total_ceiling += ceiling }
   }
 
-  overall = overlaps.odds_of_any(settled, total_ceiling)
-  pooled = overlaps.pool(settled)
-  shares = overlaps.shares(pooled, ways.size)
+  overall = credits.odds_of_any(settled, total_ceiling)
+  pooled = pools.pool(settled)
+  shares = pools.shares(pooled, ways.size)
   var reports = List<WayReport>()
   for index, outcome in take outcomes {
     reports.push(WayReport {
@@ -293,7 +293,7 @@ pub fn DesignReport.typical_cases(self, count: Size) -> List<DesignCase> {
   }
 
   if @pooled.is_empty() { return [] }
-  overlaps.pick(@pooled, min(count, @batch_size), @pick_offset)
+  pools.pick(@pooled, min(count, @batch_size), @pick_offset)
 }
 
 // Failure is no likelier than any level, and the last level's interval may be far the widest.

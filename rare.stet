@@ -14,13 +14,15 @@ part contradictions, designs, proofs/ways
 import random { Rng }
 import ./batches
 import ./budgets { Budget }
+import ./credits { Settled }
 import ./inputs as distributions
 import ./levels { Ladder }
 import ./markers
 import ./misses { Overlap }
 import ./models { Failure }
 import ./odds
-import ./overlaps { Settled, Split, WeightedCase }
+import ./overlaps { Split }
+import ./pools { WeightedCase }
 import ./reports
 import ./strides { Strides }
 
@@ -40,7 +42,7 @@ pub type NoWays = models.NoWays
 pub type WrongSeverityCount = models.WrongSeverityCount
 pub type WayIsNan = models.WayIsNan
 pub type DesignCase = models.DesignCase
-pub type Shares = overlaps.Shares
+pub type Shares = pools.Shares
 
 pub data Options {
   // The number of samples in each level. Four times as many halve the error.

@@ -1,6 +1,6 @@
 // Shows that rounding can't make a way's credit more than its own estimate.
 
-part of overlaps
+part of credits
 
 proof fn sums_keep_order(a: F64, a_limit: F64, b: F64, b_limit: F64) {
   require 0.0 <= a <= a_limit, 0.0 <= b <= b_limit

@@ -4,7 +4,7 @@ part of rare
 
 spec fn lists_the_reached(settled: [Settled], outcomes: [Outcome], ways: [Way]) -> Bool {
   opaque
-  identical(overlaps.total_estimate(settled), total_estimate_of(outcomes))
+  identical(credits.total_estimate(settled), total_estimate_of(outcomes))
     and settled.is_empty() != outcomes.any(outcome => outcome is :reached(_))
     and every way in settled {
       way.index < outcomes.size
@@ -62,7 +62,7 @@ proof fn pooled_cases_are_true(
 ) {
   require lists_the_reached(settled, outcomes, ways), reports.size == outcomes.size
   require every at, way in reports { identical(way.outcome, outcomes[at]) }
-  require every weighted in pooled { overlaps.is_among(weighted.case, settled) }
+  require every weighted in pooled { pools.is_among(weighted.case, settled) }
 
   claim are_true_cases(pooled, reports, ways)
 }
