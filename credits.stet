@@ -10,17 +10,14 @@ part proofs/credit
 
 import ./models { DesignCase, Failure }
 import ./odds { Odds }
-import ./overlaps { Split, splits_of }
+import ./overlaps { Overlap, Survey }
 
-// A way whose climb reached failure, with its index, its own estimate and its last batch.
-pub data Settled { index: Size, odds: Odds, failures: List<Failure> }
+// A way that's counted in the overall odds, with its index, its own estimate and its last batch.
+pub data Settled { index: Size, odds: Odds, failures: List<Failure>, concessions: List<Concession> }
 
-// A settled way's climb, as one that may have a part in the credit for a case.
-pub data Finder { index: Size, probability: F64, gaps: List<Gap> }
-
-// A climb has missed some of its overlap with the way at this index. Its stake in those cases is
-// below the 1 that it has in others.
-pub type Gap { index: Size, stake: F64 }
+// A climb gives way to that of the way at this index, which found far more of their overlap. Its
+// stake in those cases is below the 1 that it has in others.
+pub type Concession { pub readonly index: Size, stake: F64 }
   claim not (@stake < 0.0)
 
 // Each way has failures, which fail in that way, and say whether they fail in each of the others.
@@ -30,7 +27,7 @@ pub spec fn can_be_merged(settled: [Settled]) -> Bool {
     0.0 <= way.odds.probability <= 1.0
       and not way.failures.is_empty()
       and every failure in way.failures {
-        (every other in settled { other.index < failure.case.failed.size })
+        (every other in settled { other.can_judge(failure.case) })
           and failure.case.failed[way.index]
       }
   }
@@ -41,52 +38,39 @@ pub spec fn total_estimate(settled: [Settled]) -> F64 {
   total_estimate(settled[..settled.size - 1]) + last.odds.probability
 }
 
-// Returns an item for each of these ways.
-pub fn finders_of(settled: [Settled]) -> List<Finder> {
-  proved require can_be_merged(settled)
+// Returns the overlaps in which the climb at this index gives way. A contradicted way gets no
+// credit, so nothing is conceded to it.
+pub fn concessions_of(
+  index: Size,
+  surveys: [Survey?],
+  contradicted_by: [Size?],
+  input_count: Size,
+) -> List<Concession> {
+  proved require index < surveys.size and contradicted_by.size == surveys.size
+  proved require overlaps.are_of_design(surveys, input_count)
 
-  claim result.size == settled.size
-  claim every way in settled {
-    every failure in way.failures {
-      every finder in result { finder.can_judge(failure.case) }
-    }
+  claim every concession in result { concession.index < surveys.size }
+
+  own = surveys[index] else return []
+  var concessions = List<Concession>()
+  for way, each in surveys {
+    other = each else continue
+    if contradicted_by[way] is not none { continue }
+    stake = stake_in_overlap(own.odds, own.overlaps[way], other.overlaps[index])
+    if stake < 1.0 { concessions.push(Concession { index: way, stake }) }
   }
 
-  indexes = settled.map(way => way.index)
-  splits = settled.map(way => splits_of(way.odds, way.failures, indexes))
-  List.filled_by(settled.size, at => Finder {
-    index: settled[at].index,
-    probability: settled[at].odds.probability,
-    gaps: gaps_of(settled, splits, at),
-  })
-}
-
-// Each way's odds are split by each of the ways.
-fn gaps_of(settled: [Settled], splits: [List<Split>], at: Size) -> List<Gap> {
-  proved require at < settled.size and splits.size == settled.size
-  proved require every row in splits { row.size == settled.size }
-
-  claim every gap in result {
-    any other in settled { gap.index == other.index }
-  }
-
-  var gaps = List<Gap>()
-  for place, other in settled {
-    stake = stake_in_overlap(settled[at].odds, splits[at][place], splits[place][at])
-    if stake < 1.0 { gaps.push(Gap { index: other.index, stake }) }
-  }
-
-  gaps
+  concessions
 }
 
 // The part of the credit for two ways' overlap that goes to the first, if no third way fails.
-pub fn credit_in_overlap(whole: Odds, own: Split, other_whole: Odds, other: Split) -> F64 {
+pub fn credit_in_overlap(whole: Odds, own: Overlap, other_whole: Odds, other: Overlap) -> F64 {
   stake = stake_in_overlap(whole, own, other)
   stake / (stake + stake_in_overlap(other_whole, other, own))
 }
 
 // Compares what two climbs found of their overlap. It's 1 unless the first found far less.
-fn stake_in_overlap(whole: Odds, own: Split, other: Split) -> F64 {
+fn stake_in_overlap(whole: Odds, own: Overlap, other: Overlap) -> F64 {
   claim not (result < 0.0)
 
   theirs = other.inside else return 1.0
@@ -114,13 +98,12 @@ pub fn odds_of_any(settled: [Settled], total_ceiling: F64) -> Odds? {
     every way in settled { not (overall.high < way.odds.low) }
   }
 
-  finders = finders_of(settled)
-  var total = credited_odds(try settled.first(), finders[0], finders)
+  var total = credited_odds(try settled.first(), settled)
   for at in 1..settled.size {
     // No way is credited with more than its own estimate.
     invariant 0.0 <= total.probability <= total_estimate(settled[..at])
 
-    credited = credited_odds(settled[at], finders[at], finders)
+    credited = credited_odds(settled[at], settled)
     proof sums_keep_order(
       total.probability,
       total_estimate(settled[..at]),
@@ -144,13 +127,13 @@ pub fn odds_of_any(settled: [Settled], total_ceiling: F64) -> Odds? {
   }
 }
 
-fn credited_odds(way: Settled, own: Finder, finders: [Finder]) -> Odds {
+fn credited_odds(way: Settled, settled: [Settled]) -> Odds {
   proved require 0.0 <= way.odds.probability <= 1.0 and not way.failures.is_empty()
-  proved require every failure in way.failures { can_credit(failure.case, own, finders) }
+  proved require every failure in way.failures { can_credit(failure.case, way, settled) }
 
   claim 0.0 <= result.probability <= way.odds.probability
 
-  credits = way.failures.map(failure => (failure.family, credit_for(failure.case, own, finders)))
+  credits = way.failures.map(failure => (failure.family, credit_for(failure.case, way, settled)))
   var total = 0.0, count = 0.0
   for at, (_, credit) in credits {
     // Adding 1 to a float as large as 1e20 changes nothing, so the count stays finite.
@@ -169,35 +152,36 @@ fn credited_odds(way: Settled, own: Finder, finders: [Finder]) -> Odds {
   Odds { ..credited, high: min(credited.high, way.odds.high) }
 }
 
-spec fn Finder.can_judge(self, case: DesignCase) -> Bool {
-  @index < case.failed.size and every gap in @gaps { gap.index < case.failed.size }
+pub spec fn Settled.can_judge(self, case: DesignCase) -> Bool {
+  @index < case.failed.size
+    and every concession in @concessions { concession.index < case.failed.size }
 }
 
-pub spec fn can_credit(case: DesignCase, own: Finder, finders: [Finder]) -> Bool {
-  own.can_judge(case) and every finder in finders { finder.can_judge(case) }
+pub spec fn can_credit(case: DesignCase, own: Settled, settled: [Settled]) -> Bool {
+  own.can_judge(case) and every way in settled { way.can_judge(case) }
 }
 
 // The part of the credit for a case that goes to the climb which found it.
-fn credit_for(case: DesignCase, own: Finder, finders: [Finder]) -> F64 {
-  proved require can_credit(case, own, finders)
+fn credit_for(case: DesignCase, own: Settled, settled: [Settled]) -> F64 {
+  proved require can_credit(case, own, settled)
 
   claim 0.0 <= result <= 1.0
 
   stake = own.stake_in(case)
   var total = 0.0
-  for finder in finders { total += finder.stake_in(case) }
+  for way in settled { total += way.stake_in(case) }
   if stake < total { stake / total } else { 1.0 }
 }
 
-pub fn Finder.stake_in(self, case: DesignCase) -> F64 {
+pub fn Settled.stake_in(self, case: DesignCase) -> F64 {
   proved require @can_judge(case)
 
   claim 0.0 <= result <= 1.0
 
   if not case.failed[@index] { return 0.0 }
   var stake = 1.0
-  for gap in @gaps {
-    if case.failed[gap.index] and gap.stake < stake { stake = gap.stake }
+  for concession in @concessions {
+    if case.failed[concession.index] and concession.stake < stake { stake = concession.stake }
   }
 
   stake

@@ -68,6 +68,9 @@ pub type DesignReport {
 // One way's own outcome, and its last batch if that's `reached`.
 internal data Climb { outcome: Outcome, failures: List<Failure> }
 
+// How a climb stands once it's been compared with the others.
+data Standing { contradicted_by: Size?, concessions: List<Concession> }
+
 // The open ways hardly matter if the overall probability is at least this many times their
 // ceilings.
 const least_margin_over_ceilings = 10.0
@@ -217,12 +220,12 @@ fn DesignReport.new(
 
   claim result.is_about(ways, options) and result.is_made_from(old climbs)
 
-  contradicted_by = contradictions_among(climbs, input_count)
+  standings = compare(climbs, input_count)
   var outcomes = List<Outcome>(), settled = List<Settled>()
   for index, one in take climbs {
     invariant outcomes.size == index and lists_the_reached(settled, outcomes, ways)
     invariant every at, outcome in outcomes {
-      is_outcome_of((old climbs)[at], contradicted_by[at], outcome)
+      is_outcome_of((old climbs)[at], standings[at].contradicted_by, outcome)
     }
 
     invariant has_every_reached(settled, outcomes)
@@ -232,9 +235,14 @@ fn DesignReport.new(
 
     spec earlier = outcomes
     spec earlier_settled = settled
-    outcome = outcome_given(one.outcome, contradicted_by[index])
+    outcome = outcome_given(one.outcome, standings[index].contradicted_by)
     if outcome is :reached(report) {
-      settled.push(Settled { index, odds: report.odds(), failures: one.failures })
+      settled.push(Settled {
+        index,
+        odds: report.odds(),
+        failures: one.failures,
+        concessions: standings[index].concessions,
+      })
     }
 
     outcomes.push(outcome)
@@ -244,7 +252,7 @@ fn DesignReport.new(
   spec all_settled = settled
   spec all_outcomes = outcomes
   ceilings = List.filled_by(outcomes.size, at => {
-    if contradicted_by[at] is none { ceiling_of(outcomes[at]) } else { 1.0 }
+    if standings[at].contradicted_by is none { ceiling_of(outcomes[at]) } else { 1.0 }
   })
 
   var total_ceiling = 0.0
@@ -263,7 +271,7 @@ fn DesignReport.new(
       name: ways[index].name,
       shares: if outcome is :reached(_) { shares[index] } else { none },
       ceiling: ceilings[index],
-      contradicted_by: contradicted_by[index],
+      contradicted_by: standings[index].contradicted_by,
       outcome,
     })
   }
@@ -281,6 +289,31 @@ fn DesignReport.new(
     pick_offset,
     batch_size: options.batch_size,
   }
+}
+
+// Returns an item for each climb.
+fn compare(climbs: [Climb], input_count: Size) -> List<Standing> {
+  proved require every one in climbs { one.has_last_batch(input_count, climbs.size) }
+
+  claim result.size == climbs.size
+
+  surveys =
+    List.filled_by(climbs.size, index => climbs[index].survey(index, input_count, climbs.size))
+  contradicted_by = contradictions_among(climbs, surveys, input_count)
+  List.filled_by(climbs.size, index => Standing {
+    contradicted_by: contradicted_by[index],
+    concessions: credits.concessions_of(index, surveys, contradicted_by, input_count),
+  })
+}
+
+// Nothing is known of a way's overlaps unless its last batch was run again.
+fn Climb.survey(self, index: Size, input_count: Size, way_count: Size) -> Survey? {
+  proved require index < way_count and @has_last_batch(input_count, way_count)
+
+  claim if result is some(survey) { survey.is_of_design(input_count, way_count) }
+
+  :reached(report) = @outcome else return none
+  Survey(index, report.odds(), report.last_samples(), @failures, input_count, way_count)
 }
 
 // Returns this many of the settled ways' failures, up to the batch size, or none at all if no way

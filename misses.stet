@@ -6,20 +6,12 @@
 // after another, and looks for an end of the line that one climb has nearly to itself.
 
 import math
-import ./batches { Sample }
-import ./models { Failure }
+import ./overlaps { Overlap, Point, have_score_count }
 import ./spacing { evenly_spaced }
-
-// A fair pick of one climb's cases that fail in some other way too. Each family's are together, and
-// each stands for the same chance.
-pub type Overlap { points: List<Point>, chance_each: F64 }
 
 // The chance of a part of an overlap that one climb missed, and of the rest of it if only that
 // climb found the rest. Both may be understated.
 pub data Miss { missed: F64, found_alone: F64 }
-
-// The severities are those of the two ways, in the design's order.
-data Point { family: Size, scores: [F64], severities: (F64, F64) }
 
 // Where a family's cases lie by some measure, and the chance that they stand for.
 data Span { low: F64, high: F64, chance: F64 }
@@ -34,91 +26,25 @@ const least_ratio = 4.0
 // How many of each climb's cases are used to tell which climb a point is nearer to.
 const landmark_count = 16
 
-// Each sample of a last batch has been run again, and has a severity for each way.
-pub spec fn is_last_batch(
-  samples: [Sample],
-  failures: [Failure],
-  input_count: Int,
-  way_count: Int,
-) -> Bool {
-  samples.size == failures.size
-    and batches.has_score_count(samples, input_count)
-    and every failure in failures {
-      failure.case.failed.size == way_count and failure.case.severities.size == way_count
-    }
-}
+// Takes what two climbs found of one overlap, and returns the first one's largest miss. If both are
+// fair samples of it, that's none in all but this fraction of runs.
+pub fn largest_miss(own: Overlap, other: Overlap, input_count: Size, rate: F64) -> Miss? {
+  proved require have_score_count(own.points, input_count)
+  proved require have_score_count(other.points, input_count)
 
-pub spec fn Overlap.has_score_count(self, count: Int) -> Bool { have_score_count(@points, count) }
+  if own.points.is_empty() or other.points.is_empty() { return none }
 
-spec fn have_score_count(points: [Point], count: Int) -> Bool {
-  every point in points { point.scores.size == count }
-}
-
-// Takes the probability and the last batch of the way at this index, and returns its overlap with
-// each way.
-pub fn overlaps_of(
-  index: Size,
-  probability: F64,
-  samples: [Sample],
-  failures: [Failure],
-  input_count: Size,
-  way_count: Size,
-) -> List<Overlap> {
-  proved require index < way_count and is_last_batch(samples, failures, input_count, way_count)
-
-  claim result.size == way_count
-    and every overlap in result { overlap.has_score_count(input_count) }
-
-  // For each way, the positions of the cases that fail in it.
-  var failing = List.filled(way_count, List<Size>())
-  for at in List.filled_by(failures.size, at => Size(at)).sorted_by(at => failures[at].family) {
-    invariant failing.size == way_count
-    invariant every positions in failing {
-      every position in positions { position < failures.size }
-    }
-
-    for way, has_failed in failures[at].case.failed {
-      if has_failed { failing[way].push(at) }
-    }
-  }
-
-  List.filled_by(way_count, way => {
-    // Every pair of ways is compared, so using all the cases would be slow. The miss that this many
-    // can show shrinks with the size of the batch just as the climb's error does.
-    points = evenly_spaced(failing[way].size, 2 * failures.size.isqrt()).map(pick => {
-      at = failing[way][pick]
-      severities = failures[at].case.severities
-      Point {
-        family: failures[at].family,
-        scores: samples[at].scores,
-        severities: (severities[min(index, way)], severities[max(index, way)]),
-      }
-    })
-
-    fraction = F64(failing[way].size) / F64(failures.size)
-    Overlap { points, chance_each: probability * fraction / F64(points.size) }
-  })
-}
-
-// Takes what another climb found of the same overlap, and returns this one's largest miss. If both
-// are fair samples of it, that's none in all but this fraction of runs.
-pub fn Overlap.largest_miss(self, other: Overlap, input_count: Size, rate: F64) -> Miss? {
-  proved require @has_score_count(input_count) and other.has_score_count(input_count)
-
-  if @points.is_empty() or other.points.is_empty() { return none }
-
-  own_landmarks = @landmarks()
-  other_landmarks = other.landmarks()
-  own_rows = @measures(own_landmarks, other_landmarks, input_count)
-  other_rows = other.measures(own_landmarks, other_landmarks, input_count)
+  (own_landmarks, other_landmarks) = (landmarks_of(own), landmarks_of(other))
+  own_rows = measures_of(own.points, own_landmarks, other_landmarks, input_count)
+  other_rows = measures_of(other.points, own_landmarks, other_landmarks, input_count)
 
   // Each end of each line gets an equal part of the false alarms.
   measure_count = 3 + input_count
   rate_each = rate / (2.0 * F64(measure_count))
   var misses = List<Miss>()
   for measure in 0..measure_count {
-    own_spans = @spans(own_rows.map(row => row[measure]))
-    other_spans = other.spans(other_rows.map(row => row[measure]))
+    own_spans = spans_of(own, own_rows.map(row => row[measure]))
+    other_spans = spans_of(other, other_rows.map(row => row[measure]))
     misses += misses_at_low_end(mirrored(own_spans), mirrored(other_spans), rate_each)
     misses += misses_at_low_end(own_spans, other_spans, rate_each)
   }
@@ -126,21 +52,26 @@ pub fn Overlap.largest_miss(self, other: Overlap, input_count: Size, rate: F64) 
   misses.max_by(miss => miss.missed + miss.found_alone)
 }
 
-fn Overlap.landmarks(self) -> List<Point> {
-  evenly_spaced(@points.size, landmark_count).map(at => @points[at])
+fn landmarks_of(overlap: Overlap) -> List<Point> {
+  evenly_spaced(overlap.points.size, landmark_count).map(at => overlap.points[at])
 }
 
 // Returns a row for each point: which climb's landmarks it's nearer to, each severity and each
 // input. A capped severity says nothing, and nor does any one input if many share the blame.
-fn Overlap.measures(self, first: [Point], second: [Point], input_count: Size) -> List<List<F64>> {
-  proved require @has_score_count(input_count)
+fn measures_of(
+  points: [Point],
+  first: [Point],
+  second: [Point],
+  input_count: Size,
+) -> List<List<F64>> {
+  proved require have_score_count(points, input_count)
   proved require have_score_count(first, input_count) and have_score_count(second, input_count)
 
-  claim result.size == @points.size and every row in result { row.size == 3 + input_count }
+  claim result.size == points.size and every row in result { row.size == 3 + input_count }
 
   var rows = List<List<F64>>()
-  for point in @points {
-    nearness = point.distance_to(first) - point.distance_to(second)
+  for point in points {
+    nearness = distance_to(first, point) - distance_to(second, point)
     var row: List<F64> = [nearness, point.severities.0, point.severities.1]
     row.extend(point.scores)
     rows.push(row)
@@ -151,31 +82,32 @@ fn Overlap.measures(self, first: [Point], second: [Point], input_count: Size) ->
 
 // The squared distance to the nearest landmark. Relatives are left out, since they're close
 // together whatever their climb missed.
-fn Point.distance_to(self, landmarks: [Point]) -> F64 {
-  proved require have_score_count(landmarks, @scores.size)
+fn distance_to(landmarks: [Point], point: Point) -> F64 {
+  proved require have_score_count(landmarks, point.scores.size)
 
   var nearest = F64.infinity()
   for landmark in landmarks {
-    if landmark.family == @family { continue }
-    nearest = min(nearest, math.sum_of_pairs(@scores, landmark.scores, (a, b) => (a - b) * (a - b)))
+    if landmark.family == point.family { continue }
+    nearest =
+      min(nearest, math.sum_of_pairs(point.scores, landmark.scores, (a, b) => (a - b) * (a - b)))
   }
 
   nearest
 }
 
 // Takes each point's position, and returns a span for each family.
-fn Overlap.spans(self, positions: [F64]) -> List<Span> {
-  proved require positions.size == @points.size
+fn spans_of(overlap: Overlap, positions: [F64]) -> List<Span> {
+  proved require positions.size == overlap.points.size
 
   var spans = List<Span>()
   for at, position in positions {
-    is_relative = at > 0 and @points[at].family == @points[at - 1].family
+    is_relative = at > 0 and overlap.points[at].family == overlap.points[at - 1].family
     if is_relative and edit spans.last() is some(span) {
       span.low = min(span.low, position)
       span.high = max(span.high, position)
-      span.chance += @chance_each
+      span.chance += overlap.chance_each
     } else {
-      spans.push(Span { low: position, high: position, chance: @chance_each })
+      spans.push(Span { low: position, high: position, chance: overlap.chance_each })
     }
   }
 

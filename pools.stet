@@ -1,7 +1,7 @@
 // Pools the settled ways' last batches into one weighted sample of the design's failures. The ways'
 // shares and the typical cases both come from that.
 
-import ./credits { Finder, Settled, can_be_merged, can_credit, finders_of }
+import ./credits { Settled, can_be_merged, can_credit }
 import ./models { DesignCase }
 
 // The weight is in proportion to the part of the overall probability that the case stands for.
@@ -30,12 +30,11 @@ pub fn pool(take settled: List<Settled>) -> List<WeightedCase> {
   claim result.is_empty() == (old settled).is_empty()
   claim every weighted in result { is_among(weighted.case, old settled) }
 
-  finders = finders_of(settled)
+  weights = settled.map(way => way.failures.map(failure => weight_of(failure.case, way, settled)))
   var pooled = List<WeightedCase>()
   for at, way in take settled {
-    for failure in take way.failures {
-      weight = weight_of(failure.case, finders[at], finders)
-      pooled.push(WeightedCase { case: failure.case, weight })
+    for place, failure in take way.failures {
+      pooled.push(WeightedCase { case: failure.case, weight: weights[at][place] })
     }
   }
 
@@ -51,16 +50,16 @@ pub fn pool(take settled: List<Settled>) -> List<WeightedCase> {
 // comes from its own batch, and not from a stray case in a likelier way's. That's Veach and
 // Guibas's balance heuristic. It runs a little low, since the densities are estimates, so it's only
 // used for fractions of the total.
-fn weight_of(case: DesignCase, own: Finder, finders: [Finder]) -> F64 {
-  proved require can_credit(case, own, finders)
+fn weight_of(case: DesignCase, own: Settled, settled: [Settled]) -> F64 {
+  proved require can_credit(case, own, settled)
 
   // The densities are relative to its own, since 1 over a tiny probability could overflow.
   var density = 0.0
-  for finder in finders {
-    density += finder.stake_in(case) * own.probability / finder.probability
+  for way in settled {
+    density += way.stake_in(case) * own.odds.probability / way.odds.probability
   }
 
-  own.probability * own.stake_in(case) / density
+  own.odds.probability * own.stake_in(case) / density
 }
 
 // Returns this many cases, evenly spaced by weight. The offset is from 0 to 1, and says how far

@@ -14,14 +14,14 @@ part contradictions, designs, proofs/ways
 import random { Rng }
 import ./batches
 import ./budgets { Budget }
-import ./credits { Settled }
+import ./credits { Concession, Settled }
 import ./inputs as distributions
 import ./levels { Ladder }
 import ./markers
-import ./misses { Overlap }
+import ./misses
 import ./models { Failure }
 import ./odds
-import ./overlaps { Split }
+import ./overlaps { Survey }
 import ./pools { WeightedCase }
 import ./reports
 import ./strides { Strides }
