@@ -299,7 +299,10 @@ fn compare(climbs: [Climb], input_count: Size) -> List<Standing> {
 
   surveys =
     List.filled_by(climbs.size, index => climbs[index].survey(index, input_count, climbs.size))
-  contradicted_by = contradictions_among(climbs, surveys, input_count)
+  contradicted_by = List.filled_by(climbs.size, index => {
+    contradictions.first_witness(index, limits_of(climbs[index].outcome), surveys, input_count)
+  })
+
   List.filled_by(climbs.size, index => Standing {
     contradicted_by: contradicted_by[index],
     concessions: credits.concessions_of(index, surveys, contradicted_by, input_count),
@@ -327,6 +330,26 @@ pub fn DesignReport.typical_cases(self, count: Size) -> List<DesignCase> {
 
   if @pooled.is_empty() { return [] }
   pools.pick(@pooled, min(count, @batch_size), @pick_offset)
+}
+
+// A way that's contradicted keeps its report, but not an outcome that could get it signed off.
+fn outcome_given(take outcome: Outcome, contradicted_by: Size?) -> Outcome {
+  if contradicted_by is none { return outcome }
+  match take outcome {
+    :reached(report) | :too_rare(report) | :unsure(report) => :unsure(report)
+    :stalled(report) => :stalled(report)
+    :out_of_calls(report) => :out_of_calls(report)
+  }
+}
+
+// The odds that a way's figure rests on. A ceiling is the lowest top of any level.
+fn limits_of(outcome: Outcome) -> List<Odds> {
+  match outcome {
+    :reached(report) => [report.odds()]
+    :out_of_calls(none) => []
+    :stalled(report) | :too_rare(report) | :unsure(report) | :out_of_calls(some(report)) =>
+      report.levels().map(level => level.odds())
+  }
 }
 
 // Failure is no likelier than any level, and the last level's interval may be far the widest.
@@ -457,5 +480,20 @@ spec fn are_true_cases(pooled: [WeightedCase], reports: [WayReport], ways: [Way]
     weighted.case.is_judged_by(ways) and any at, way in reports {
       way.outcome is :reached(_) and weighted.case.failed.get(at) == true
     }
+  }
+}
+
+spec fn is_outcome_of(climb: Climb, contradicted_by: Size?, outcome: Outcome) -> Bool {
+  if contradicted_by is not none and climb.outcome is :reached(own) | :too_rare(own) {
+    outcome is :unsure(report) and identical(report, own)
+  } else {
+    identical(outcome, climb.outcome)
+  }
+}
+
+spec fn Climb.has_last_batch(self, input_count: Int, way_count: Int) -> Bool {
+  opaque
+  if @outcome is :reached(report) {
+    overlaps.is_last_batch(report.last_samples(), @failures, input_count, way_count)
   }
 }

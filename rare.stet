@@ -9,16 +9,16 @@ pub module
 // A guard that isn't proved could crash a program that imports this.
 must only panic explicitly
 
-part contradictions, designs, proofs/ways
+part designs, proofs/ways
 
 import random { Rng }
 import ./batches
 import ./budgets { Budget }
+import ./contradictions
 import ./credits { Concession, Settled }
 import ./inputs as distributions
 import ./levels { Ladder }
 import ./markers
-import ./misses
 import ./models { Failure }
 import ./odds
 import ./overlaps { Survey }
