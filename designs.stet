@@ -251,9 +251,8 @@ fn DesignReport.new(
 
   spec all_settled = settled
   spec all_outcomes = outcomes
-  ceilings = List.filled_by(outcomes.size, at => {
-    if standings[at].contradicted_by is none { ceiling_of(outcomes[at]) } else { 1.0 }
-  })
+  ceilings =
+    List.filled_by(outcomes.size, at => { ceiling_of(outcomes[at], standings[at].contradicted_by) })
 
   var total_ceiling = 0.0
   for at, each in ceilings {
@@ -300,7 +299,7 @@ fn compare(climbs: [Climb], input_count: Size) -> List<Standing> {
   surveys =
     List.filled_by(climbs.size, index => climbs[index].survey(index, input_count, climbs.size))
   contradicted_by = List.filled_by(climbs.size, index => {
-    contradictions.first_witness(index, limits_of(climbs[index].outcome), surveys, input_count)
+    contradictions.first_witness(index, stated_odds_of(climbs[index].outcome), surveys, input_count)
   })
 
   List.filled_by(climbs.size, index => Standing {
@@ -342,26 +341,28 @@ fn outcome_given(take outcome: Outcome, contradicted_by: Size?) -> Outcome {
   }
 }
 
-// The odds that a way's figure rests on. A ceiling is the lowest top of any level.
-fn limits_of(outcome: Outcome) -> List<Odds> {
+// A contradicted way may always fail, and so may one that has no level.
+fn ceiling_of(outcome: Outcome, contradicted_by: Size?) -> F64? {
+  claim if contradicted_by is not none {
+    result == 1.0
+  } else {
+    (result is none) == (outcome is :reached(_))
+      and if result is some(ceiling) { is_ceiling(ceiling, report_of(outcome)) }
+  }
+
+  if contradicted_by is not none { return 1.0 }
+  if outcome is :reached(_) { return none }
+  stated_odds_of(outcome).map(stated => stated.high).min() else 1.0
+}
+
+// The odds that a way's figures rest on. Short of `reached`, that's every level's, since failure is
+// no likelier than any level, and the last one's interval may be far the widest.
+fn stated_odds_of(outcome: Outcome) -> List<Odds> {
   match outcome {
     :reached(report) => [report.odds()]
     :out_of_calls(none) => []
     :stalled(report) | :too_rare(report) | :unsure(report) | :out_of_calls(some(report)) =>
       report.levels().map(level => level.odds())
-  }
-}
-
-// Failure is no likelier than any level, and the last level's interval may be far the widest.
-fn ceiling_of(outcome: Outcome) -> F64? {
-  claim (result is none) == (outcome is :reached(_))
-  claim if result is some(ceiling) { is_ceiling(ceiling, report_of(outcome)) }
-
-  match outcome {
-    :reached(_) => none
-    :out_of_calls(none) => 1.0
-    :stalled(report) | :too_rare(report) | :unsure(report) | :out_of_calls(some(report)) =>
-      report.levels().map(level => level.odds().high).min()
   }
 }
 
