@@ -35,10 +35,7 @@ pub fn first_witness(index: Size, stated: [Odds], surveys: [Survey?], input_coun
 // Returns the first way that shows that the one at this index fails more often than any of its
 // stated odds allow.
 fn first_to_show_higher_odds(index: Size, stated: [Odds], surveys: [Survey?], rate: F64) -> Size? {
-  proved require index < surveys.size
-  proved require every each in surveys {
-    if each is some(survey) { survey.overlaps.size == surveys.size }
-  }
+  proved require index < surveys.size and overlaps.cover_each_way(surveys)
 
   claim if result is some(witness) { witness < surveys.size and witness != index }
 

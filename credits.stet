@@ -44,10 +44,9 @@ pub fn concessions_of(
   index: Size,
   surveys: [Survey?],
   contradicted_by: [Size?],
-  input_count: Size,
 ) -> List<Concession> {
   proved require index < surveys.size and contradicted_by.size == surveys.size
-  proved require overlaps.are_of_design(surveys, input_count)
+  proved require overlaps.cover_each_way(surveys)
 
   claim every concession in result { concession.index < surveys.size }
 

@@ -69,7 +69,7 @@ pub type DesignReport {
 internal data Climb { outcome: Outcome, failures: List<Failure> }
 
 // How a climb stands once it's been compared with the others.
-data Standing { contradicted_by: Size?, concessions: List<Concession> }
+data Standing { contradicted_by: Size?, ceiling: F64?, concessions: List<Concession> }
 
 // The open ways hardly matter if the overall probability is at least this many times their
 // ceilings.
@@ -221,59 +221,13 @@ fn DesignReport.new(
   claim result.is_about(ways, options) and result.is_made_from(old climbs)
 
   standings = compare(climbs, input_count)
-  var outcomes = List<Outcome>(), settled = List<Settled>()
-  for index, one in take climbs {
-    invariant outcomes.size == index and lists_the_reached(settled, outcomes, ways)
-    invariant every at, outcome in outcomes {
-      is_outcome_of((old climbs)[at], standings[at].contradicted_by, outcome)
-    }
-
-    invariant has_every_reached(settled, outcomes)
-    invariant every way in settled {
-      way.index < index and identical(way.failures, (old climbs)[way.index].failures)
-    }
-
-    spec earlier = outcomes
-    spec earlier_settled = settled
-    outcome = outcome_given(one.outcome, standings[index].contradicted_by)
-    if outcome is :reached(report) {
-      settled.push(Settled {
-        index,
-        odds: report.odds(),
-        failures: one.failures,
-        concessions: standings[index].concessions,
-      })
-    }
-
-    outcomes.push(outcome)
-    proof one_more_way(earlier, outcomes, earlier_settled, settled, ways)
-  }
-
-  spec all_settled = settled
+  (outcomes, settled) = settle(climbs, standings, ways)
   spec all_outcomes = outcomes
-  ceilings =
-    List.filled_by(outcomes.size, at => { ceiling_of(outcomes[at], standings[at].contradicted_by) })
-
-  var total_ceiling = 0.0
-  for at, each in ceilings {
-    invariant identical(total_ceiling, total_ceiling_of(ceilings[..at]))
-
-    if each is some(ceiling) { total_ceiling += ceiling }
-  }
-
+  spec all_settled = settled
+  total_ceiling = add_up(standings.map(standing => standing.ceiling))
   overall = credits.odds_of_any(settled, total_ceiling)
   pooled = pools.pool(settled)
-  shares = pools.shares(pooled, ways.size)
-  var reports = List<WayReport>()
-  for index, outcome in take outcomes {
-    reports.push(WayReport {
-      name: ways[index].name,
-      shares: if outcome is :reached(_) { shares[index] } else { none },
-      ceiling: ceilings[index],
-      contradicted_by: standings[index].contradicted_by,
-      outcome,
-    })
-  }
+  reports = way_reports(ways, outcomes, standings, pools.shares(pooled, ways.size))
 
   prove every at, way in reports { way.is_climb_to(ways[at].fails_at, options) } by {
     still_a_climb((old climbs)[at], way, ways, at, options)
@@ -295,27 +249,126 @@ fn compare(climbs: [Climb], input_count: Size) -> List<Standing> {
   proved require every one in climbs { one.has_last_batch(input_count, climbs.size) }
 
   claim result.size == climbs.size
+  claim every at, standing in result { standing.is_of_climb(climbs, at) }
 
-  surveys =
-    List.filled_by(climbs.size, index => climbs[index].survey(index, input_count, climbs.size))
-  contradicted_by = List.filled_by(climbs.size, index => {
-    contradictions.first_witness(index, stated_odds_of(climbs[index].outcome), surveys, input_count)
-  })
+  surveys = surveys_of(climbs, input_count)
+  var contradicted_by = List<Size?>()
+  for index, one in climbs {
+    stated = stated_odds_of(one.outcome)
+    contradicted_by.push(contradictions.first_witness(index, stated, surveys, input_count))
+  }
 
-  List.filled_by(climbs.size, index => Standing {
-    contradicted_by: contradicted_by[index],
-    concessions: credits.concessions_of(index, surveys, contradicted_by, input_count),
-  })
+  var standings = List<Standing>()
+  for index, one in climbs {
+    standings.push(Standing {
+      contradicted_by: contradicted_by[index],
+      ceiling: ceiling_of(one.outcome, contradicted_by[index]),
+      concessions: credits.concessions_of(index, surveys, contradicted_by),
+    })
+  }
+
+  standings
 }
 
 // Nothing is known of a way's overlaps unless its last batch was run again.
-fn Climb.survey(self, index: Size, input_count: Size, way_count: Size) -> Survey? {
-  proved require index < way_count and @has_last_batch(input_count, way_count)
+fn surveys_of(climbs: [Climb], input_count: Size) -> List<Survey?> {
+  proved require every one in climbs { one.has_last_batch(input_count, climbs.size) }
 
-  claim if result is some(survey) { survey.is_of_design(input_count, way_count) }
+  claim result.size == climbs.size and overlaps.are_of_design(result, input_count)
 
-  :reached(report) = @outcome else return none
-  Survey(index, report.odds(), report.last_samples(), @failures, input_count, way_count)
+  var surveys = List<Survey?>()
+  for index, one in climbs {
+    invariant surveys.size == index and every each in surveys {
+      if each is some(survey) {
+        survey.overlaps.size == climbs.size and survey.has_score_count(input_count)
+      }
+    }
+
+    surveys.push(
+      if one.outcome is :reached(report) {
+        Survey(index, report.odds(), report.last_samples(), one.failures, input_count, climbs.size)
+      } else {
+        none
+      }
+    )
+  }
+
+  surveys
+}
+
+// Takes the climbs apart, into each way's outcome and the last batches of those that are settled.
+fn settle(
+  take climbs: List<Climb>,
+  standings: [Standing],
+  ways: [Way],
+) -> (List<Outcome>, List<Settled>) {
+  proved require climbs.size == ways.size and standings.size == ways.size
+  proved require every at, standing in standings { standing.is_of_climb(climbs, at) }
+  proved require every at, one in climbs {
+    if one.outcome is :reached(_) { models.are_failures_of(one.failures, ways, at) }
+  }
+
+  claim result.0.size == ways.size and are_outcomes_of(old climbs, standings, result.0)
+  claim lists_the_reached(result.1, result.0, ways) and has_every_reached(result.1, result.0)
+  claim have_failures_of(result.1, old climbs)
+
+  var outcomes = List<Outcome>(), settled = List<Settled>()
+  for index, one in take climbs {
+    invariant outcomes.size == index and are_outcomes_of(old climbs, standings, outcomes)
+    invariant lists_the_reached(settled, outcomes, ways) and has_every_reached(settled, outcomes)
+    invariant have_failures_of(settled, old climbs)
+
+    spec earlier = outcomes
+    spec earlier_settled = settled
+    outcome = outcome_given(one.outcome, standings[index].contradicted_by)
+    if outcome is :reached(report) {
+      concessions = standings[index].concessions
+      settled.push(Settled { index, odds: report.odds(), failures: one.failures, concessions })
+    }
+
+    outcomes.push(outcome)
+    proof one_more_way(earlier, outcomes, earlier_settled, settled, ways)
+  }
+
+  (outcomes, settled)
+}
+
+fn add_up(ceilings: [F64?]) -> F64 {
+  claim identical(result, total_ceiling_of(ceilings))
+
+  var total = 0.0
+  for at, each in ceilings {
+    invariant identical(total, total_ceiling_of(ceilings[..at]))
+
+    if each is some(ceiling) { total += ceiling }
+  }
+
+  total
+}
+
+// Each list has an item for each way.
+fn way_reports(
+  ways: [Way],
+  take outcomes: List<Outcome>,
+  standings: [Standing],
+  shares: [Shares],
+) -> List<WayReport> {
+  proved require outcomes.size == ways.size
+    and standings.size == ways.size
+    and shares.size == ways.size
+
+  var reports = List<WayReport>()
+  for index, outcome in take outcomes {
+    reports.push(WayReport {
+      name: ways[index].name,
+      shares: if outcome is :reached(_) { shares[index] } else { none },
+      ceiling: standings[index].ceiling,
+      contradicted_by: standings[index].contradicted_by,
+      outcome,
+    })
+  }
+
+  reports
 }
 
 // Returns this many of the settled ways' failures, up to the batch size, or none at all if no way
@@ -343,12 +396,7 @@ fn outcome_given(take outcome: Outcome, contradicted_by: Size?) -> Outcome {
 
 // A contradicted way may always fail, and so may one that has no level.
 fn ceiling_of(outcome: Outcome, contradicted_by: Size?) -> F64? {
-  claim if contradicted_by is not none {
-    result == 1.0
-  } else {
-    (result is none) == (outcome is :reached(_))
-      and if result is some(ceiling) { is_ceiling(ceiling, report_of(outcome)) }
-  }
+  claim is_ceiling_of(outcome, contradicted_by, result)
 
   if contradicted_by is not none { return 1.0 }
   if outcome is :reached(_) { return none }
@@ -496,5 +544,21 @@ spec fn Climb.has_last_batch(self, input_count: Int, way_count: Int) -> Bool {
   opaque
   if @outcome is :reached(report) {
     overlaps.is_last_batch(report.last_samples(), @failures, input_count, way_count)
+  }
+}
+
+spec fn Standing.is_of_climb(self, climbs: [Climb], index: Int) -> Bool {
+  0 <= index < climbs.size
+    and (if @contradicted_by is some(witness) { witness < climbs.size and witness != index })
+    and is_ceiling_of(climbs[index].outcome, @contradicted_by, @ceiling)
+    and every concession in @concessions { concession.index < climbs.size }
+}
+
+spec fn is_ceiling_of(outcome: Outcome, contradicted_by: Size?, ceiling: F64?) -> Bool {
+  if contradicted_by is not none {
+    ceiling == 1.0
+  } else {
+    (ceiling is none) == (outcome is :reached(_))
+      and if ceiling is some(top) { is_ceiling(top, report_of(outcome)) }
   }
 }

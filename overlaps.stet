@@ -42,16 +42,21 @@ pub spec fn is_last_batch(
 }
 
 // There's an item for each way, which is none unless its last batch was run again.
-pub spec fn are_of_design(surveys: [Survey?], input_count: Int) -> Bool {
+pub spec fn cover_each_way(surveys: [Survey?]) -> Bool {
   every each in surveys {
-    if each is some(survey) { survey.is_of_design(input_count, surveys.size) }
+    if each is some(survey) { survey.overlaps.size == surveys.size }
   }
 }
 
-pub spec fn Survey.is_of_design(self, input_count: Int, way_count: Int) -> Bool {
+pub spec fn are_of_design(surveys: [Survey?], input_count: Int) -> Bool {
+  cover_each_way(surveys) and every each in surveys {
+    if each is some(survey) { survey.has_score_count(input_count) }
+  }
+}
+
+pub spec fn Survey.has_score_count(self, count: Int) -> Bool {
   opaque
-  @overlaps.size == way_count
-    and every overlap in @overlaps { have_score_count(overlap.points, input_count) }
+  every overlap in @overlaps { have_score_count(overlap.points, count) }
 }
 
 pub spec fn have_score_count(points: [Point], count: Int) -> Bool {
@@ -69,7 +74,7 @@ pub fn Survey.new(
 ) -> Survey {
   proved require index < way_count and is_last_batch(samples, failures, input_count, way_count)
 
-  claim result.is_of_design(input_count, way_count)
+  claim result.overlaps.size == way_count and result.has_score_count(input_count)
 
   families = count_by_family(failures, way_count)
   failing = positions_by_way(failures, way_count)

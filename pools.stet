@@ -30,7 +30,7 @@ pub fn pool(take settled: List<Settled>) -> List<WeightedCase> {
   claim result.is_empty() == (old settled).is_empty()
   claim every weighted in result { is_among(weighted.case, old settled) }
 
-  weights = settled.map(way => way.failures.map(failure => weight_of(failure.case, way, settled)))
+  weights = weights_of(settled)
   var pooled = List<WeightedCase>()
   for at, way in take settled {
     for place, failure in take way.failures {
@@ -44,6 +44,16 @@ pub fn pool(take settled: List<Settled>) -> List<WeightedCase> {
     weighted => (weighted.case.failed[..], weighted.case.severities[..], weighted.case.values[..])
   )
   pooled
+}
+
+// Returns a row for each way, with an item for each of its failures.
+fn weights_of(settled: [Settled]) -> List<List<F64>> {
+  proved require can_be_merged(settled)
+
+  claim result.size == settled.size
+  claim every at, row in result { row.size == settled[at].failures.size }
+
+  settled.map(way => way.failures.map(failure => weight_of(failure.case, way, settled)))
 }
 
 // Here a climb's part is in proportion to how densely it samples the case, so a rare way's share

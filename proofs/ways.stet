@@ -11,6 +11,7 @@ spec fn lists_the_reached(settled: [Settled], outcomes: [Outcome], ways: [Way]) 
         and outcomes[way.index] is :reached(_)
         and 0.0 <= way.odds.probability <= 1.0
         and models.are_failures_of(way.failures, ways, way.index)
+        and every concession in way.concessions { concession.index < ways.size }
     }
 }
 
@@ -30,6 +31,9 @@ proof fn one_more_way(
       and settled[earlier_settled.size].index == earlier.size
       and identical(settled[earlier_settled.size].odds.probability, report.last_level().probability)
       and models.are_failures_of(settled[earlier_settled.size].failures, ways, earlier.size)
+      and every concession in settled[earlier_settled.size].concessions {
+        concession.index < ways.size
+      }
   } else {
     identical(settled, earlier_settled)
   }
@@ -41,6 +45,19 @@ proof fn still_a_climb(climb: Climb, way: WayReport, ways: [Way], at: Int, optio
   require climb.is_of_way(ways, at, options), is_outcome_of(climb, way.contradicted_by, way.outcome)
 
   claim 0 <= at < ways.size and way.is_climb_to(ways[at].fails_at, options)
+}
+
+// These are the outcomes of the first so many climbs.
+spec fn are_outcomes_of(climbs: [Climb], standings: [Standing], outcomes: [Outcome]) -> Bool {
+  outcomes.size <= min(climbs.size, standings.size) and every at, outcome in outcomes {
+    is_outcome_of(climbs[at], standings[at].contradicted_by, outcome)
+  }
+}
+
+spec fn have_failures_of(settled: [Settled], climbs: [Climb]) -> Bool {
+  every way in settled {
+    way.index < climbs.size and identical(way.failures, climbs[way.index].failures)
+  }
 }
 
 // No way that's reached is left out.
