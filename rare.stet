@@ -9,7 +9,7 @@ pub module
 // A guard that isn't proved could crash a program that imports this.
 must only panic explicitly
 
-part designs, proofs/ways
+part designs, design_reports, proofs/ways
 
 import random { Rng }
 import ./batches

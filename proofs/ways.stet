@@ -47,6 +47,13 @@ proof fn still_a_climb(climb: Climb, way: WayReport, ways: [Way], at: Int, optio
   claim 0 <= at < ways.size and way.is_climb_to(ways[at].fails_at, options)
 }
 
+spec fn Standing.is_of_climb(self, climbs: [Climb], index: Int) -> Bool {
+  0 <= index < climbs.size
+    and (if @contradicted_by is some(witness) { witness < climbs.size and witness != index })
+    and is_ceiling_of(climbs[index].outcome, @contradicted_by, @ceiling)
+    and every concession in @concessions { concession.index < climbs.size }
+}
+
 // These are the outcomes of the first so many climbs.
 spec fn are_outcomes_of(climbs: [Climb], standings: [Standing], outcomes: [Outcome]) -> Bool {
   outcomes.size <= min(climbs.size, standings.size) and every at, outcome in outcomes {
