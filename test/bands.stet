@@ -1,7 +1,7 @@
 // Checks problems in which failure holds an input to a narrow band.
 import random
 import rare { Input, Options }
-import ./known_answers { chance_above, normals }
+import ./helpers/problems { chance_above, normals }
 
 data Wrong { problem: Text }
 

@@ -1,6 +1,6 @@
 // Checks the known answers with the default settings, and with small batches.
 import rare { Options }
-import ./known_answers
+import ./helpers/known_answers
 
 fn main() {
   known_answers.check_all(Options {})

@@ -1,7 +1,7 @@
 // Repeats estimates of designs whose climbs miss nothing, and so disagree only by chance.
 import rare { Options }
-import ./known_answers { normals }
-import ./seeds { check_count, observe_runs }
+import ./helpers/problems { normals }
+import ./helpers/seeds { check_count, observe_runs }
 
 fn count_false_alarms(
   problem: Str,

@@ -1,6 +1,6 @@
 // Repeats estimates of a design whose twelve ways each overlap their neighbors, and set off none.
-import ./known_answers { around_circle, normals }
-import ./seeds { check_reached }
+import ./helpers/problems { around_circle, normals }
+import ./helpers/seeds { check_reached }
 
 fn main() {
   check_reached(

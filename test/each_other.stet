@@ -1,6 +1,6 @@
 // Repeats estimates of pairs of ways that set each other off, with no warning.
-import ./known_answers { normals }
-import ./seeds { Verdict, check_count, observe_runs }
+import ./helpers/problems { normals }
+import ./helpers/seeds { Verdict, check_count, observe_runs }
 
 fn check_pair(second_fails_at: F64, truth: F64) {
   verdicts = observe_runs(

@@ -1,5 +1,5 @@
 // Checks joints of fewer and of more bolts that set each other off.
-import ./bolts { check_joint }
+import ./helpers/bolts { check_joint }
 
 fn main() {
   check_joint(2, factor: 3.0, cap: F64.infinity(), truth: 2.535e-8)

@@ -1,5 +1,5 @@
 // Checks joints of four bolts that set each other off, always or only sometimes.
-import ./bolts { check_joint }
+import ./helpers/bolts { check_joint }
 
 fn main() {
   no_cap = F64.infinity()

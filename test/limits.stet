@@ -1,7 +1,7 @@
 // Tries a limit on calls at sizes that are too slow for an unoptimized test.
 import random
 import rare { DesignOutcome, Input, Options, Way }
-import ./known_answers { normals }
+import ./helpers/problems { beam, beam_severities, normals }
 
 data Wrong { problem: Text, seed: Int }
 
@@ -31,15 +31,9 @@ fn run(
 }
 
 fn check_beam() {
-  beam = [
-    Input.gumbel("load", 40.0, 4.0),
-    Input.normal("strength", 100.0, 5.0),
-    Input.normal("stiffness", 5000.0, 300.0),
-  ]
-
   for seed in 1..=20 {
-    unlimited = run(beam, x => [x[0] - x[1], x[0] / x[2]], [0.0, 0.02], seed, none)
-    limited = run(beam, x => [x[0] - x[1], x[0] / x[2]], [0.0, 0.02], seed, unlimited.calls)
+    unlimited = run(beam(), beam_severities, [0.0, 0.02], seed, none)
+    limited = run(beam(), beam_severities, [0.0, 0.02], seed, unlimited.calls)
     if limited != unlimited { fail Wrong { problem: "the beam's results changed", seed } }
   }
 }

@@ -3,7 +3,8 @@
 import math
 import random
 import rare { Odds, Options, Way }
-import ./known_answers { around_circle, chance_above, normals }
+import ./helpers/known_answers
+import ./helpers/problems { around_circle, chance_above, normals }
 
 data NoneSettled {}
 

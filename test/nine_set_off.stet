@@ -1,6 +1,6 @@
 // Repeats estimates of a design in which one failure sets off nine others, with no warning.
-import ./known_answers { chance_above, normals }
-import ./seeds { Verdict, check_count, observe_runs }
+import ./helpers/problems { chance_above, normals }
+import ./helpers/seeds { Verdict, check_count, observe_runs }
 
 // The first way is a, and nine more are each b, but fail whenever the first does.
 fn check_nine_set_off(fails_at: F64) {

@@ -1,7 +1,7 @@
 // Checks that an estimate is unsure when it can't tell, and only then.
 import random
 import rare { Options, Outcome }
-import ./known_answers { normals }
+import ./helpers/problems { normals }
 
 data Wrong { problem: Text, seed: Int? = none }
 

@@ -1,6 +1,6 @@
 // Repeats estimates of a design whose twelve ways are all the same.
-import ./known_answers { normals }
-import ./seeds { Verdict, check_count, observe_runs }
+import ./helpers/problems { normals }
+import ./helpers/seeds { Verdict, check_count, observe_runs }
 
 // Their estimates differ only by chance, so going by the highest would overstate the odds.
 fn main() {

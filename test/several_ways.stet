@@ -1,7 +1,7 @@
 // Repeats estimates of designs that can fail in several ways, whose true answers are known.
 import random
 import rare { DesignOutcome, DesignReport, Input, Options, Shares, Way }
-import ./known_answers { normals }
+import ./helpers/problems { beam, beam_severities, normals }
 
 data Wrong { problem: Text }
 
@@ -91,13 +91,7 @@ fn main() {
   units.check_good([(0.078, 0.078), (0.922, 0.922)])
   units.check("too many calls", units.calls < 100 * 170_000)
 
-  beam = [
-    Input.gumbel("load", 40.0, 4.0),
-    Input.normal("strength", 100.0, 5.0),
-    Input.normal("stiffness", 5000.0, 300.0),
-  ]
-
-  run_hundred("a beam", beam, x => [x[0] - x[1], x[0] / x[2]], [0.0, 0.02], 1.351e-6)
+  run_hundred("a beam", beam(), beam_severities, [0.0, 0.02], 1.351e-6)
     .check_good([(0.494, 0.303), (0.697, 0.506)])
   run_hundred(
     "five the same",

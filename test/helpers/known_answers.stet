@@ -3,29 +3,11 @@
 import math
 import random
 import rare { Input, Odds, Options }
+import ./problems { chance_above, normals }
 
 pub const runs = 200
 
 type Miscalibrated = stopped_short | off_center | wrong_error | interval_misses
-
-pub fn normals(count: Size) -> List<Input> {
-  List.filled_by(count, at => Input.normal("x{at}", 0.0, 1.0))
-}
-
-pub fn chance_above(score: F64) -> F64 { 0.5 * (score / F64(2).sqrt()).erfc() }
-
-// Each way is the distance in one direction, and the directions are spread evenly around a circle.
-pub fn around_circle(x: [F64], count: Size) -> List<F64> {
-  List.filled_by(count, at => {
-    angle = math.tau * F64(at) / F64(count)
-    x[0] * angle.cos() + x[1] * angle.sin()
-  })
-}
-
-// A load, and then the strength of each bolt.
-pub fn joint(bolt_count: Size) -> List<Input> {
-  [Input.normal("load", 40.0, 4.0)] + List.filled(bolt_count, Input.normal("strength", 100.0, 10.0))
-}
 
 fn check(
   problem: Str,
