@@ -1,9 +1,8 @@
 // Checks problems in which failure holds an input to a narrow band.
 import random
 import rare { Input, Options }
+import ./helpers/checks { check }
 import ./helpers/problems { chance_above, normals }
-
-data Wrong { problem: Text }
 
 // Counts how well some runs with the default settings did.
 type Tally { runs: Int = 0, close: Int = 0, covered: Int = 0, calls: Int = 0 }
@@ -35,7 +34,7 @@ fn Tally.run(
 
 fn Tally.judge(self, problem: Str) {
   Console.print("{problem}: of {@runs} runs, {@close} are close and {@covered} intervals are right")
-  if 100 * @close < 95 * @runs or 100 * @covered < 85 * @runs { fail Wrong { problem } }
+  check(problem, 100 * @close >= 95 * @runs and 100 * @covered >= 85 * @runs)
 }
 
 fn check_hundred(
@@ -48,7 +47,7 @@ fn check_hundred(
   var tally = Tally {}
   for seed in 1..=100 { tally.run(inputs, severity, fails_at, truth, seed) }
   tally.judge(problem)
-  if tally.calls >= 80_000 * tally.runs { fail Wrong { problem: "{problem}: too many calls" } }
+  check("{problem}: too many calls", tally.calls < 80_000 * tally.runs)
 }
 
 // This is 0 or more just when the value is in the band.
@@ -99,9 +98,8 @@ fn main() {
   for seed in 1..=100 {
     var rng = random.new(seed)
     options = Options { give_up_below: 1e-12 }
-    if rare.estimate(normals(2), band_and_tail, 0.0, edit rng, options) is :too_rare(_) {
-      fail Wrong { problem: "a band and a tail: seed {seed} gave up" }
-    }
+    outcome = rare.estimate(normals(2), band_and_tail, 0.0, edit rng, options)
+    check("a band and a tail: seed {seed} gave up", outcome is not :too_rare(_))
   }
 
   check_hundred(

@@ -1,7 +1,8 @@
 // Repeats estimates of designs whose climbs miss nothing, and so disagree only by chance.
 import rare { Options }
+import ./helpers/checks { check_count }
 import ./helpers/problems { normals }
-import ./helpers/seeds { check_count, observe_runs }
+import ./helpers/seeds { observe_runs }
 
 fn count_false_alarms(
   problem: Str,

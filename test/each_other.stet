@@ -1,6 +1,7 @@
 // Repeats estimates of pairs of ways that set each other off, with no warning.
+import ./helpers/checks { check_count }
 import ./helpers/problems { normals }
-import ./helpers/seeds { Verdict, check_count, observe_runs }
+import ./helpers/seeds { Verdict, observe_runs }
 
 fn check_pair(second_fails_at: F64, truth: F64) {
   verdicts = observe_runs(

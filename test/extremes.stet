@@ -2,11 +2,10 @@
 import math
 import random
 import rare { Input, Options, Outcome, Way }
+import ./helpers/checks { Wrong, check }
 
 // A standard normal number is above this once in a million.
 const one_in_a_million = 4.753424
-
-data Wrong { problem: Text }
 
 fn run(input: Input, count: Size, fails_at: F64, options: Options = Options {}) -> Outcome {
   var rng = random.new(1)
@@ -29,11 +28,6 @@ fn is_near_for_ways(count: Size, options: Options, tolerance: F64) -> Bool {
     and report.odds is some(odds)
     and (odds.probability / F64(count) / 1e-6).is_near(1.0, tolerance)
     and report.typical_cases(2_000_000).size == options.batch_size
-}
-
-fn check(problem: Str, is_right: Bool) {
-  if not is_right { fail Wrong { problem } }
-  Console.print("{problem}: ok")
 }
 
 fn main() {

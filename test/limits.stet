@@ -1,9 +1,8 @@
 // Tries a limit on calls at sizes that are too slow for an unoptimized test.
 import random
 import rare { DesignOutcome, Input, Options, Way }
+import ./helpers/checks { check }
 import ./helpers/problems { beam, beam_severities, normals }
-
-data Wrong { problem: Text, seed: Int }
 
 data Run { outcome: DesignOutcome, calls: Int }
 
@@ -34,7 +33,7 @@ fn check_beam() {
   for seed in 1..=20 {
     unlimited = run(beam(), beam_severities, [0.0, 0.02], seed, none)
     limited = run(beam(), beam_severities, [0.0, 0.02], seed, unlimited.calls)
-    if limited != unlimited { fail Wrong { problem: "the beam's results changed", seed } }
+    check("the beam's results changed with seed {seed}", limited == unlimited)
   }
 }
 
@@ -46,7 +45,7 @@ fn check_very_safe_way() {
     and unlimited.outcome is :reached(full)
     and limited.outcome is :reached(short)
     and short.ways[0] == full.ways[0]
-  if not is_right { fail Wrong { problem: "a very safe way", seed: 1 } }
+  check("a very safe way", is_right)
 }
 
 // The rule of thumb is to allow 10,000 calls for each factor of ten, and 10,000 more.
@@ -54,9 +53,8 @@ fn check_allowance(factors_of_ten: Int, fails_at: F64) {
   options = Options { max_calls: 10_000 * (factors_of_ten + 1) }
   for seed in 1..=100 {
     var rng = random.new(seed)
-    if rare.estimate(normals(1), x => x[0], fails_at, edit rng, options) is not :reached(_) {
-      fail Wrong { problem: "too few calls were allowed for 1e-{factors_of_ten}", seed }
-    }
+    outcome = rare.estimate(normals(1), x => x[0], fails_at, edit rng, options)
+    check("seed {seed} needs more calls for 1e-{factors_of_ten}", outcome is :reached(_))
   }
 }
 
@@ -73,14 +71,10 @@ fn check_largest() {
     Options { batch_size: 1_000_000, max_calls: 5_000_000 },
   )
 
-  if outcome is not :out_of_calls(_) or not (4_100_000 < calls <= 5_000_000) {
-    fail Wrong { problem: "a million samples", seed: 1 }
-  }
+  check("a million samples", outcome is :out_of_calls(_) and 4_100_000 < calls <= 5_000_000)
 
   highest = run(normals(1), x => [x[0]], [4.75], 1, Int.max_value())
-  if highest != run(normals(1), x => [x[0]], [4.75], 1, none) {
-    fail Wrong { problem: "the highest limit", seed: 1 }
-  }
+  check("the highest limit", highest == run(normals(1), x => [x[0]], [4.75], 1, none))
 }
 
 fn main() {

@@ -1,8 +1,8 @@
 // Repeats estimates in which failure holds an input to a few unlikely ranges.
 import random
 import rare { Input, Marker }
+import ./helpers/checks { check_count }
 import ./helpers/problems { normals }
-import ./helpers/seeds { check_count }
 
 // Returns the markers of each run that's reached or unsure, of those with seeds 1 to 100.
 fn markers_of_runs(

@@ -1,6 +1,7 @@
 // Repeats estimates of a design in which one failure sets off nine others, with no warning.
+import ./helpers/checks { check_count }
 import ./helpers/problems { chance_above, normals }
-import ./helpers/seeds { Verdict, check_count, observe_runs }
+import ./helpers/seeds { Verdict, observe_runs }
 
 // The first way is a, and nine more are each b, but fail whenever the first does.
 fn check_nine_set_off(fails_at: F64) {

@@ -1,9 +1,8 @@
 // Checks that an estimate is unsure when it can't tell, and only then.
 import random
 import rare { Options, Outcome }
+import ./helpers/checks { Wrong, check }
 import ./helpers/problems { normals }
-
-data Wrong { problem: Text, seed: Int? = none }
 
 fn run(
   input_count: Size,
@@ -29,7 +28,7 @@ fn check_owns_up(problem: Str, input_count: Size, severity: fn([F64]) -> F64, tr
   }
 
   Console.print("{problem}: {honest} runs are unsure or right, and {too_rare} are too rare")
-  if honest < 90 or too_rare > 2 { fail Wrong { problem } }
+  check(problem, honest >= 90 and too_rare <= 2)
 }
 
 fn check_pass_or_fail() {
@@ -50,13 +49,11 @@ fn check_pass_or_fail() {
       else => outcome is :reached(_)
     }
 
-    if not is_right { fail Wrong { problem: "pass or fail", seed } }
+    check("pass or fail, with seed {seed}", is_right)
     seen.add(min(first_failures, 3))
   }
 
-  if seen.size < 4 {
-    fail Wrong { problem: "pass or fail: some count of failures wasn't tried" }
-  }
+  check("pass or fail: some count of failures wasn't tried", seen.size == 4)
 }
 
 fn check_lone_sample() {
@@ -71,29 +68,29 @@ fn check_lone_sample() {
 
     if first_above != 1 { continue }
     tried += 1
-    :unsure(report) = outcome else fail Wrong { problem: "a lone sample: not unsure", seed }
+    :unsure(report) = outcome
+      else fail Wrong { problem: "a lone sample: not unsure, with seed {seed}" }
     cases = report.typical_cases(100)
     is_right = report.last_level().threshold == 1.0
       and report.odds().low == 0.0
       and report.odds().high == 1.0
       and cases.all(case => case.values[0] >= 4.7)
       and cases.any(case => case != cases[0])
-    if not is_right { fail Wrong { problem: "a lone sample", seed } }
+    check("a lone sample, with seed {seed}", is_right)
   }
 
-  if tried == 0 { fail Wrong { problem: "a lone sample: no run had one" } }
+  check("a lone sample: no run had one", tried > 0)
 }
 
 fn check_very_safe() {
   var wide = 0
   for seed in 1..=5 {
-    :too_rare(report) = run(1, x => x[0], 50.0, seed) else fail Wrong { problem: "very safe", seed }
+    :too_rare(report) = run(1, x => x[0], 50.0, seed)
+      else fail Wrong { problem: "very safe, with seed {seed}" }
     if report.odds().low == 0.0 and report.odds().high == 1.0 { wide += 1 }
   }
 
-  if wide == 0 {
-    fail Wrong { problem: "very safe: no last interval was 0 to 1" }
-  }
+  check("very safe: no last interval was 0 to 1", wide > 0)
 }
 
 fn main() {

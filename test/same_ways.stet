@@ -1,6 +1,7 @@
 // Repeats estimates of a design whose twelve ways are all the same.
+import ./helpers/checks { check_count }
 import ./helpers/problems { normals }
-import ./helpers/seeds { Verdict, check_count, observe_runs }
+import ./helpers/seeds { Verdict, observe_runs }
 
 // Their estimates differ only by chance, so going by the highest would overstate the odds.
 fn main() {

@@ -1,7 +1,8 @@
 // Repeats estimates of designs in which one failure sets off others, with no warning.
 import rare { Input, Options }
+import ./helpers/checks { check_count }
 import ./helpers/problems { chance_above, normals }
-import ./helpers/seeds { Verdict, check_count, observe_runs }
+import ./helpers/seeds { Verdict, observe_runs }
 
 // Tries ways that fail by themselves far more often than they're set off, about as often, and far
 // less. The way that sets them off is at this index.

@@ -1,9 +1,8 @@
 // Repeats estimates of designs that can fail in several ways, whose true answers are known.
 import random
 import rare { DesignOutcome, DesignReport, Input, Options, Shares, Way }
+import ./helpers/checks { check }
 import ./helpers/problems { beam, beam_severities, normals }
-
-data Wrong { problem: Text }
 
 // What the runs with seeds 1 to 100 gave.
 type Tally {
@@ -68,9 +67,7 @@ fn Tally.add(edit self, take outcome: DesignOutcome, truth: F64) {
   }
 }
 
-fn Tally.check(self, complaint: Str, is_right: Bool) {
-  if not is_right { fail Wrong { problem: "{@problem}: {complaint}" } }
-}
+fn Tally.check(self, complaint: Str, is_right: Bool) { check("{@problem}: {complaint}", is_right) }
 
 fn median(numbers: [F64]) -> F64 { numbers.sorted_by(number => number)[numbers.size / 2] }
 

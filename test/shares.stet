@@ -1,7 +1,8 @@
 // Repeats estimates of designs whose ways have known shares, and checks their typical cases too.
 import rare { DesignCase }
+import ./helpers/checks { check_count }
 import ./helpers/problems { chance_above, normals }
-import ./helpers/seeds { check_count, observe_runs }
+import ./helpers/seeds { observe_runs }
 
 // Each way is a damage state of one input, and the last is far the rarest.
 fn check_damage_states(thresholds: [F64], last_share: F64) {

@@ -1,6 +1,7 @@
 // Repeats estimates of designs whose failures can be counted in full, so they have to be reached.
+import ./helpers/checks { check_count }
 import ./helpers/problems { joint, normals }
-import ./helpers/seeds { Verdict, check_count, check_reached, observe_runs }
+import ./helpers/seeds { Verdict, check_reached, observe_runs }
 
 // The first way sets off the second, and its own climb finds all of those failures.
 fn check_one_sets_off(problem: Str, severities: fn([F64]) -> List<F64>, fails_at: F64, truth: F64) {

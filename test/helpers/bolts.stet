@@ -1,6 +1,7 @@
 // Repeats the estimate of a joint whose bolts take each other's load, and so set each other off.
+import ./checks { check_count }
 import ./problems { bolt_severities, joint }
-import ./seeds { Verdict, check_count, observe_runs }
+import ./seeds { Verdict, observe_runs }
 
 // A bolt's severity is multiplied by this factor if another has snapped, and stops at the cap.
 pub fn check_joint(bolt_count: Size, factor: F64, cap: F64, truth: F64) {

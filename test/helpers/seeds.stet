@@ -1,8 +1,7 @@
 // Repeats the estimate of a design over many seeds, for scripts that count how the runs turn out.
 import random
 import rare { DesignReport, Input, Options, Way }
-
-data Wrong { problem: Text }
+import ./checks { check_count }
 
 pub data Run { is_reached: Bool, design: DesignReport }
 
@@ -51,13 +50,6 @@ pub fn Verdict.new(run: Run, truth: F64) -> Verdict {
 }
 
 pub fn Verdict.misleads(self) -> Bool { @is_reached and not @holds_truth }
-
-pub fn check_count(problem: Str, count: Int, least: Int, most: Int) {
-  Console.print("{problem}: {count}")
-  if not (least <= count <= most) {
-    fail Wrong { problem: "{problem}: {count}, which isn't from {least} to {most}" }
-  }
-}
 
 pub fn check_reached(
   problem: Str,
