@@ -2,7 +2,7 @@
 import rare { Options }
 import ./helpers/checks { check_count }
 import ./helpers/problems { normals }
-import ./helpers/seeds { observe_runs }
+import ./helpers/runs { run_design, seeds }
 
 fn count_false_alarms(
   problem: Str,
@@ -11,16 +11,12 @@ fn count_false_alarms(
   thresholds: [F64],
   batch_size: Int,
 ) {
-  alarms = observe_runs(
-    normals(input_count),
-    severities,
-    thresholds,
-    run => run.design.ways.any(way => way.contradicted_by is not none),
-    Options { batch_size },
-    run_count: 1000,
-  )
+  alarms = seeds(1000).count(rng => {
+    found = run_design(normals(input_count), severities, thresholds, Options { batch_size }, rng)
+    found.witnesses().any(witness => witness is not none)
+  })
 
-  check_count("{problem}, in batches of {batch_size}", alarms.count(has_alarm => has_alarm), 0, 10)
+  check_count("{problem}, in batches of {batch_size}", alarms, 0, 10)
 }
 
 fn check_false_alarms(batch_size: Int) {

@@ -1,12 +1,10 @@
 // Checks that the overall odds are centered on the truth, and that their uncertainty is honest,
 // however many ways there are and however they overlap.
 import math
-import random
-import rare { Odds, Options, Way }
-import ./helpers/known_answers
+import rare { Options }
+import ./helpers/calibration { check_calibration }
 import ./helpers/problems { around_circle, chance_above, normals }
-
-data NoneSettled {}
+import ./helpers/runs { run_design }
 
 fn check(
   problem: Str,
@@ -15,18 +13,10 @@ fn check(
   thresholds: [F64],
   truth: F64,
 ) {
-  ways = thresholds.map(fails_at => Way { name: "way", fails_at })
-  options = Options { batch_size: 1000 }
-  var estimates = List<Odds>()
-  for run in 0..known_answers.runs {
-    var rng = random.stream(2027, run)
-    match rare.estimate_ways(normals(input_count), severities, ways, edit rng, options) {
-      :reached(report) | :too_rare(report) | :stalled(report) | :unsure(report) =>
-        estimates.push(report.odds else fail NoneSettled {})
-    }
-  }
-
-  known_answers.judge(problem, estimates, truth)
+  check_calibration(problem, truth, rng => {
+    run_design(normals(input_count), severities, thresholds, Options { batch_size: 1000 }, rng)
+      .odds()
+  })
 }
 
 // The chance of falling outside a regular polygon, by the midpoint rule over half of one side.

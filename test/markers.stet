@@ -1,8 +1,8 @@
 // Repeats estimates in which failure holds an input to a few unlikely ranges.
-import random
 import rare { Input, Marker }
 import ./helpers/checks { check_count }
 import ./helpers/problems { normals }
+import ./helpers/runs { run, seeds }
 
 // Returns the markers of each run that's reached or unsure, of those with seeds 1 to 100.
 fn markers_of_runs(
@@ -10,15 +10,10 @@ fn markers_of_runs(
   severity: fn([F64]) -> F64,
   fails_at: F64,
 ) -> List<List<Marker>> {
-  var runs = List<List<Marker>>()
-  for seed in 1..=100 {
-    var rng = random.new(seed)
-    if rare.estimate(inputs, severity, fails_at, edit rng) is :reached(report) | :unsure(report) {
-      runs.push(report.markers())
-    }
-  }
-
-  runs
+  seeds(100).filter_map(rng => {
+    outcome = run(inputs, severity, fails_at, rng: rng).outcome
+    if outcome is :reached(report) | :unsure(report) { report.markers() } else { none }
+  })
 }
 
 fn gain(ratio: F64) -> F64 { 1.0 / (1.0 - ratio * ratio).hypot(0.002 * ratio) }

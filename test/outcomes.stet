@@ -1,25 +1,21 @@
 // Checks that an estimate is unsure when it can't tell, and only then.
 import random
-import rare { Options, Outcome }
+import rare { Options }
 import ./helpers/checks { Wrong, check }
 import ./helpers/problems { normals }
-
-fn run(
-  input_count: Size,
-  severity: fn([F64]) -> F64,
-  fails_at: F64,
-  seed: Int,
-  options: Options = Options {},
-) -> Outcome {
-  var rng = random.new(seed)
-  rare.estimate(normals(input_count), severity, fails_at, edit rng, options)
-}
+import ./helpers/runs { run }
 
 // The method can't follow these bands, so it has to be right or else say that it's unsure.
 fn check_owns_up(problem: Str, input_count: Size, severity: fn([F64]) -> F64, truth: F64) {
   var honest = 0, too_rare = 0
   for seed in 1..=100 {
-    match run(input_count, severity, 0.0, seed, Options { give_up_below: 1e-12 }) {
+    match run(
+      normals(input_count),
+      severity,
+      0.0,
+      Options { give_up_below: 1e-12 },
+      random.new(seed),
+    ).outcome {
       :unsure(_) => honest += 1
       :reached(report) if report.odds().low <= truth <= report.odds().high => honest += 1
       :too_rare(_) => too_rare += 1
@@ -35,11 +31,11 @@ fn check_pass_or_fail() {
   var seen = Set<Int>()
   for seed in 1..=100 {
     var calls = 0, first_failures = 0
-    outcome = run(1, x => {
+    outcome = run(normals(1), x => {
       calls += 1
       if x[0] >= 3.7 and calls <= 10_000 { first_failures += 1 }
       if x[0] >= 3.7 { 1.0 } else { 0.0 }
-    }, 1.0, seed)
+    }, 1.0, rng: random.new(seed)).outcome
 
     is_right = match first_failures {
       0 => outcome is :stalled(report) and report.last_level().threshold == 0.0
@@ -60,11 +56,11 @@ fn check_lone_sample() {
   var tried = 0
   for seed in 1..=100 {
     var calls = 0, first_above = 0
-    outcome = run(1, x => {
+    outcome = run(normals(1), x => {
       calls += 1
       if x[0] > 3.7 and calls <= 10_000 { first_above += 1 }
       max(x[0] - 3.7, 0.0)
-    }, 1.0, seed)
+    }, 1.0, rng: random.new(seed)).outcome
 
     if first_above != 1 { continue }
     tried += 1
@@ -85,7 +81,7 @@ fn check_lone_sample() {
 fn check_very_safe() {
   var wide = 0
   for seed in 1..=5 {
-    :too_rare(report) = run(1, x => x[0], 50.0, seed)
+    :too_rare(report) = run(normals(1), x => x[0], 50.0, rng: random.new(seed)).outcome
       else fail Wrong { problem: "very safe, with seed {seed}" }
     if report.odds().low == 0.0 and report.odds().high == 1.0 { wide += 1 }
   }

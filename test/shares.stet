@@ -2,13 +2,15 @@
 import rare { DesignCase }
 import ./helpers/checks { check_count }
 import ./helpers/problems { chance_above, normals }
-import ./helpers/seeds { observe_runs }
+import ./helpers/runs { run_design, seeds }
 
 // Each way is a damage state of one input, and the last is far the rarest.
 fn check_damage_states(thresholds: [F64], last_share: F64) {
-  runs = observe_runs(normals(1), x => List.filled(thresholds.size, x[0]), thresholds, run => {
-    shares = run.design.ways[thresholds.size - 1].shares
-    (run.is_reached, shares is some(found) and 1.0 / 1.5 <= found.share / last_share <= 1.5)
+  runs = seeds(100).map(rng => {
+    found = run_design(normals(1), x => List.filled(thresholds.size, x[0]), thresholds, rng: rng)
+    shares = found.report().ways[thresholds.size - 1].shares
+    is_close = shares is some(last) and 1.0 / 1.5 <= last.share / last_share <= 1.5
+    (found.outcome is :reached(_), is_close)
   })
 
   check_count("states at {thresholds}, reached", runs.count(run => run.0), 98, 100)
@@ -17,12 +19,11 @@ fn check_damage_states(thresholds: [F64], last_share: F64) {
 
 // Each way is an input of its own. Returns this many typical cases from each of 100 runs.
 fn cases_of_runs(thresholds: [F64], count: Size) -> List<DesignCase> {
-  observe_runs(
-    normals(thresholds.size),
-    x => copy x,
-    thresholds,
-    run => run.design.typical_cases(count),
-  ).flatten()
+  seeds(100).flat_map(rng => {
+    run_design(normals(thresholds.size), x => copy x, thresholds, rng: rng)
+      .report()
+      .typical_cases(count)
+  })
 }
 
 fn check_few_cases() {

@@ -1,13 +1,10 @@
-// Repeats estimates whose true answers are known, and checks that they're centered on the truth and
-// that their uncertainty is honest.
+// Ten problems whose true answers are known, which scripts try under different settings.
 import math
-import random
-import rare { Input, Odds, Options }
+import rare { Input, Options }
+import ./calibration { check_calibration }
+import ./checks
 import ./problems { chance_above, normals }
-
-pub const runs = 200
-
-type Miscalibrated = stopped_short | off_center | wrong_error | interval_misses
+import ./runs { run }
 
 fn check(
   problem: Str,
@@ -17,44 +14,14 @@ fn check(
   truth: F64,
   options: Options,
 ) {
-  var estimates = List<Odds>()
-  for run in 0..runs {
-    var rng = random.stream(2027, run)
-    outcome = rare.estimate(inputs, severity, fails_at, edit rng, options)
+  title = "{problem}, keeping {options.keep_fraction} of {options.batch_size}"
+  check_calibration(title, truth, rng => {
+    found = run(inputs, severity, fails_at, options, rng)
 
     // Leaving out the unsure runs would flatter the rest.
-    match outcome {
-      :reached(report) | :unsure(report) if report.last_level().threshold == fails_at =>
-        estimates.push(report.odds())
-      else => fail Miscalibrated.stopped_short
-    }
-  }
-
-  judge("{problem}, keeping {options.keep_fraction} of {options.batch_size}", estimates, truth)
-}
-
-fn root_mean_square(numbers: [F64]) -> F64 {
-  (math.dot(numbers, numbers) / F64(numbers.size)).sqrt()
-}
-
-// The limits leave room for the noise of 200 runs.
-pub fn judge(title: Str, estimates: [Odds], truth: F64) {
-  bias = math.sum_of(estimates, odds => odds.probability / truth - 1.0) / F64(runs)
-  error = root_mean_square(estimates.map(odds => odds.probability / truth - 1.0))
-
-  // An infinite error says that the run can't tell, so it has no size to compare.
-  stated_errors =
-    estimates.map(odds => odds.relative_error).filter(stated => stated != F64.infinity())
-  stated_error = root_mean_square(stated_errors)
-  covered = estimates.count(odds => odds.low <= truth <= odds.high)
-  Console.print("{title}: bias {bias.to_fixed(3)}, error {error.to_fixed(3)}")
-  Console.print(
-    "  stated error {stated_error.to_fixed(3)}, {covered} of {runs} intervals are right"
-  )
-
-  if not (bias.abs() <= 0.3 * error) { fail Miscalibrated.off_center }
-  if not (0.7 <= stated_error / error <= 1.3) { fail Miscalibrated.wrong_error }
-  if covered < 180 { fail Miscalibrated.interval_misses }
+    checks.check("{title}: a run stopped short", found.is_about_failures(fails_at))
+    found.report().odds()
+  })
 }
 
 pub fn check_all(options: Options) {
