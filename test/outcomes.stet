@@ -4,27 +4,14 @@ import rare { Options }
 import ./helpers/checks { Wrong, check }
 import ./helpers/problems { normals }
 import ./helpers/runs { run }
+import ./helpers/tallies { tally_runs }
 
 // The method can't follow these bands, so it has to be right or else say that it's unsure.
 fn check_owns_up(problem: Str, input_count: Size, severity: fn([F64]) -> F64, truth: F64) {
-  var honest = 0, too_rare = 0
-  for seed in 1..=100 {
-    match run(
-      normals(input_count),
-      severity,
-      0.0,
-      Options { give_up_below: 1e-12 },
-      random.new(seed),
-    ).outcome {
-      :unsure(_) => honest += 1
-      :reached(report) if report.odds().low <= truth <= report.odds().high => honest += 1
-      :too_rare(_) => too_rare += 1
-      else => {}
-    }
-  }
-
-  Console.print("{problem}: {honest} runs are unsure or right, and {too_rare} are too rare")
-  check(problem, honest >= 90 and too_rare <= 2)
+  options = Options { give_up_below: 1e-12 }
+  tally = tally_runs(problem, normals(input_count), severity, 0.0, truth, options)
+  tally.check_at_least("unsure or right", tally.unsure + tally.right, 90)
+  tally.check_at_most("too rare", tally.too_rare, 2)
 }
 
 fn check_pass_or_fail() {
