@@ -1,64 +1,36 @@
 import math
 import random
+import ./drawn { DrawnClimb }
+import ./test/helpers/problems { normals }
+import ./test/helpers/runs { Run, run }
 
 const small = Options { batch_size: 1000 }
 
-fn normals(count: Size) -> List<Input> {
-  List.filled_by(count, at => Input.normal("x{at}", 0.0, 1.0))
-}
-
-fn run(
-  input_count: Size,
-  severity: fn([F64]) -> F64,
-  fails_at: F64,
-  options: Options = small,
-) -> Outcome {
-  var rng = random.new(1)
-  estimate(normals(input_count), severity, fails_at, edit rng, options)
-}
-
-fn Outcome.report(self) -> Report {
-  match self {
-    :reached(report) | :stalled(report) | :too_rare(report) | :unsure(report) => report
-    :out_of_calls(report) => report else panic("there's no level")
-  }
-}
-
-fn Outcome.is_about_failures(self, fails_at: F64) -> Bool {
-  self is :reached(_) or (self is :unsure(report) and report.last_level().threshold == fails_at)
-}
-
 test "it finds a one-in-a-million chance in under 70,000 calls" {
-  var rng = random.new(1), calls = 0
-  outcome = estimate(normals(2), x => {
-    calls += 1
-    0.6 * x[0] + 0.8 * x[1]
-  }, 4.753424, edit rng)
-
-  expect outcome is :reached(_)
-  expect outcome.report().last_level().probability.is_near(1e-6, 0.3e-6)
-  expect calls < 70_000
+  found = run(normals(2), x => 0.6 * x[0] + 0.8 * x[1], 4.753424)
+  expect found.outcome is :reached(_)
+  expect found.report().last_level().probability.is_near(1e-6, 0.3e-6)
+  expect found.calls < 70_000
 }
 
 test "ties are counted, so eight dice all show six as often as they should" {
   die = Input.discrete("die", List.filled_by(6, face => (F64(face + 1), 1.0)))
-  var rng = random.new(1)
-  outcome = estimate(List.filled(8, die), dice => math.sum(dice), 48.0, edit rng)
-  expect outcome is :reached(_)
-  expect (outcome.report().last_level().probability * F64(6).powi(8)).is_near(1.0, 0.35)
-  expect outcome.report().levels().all(level => level.threshold == level.threshold.round())
+  found = run(List.filled(8, die), dice => math.sum(dice), 48.0)
+  expect found.outcome is :reached(_)
+  expect (found.report().last_level().probability * F64(6).powi(8)).is_near(1.0, 0.35)
+  expect found.report().levels().all(level => level.threshold == level.threshold.round())
 }
 
 test "a narrow band together with a tail gets the right answer" {
-  outcome = run(2, x => min(1.0 - 1000.0 * x[0].abs(), x[1] - 3.0), 0.0, Options {})
-  expect 0.5 <= outcome.report().odds().probability / 1.077e-6 <= 2.0
-  expect outcome is :reached(_)
+  found = run(normals(2), x => min(1.0 - 1000.0 * x[0].abs(), x[1] - 3.0), 0.0)
+  expect 0.5 <= found.report().odds().probability / 1.077e-6 <= 2.0
+  expect found.outcome is :reached(_)
 }
 
 // The first batch has no ties, and none of it fails, so only the settings decide this.
 fn kept_from_first_batch(batch_size: Int, keep_fraction: F64) -> Size {
   options = Options { batch_size, keep_fraction, give_up_below: 1.0 }
-  run(1, x => x[0], 100.0, options).report().levels()[1].counted
+  run(normals(1), x => x[0], 100.0, options).report().levels()[1].counted
 }
 
 test kept_from_first_batch {
@@ -73,58 +45,64 @@ test kept_from_first_batch {
 }
 
 test "by default, a thousand of ten thousand samples are kept" {
-  climbed = run(1, x => x[0], 2.0, Options {}).report().levels()
+  climbed = run(normals(1), x => x[0], 2.0).report().levels()
   expect climbed[0].severities.size == 10_000 and climbed[1].counted == 1000
 }
 
 test "a common failure takes a single step, and a certain one takes none" {
-  common = run(1, x => x[0], 0.0).report()
+  common = run(normals(1), x => x[0], 0.0, small).report()
   expect common.levels().size == 2 and common.last_level().probability.is_near(0.5, 0.05)
-  certain = run(1, x => x[0], each(-100.0, -F64.infinity()), each(small, Options {}))
-  expect certain is :reached(_) and certain.report().levels().size == 1
+  certain = run(normals(1), x => x[0], each(-100.0, -F64.infinity()), each(small, Options {}))
+  expect certain.outcome is :reached(_) and certain.report().levels().size == 1
   expect certain.report().last_level().probability == 1.0
 }
 
 test "a severity that's capped stalls at the cap, with the chance of reaching it" {
-  outcome = run(1, x => min(x[0], 3.0), 4.0)
-  expect outcome is :stalled(_)
-  expect outcome.report().last_level().threshold == 3.0
-  expect outcome.report().last_level().probability.is_near(0.00135, 0.0006)
+  found = run(normals(1), x => min(x[0], 3.0), 4.0, small)
+  expect found.outcome is :stalled(_)
+  expect found.report().last_level().threshold == 3.0
+  expect found.report().last_level().probability.is_near(0.00135, 0.0006)
 }
 
 test "a stall is a stall, even at a level that's rare enough to give up at" {
-  outcome = run(1, x => min(x[0].floor(), 3.0), 4.0, Options { ..small, give_up_below: 0.005 })
-  last = outcome.report().last_level()
+  found =
+    run(normals(1), x => min(x[0].floor(), 3.0), 4.0, Options { ..small, give_up_below: 0.005 })
+  last = found.report().last_level()
   expect last.probability < 0.005 and last.severities.all(severity => severity == 3.0)
-  expect outcome is :stalled(_)
+  expect found.outcome is :stalled(_)
 }
 
 test "a severity that never changes stalls at the first level" {
-  outcome = run(each(0, 2), _ => 1.0, 2.0)
-  expect outcome is :stalled(_) and outcome.report().levels().size == 1
+  found = run(normals(each(0, 2)), _ => 1.0, 2.0, small)
+  expect found.outcome is :stalled(_) and found.report().levels().size == 1
 }
 
 test "a severity that creeps up to a ceiling stalls there" {
-  outcome = run(1, x => 1.0 - x[0] * x[0], 2.0)
-  expect outcome is :stalled(_) and outcome.report().last_level().threshold == 1.0
+  found = run(normals(1), x => 1.0 - x[0] * x[0], 2.0, small)
+  expect found.outcome is :stalled(_) and found.report().last_level().threshold == 1.0
 }
 
 test "a plateau isn't a stall if some sample stands above it" {
-  outcome = run(1, x => max(x[0] - 2.0, 0.0), 1.0)
-  expect outcome is :reached(_)
-  expect outcome.report().last_level().probability.is_near(0.00135, 0.0007)
+  found = run(normals(1), x => max(x[0] - 2.0, 0.0), 1.0, small)
+  expect found.outcome is :reached(_)
+  expect found.report().last_level().probability.is_near(0.00135, 0.0007)
 }
 
 test "an infinite severity is a failure like any other" {
-  outcome = run(1, x => if x[0] > 3.0 { F64.infinity() } else { x[0] }, each(50.0, F64.infinity()))
-  expect outcome is :reached(_)
-  expect outcome.report().last_level().probability.is_near(0.00135, 0.0006)
+  found = run(
+    normals(1),
+    x => if x[0] > 3.0 { F64.infinity() } else { x[0] },
+    each(50.0, F64.infinity()),
+    small,
+  )
+  expect found.outcome is :reached(_)
+  expect found.report().last_level().probability.is_near(0.00135, 0.0006)
 }
 
 test "it gives up at the first level that's less likely than the limit" {
-  outcome = run(1, x => x[0], 100.0, Options { ..small, give_up_below: 5e-4 })
-  expect outcome is :too_rare(_)
-  expect outcome.report().levels().count(level => level.probability < 5e-4) == 1
+  found = run(normals(1), x => x[0], 100.0, Options { ..small, give_up_below: 5e-4 })
+  expect found.outcome is :too_rare(_)
+  expect found.report().levels().count(level => level.probability < 5e-4) == 1
 }
 
 // The band is between two inputs, and the tail runs along it, so the chains can hardly move.
@@ -134,12 +112,11 @@ fn slanted_band(x: [F64]) -> F64 {
 }
 
 test "an estimate that says nothing isn't passed off as an answer" {
-  var rng = random.new(3)
   options = Options { give_up_below: each(1e-12, 1e-300) }
-  outcome = estimate(normals(2), slanted_band, 0.0, edit rng, options)
-  odds = outcome.report().odds()
+  found = run(normals(2), slanted_band, 0.0, options, random.new(3))
+  odds = found.report().odds()
   expect odds.low == 0.0 and odds.high == 1.0
-  expect outcome is :unsure(_)
+  expect found.outcome is :unsure(_)
 }
 
 fn is_too_wide_between(low: F64, high: F64) -> Bool {
@@ -155,39 +132,43 @@ test is_too_wide_between {
 }
 
 test "the same random numbers give the same levels" {
-  expect run(2, x => x[0] * x[1], 5.0).report().levels()
-    == run(2, x => x[0] * x[1], 5.0).report().levels()
+  expect run(normals(2), x => x[0] * x[1], 5.0, small).report().levels()
+    == run(normals(2), x => x[0] * x[1], 5.0, small).report().levels()
 }
 
-data OutOfBudget {}
+data Canceled {}
 
 test "the severity function's own failure ends the estimate" {
   var rng = random.new(1), calls = 0
   expect estimate(normals(1), x => {
     calls += 1
-    if calls == 1500 { fail OutOfBudget {} }
+    if calls == 1500 { fail Canceled {} }
     x[0]
-  }, 9.0, edit rng, small) fails OutOfBudget {}
+  }, 9.0, edit rng, small) fails Canceled {}
 
   expect calls == 1500
 }
 
 test "a NaN that's only met far out in the tail is reported" {
-  expect run(1, x => -(4.0 - x[0]).sqrt(), 1.0) fails SeverityIsNan { .. }
+  expect run(normals(1), x => -(4.0 - x[0]).sqrt(), 1.0, small) fails SeverityIsNan { .. }
 }
 
 test "settings that make no sense are refused" {
-  expect run(1, x => x[0], F64.nan()) fails InvalidSetting.fails_at
+  expect run(normals(1), x => x[0], F64.nan(), small) fails InvalidSetting.fails_at
   for batch_size in [-1, 0, 1, Int.max_value()] {
-    expect run(1, x => x[0], 1.0, Options { batch_size }) fails InvalidSetting.batch_size
+    expect run(normals(1), x => x[0], 1.0, Options { batch_size }) fails InvalidSetting.batch_size
   }
 
   for keep_fraction in [0.0, 1.0, F64.nan()] {
-    expect run(1, x => x[0], 1.0, Options { keep_fraction }) fails InvalidSetting.keep_fraction
+    expect run(normals(1), x => x[0], 1.0, Options {
+      keep_fraction,
+    }) fails InvalidSetting.keep_fraction
   }
 
   for give_up_below in [0.0, 1e-310, 1.5, F64.nan()] {
-    expect run(1, x => x[0], 1.0, Options { give_up_below }) fails InvalidSetting.give_up_below
+    expect run(normals(1), x => x[0], 1.0, Options {
+      give_up_below,
+    }) fails InvalidSetting.give_up_below
   }
 }
 
@@ -198,36 +179,13 @@ test "settings at their limits are accepted" {
     give_up_below: each(F64.smallest_normal(), 1.0),
   }
 
-  expect run(1, x => x[0], each(-F64.infinity(), 3.0, F64.infinity()), options) succeeds
+  expect run(normals(1), x => x[0], each(-F64.infinity(), 3.0, F64.infinity()), options) succeeds
 }
 
-type Shape = smooth | stepped | capped | plateau | two_sided | cliff
-type BatchSize = Int where 2 <= it <= 40
-type Percent = Int where 1 <= it <= 99
-type Goal = Int where -2 <= it <= 8
-
-fn Shape.severity(self, x: [F64]) -> F64 {
-  match self {
-    :smooth => x[0] + x[1]
-    :stepped => (x[0] + x[1]).floor()
-    :capped => min(x[0], 2.0)
-    :plateau => max(x[0] - 1.0, 0.0)
-    :two_sided => (x[0] * x[1]).abs()
-    :cliff => if x[1] < 0.0 { -F64.infinity() } else if x[0] > 2.0 { F64.infinity() } else { x[0] }
-  }
-}
-
-test "the levels follow the spec, whatever the severity and the settings" (
-  shape: Shape,
-  seed: u32,
-  batch_size: BatchSize,
-  percent: Percent,
-  goal: Goal,
-) {
-  var rng = random.new(seed)
-  options = Options { batch_size, keep_fraction: F64(percent) / 100.0, give_up_below: 1e-6 }
-  outcome = estimate(normals(2), x => shape.severity(x), F64(goal), edit rng, options)
-  climbed = outcome.report().levels()
+test "the levels follow the spec, whatever the severity and the settings" (drawn: DrawnClimb) {
+  batch_size = drawn.batch_size
+  found = drawn.run()
+  climbed = found.report().levels()
   var product = 1.0
   for at, level in climbed {
     expect level.severities.size == batch_size
@@ -243,35 +201,26 @@ test "the levels follow the spec, whatever the severity and the settings" (
   }
 
   last = climbed[climbed.size - 1]
-  expect outcome.is_about_failures(F64(goal))
-    == last.severities.all(severity => severity >= F64(goal))
+  expect found.is_about_failures(drawn.fails_at())
+    == last.severities.all(severity => severity >= drawn.fails_at())
 }
 
 type Rarity = Int where 0 <= it <= 16
 
-test "the outcome is the one that the levels call for" (
-  shape: Shape,
-  seed: u32,
-  batch_size: BatchSize,
-  percent: Percent,
-  goal: Goal,
-  rarity: Rarity,
-) {
-  var rng = random.new(seed)
-  give_up_below = F64(10).powi(-rarity)
-  options = Options { batch_size, keep_fraction: F64(percent) / 100.0, give_up_below }
-  outcome = estimate(normals(2), x => shape.severity(x), F64(goal), edit rng, options)
-  report = outcome.report()
+test "the outcome is the one that the levels call for" (drawn: DrawnClimb, rarity: Rarity) {
+  found =
+    drawn.run_with(normals(2), Options { ..drawn.options(), give_up_below: F64(10).powi(-rarity) })
+  report = found.report()
   last = report.last_level().severities
   is_wide = report.odds().low == 0.0 or report.odds().high / report.odds().low > 1000.0
-  if last.all(severity => severity >= F64(goal)) {
-    expect if is_wide { outcome is :unsure(_) } else { outcome is :reached(_) }
+  if last.all(severity => severity >= drawn.fails_at()) {
+    expect if is_wide { found.outcome is :unsure(_) } else { found.outcome is :reached(_) }
   } else if last.all(severity => severity == last[0]) {
-    expect outcome is :stalled(_)
+    expect found.outcome is :stalled(_)
   } else if is_wide and report.levels().all(level => level.odds().high >= 1e-12) {
-    expect outcome is :unsure(_)
+    expect found.outcome is :unsure(_)
   } else {
-    expect outcome is :too_rare(_)
+    expect found.outcome is :too_rare(_)
   }
 }
 
@@ -279,35 +228,24 @@ test "the outcome is the one that the levels call for" (
 type SixtyFourths = Int where 1 <= it <= 63
 
 test "each level counts the worst fraction of the one below, with its ties and its failures" (
-  shape: Shape,
-  seed: u32,
-  batch_size: BatchSize,
+  drawn: DrawnClimb,
   share: SixtyFourths,
-  goal: Goal,
 ) {
-  var rng = random.new(seed)
-  options = Options { batch_size, keep_fraction: F64(share) / 64.0, give_up_below: 1e-6 }
-  report = estimate(normals(2), x => shape.severity(x), F64(goal), edit rng, options).report()
+  batch_size = drawn.batch_size
+  options = Options { ..drawn.options(), keep_fraction: F64(share) / 64.0 }
+  report = drawn.run_with(normals(2), options).report()
   wanted = max((share * batch_size + 32) / 64, 1)
   climbed = report.levels()
   for at in 1..climbed.size {
     below = climbed[at - 1].severities
-    kept = below.count(one => one >= F64(goal) or below.count(other => other > one) < wanted)
+    kept = below.count(one => one >= drawn.fails_at() or below.count(other => other > one) < wanted)
     above_mildest = below.count(one => below.any(other => other < one))
     expect climbed[at].counted == if kept < batch_size { kept } else { above_mildest }
   }
 }
 
-test "the tail curve falls from 1, and passes through each level's estimate" (
-  shape: Shape,
-  seed: u32,
-  batch_size: BatchSize,
-  percent: Percent,
-  goal: Goal,
-) {
-  var rng = random.new(seed)
-  options = Options { batch_size, keep_fraction: F64(percent) / 100.0, give_up_below: 1e-6 }
-  report = estimate(normals(2), x => shape.severity(x), F64(goal), edit rng, options).report()
+test "the tail curve falls from 1, and passes through each level's estimate" (drawn: DrawnClimb) {
+  report = drawn.run().report()
   curve = report.tail_curve()
   expect curve[0].odds.probability == 1.0
   expect curve[curve.size - 1].severity == report.last_level().severities[0]
@@ -325,7 +263,7 @@ test "the tail curve falls from 1, and passes through each level's estimate" (
 }
 
 test "one run traces the normal distribution's tail, even past the failure threshold" {
-  report = run(1, x => x[0], 4.5, Options {}).report()
+  report = run(normals(1), x => x[0], 4.5).report()
   for tenths in -20..=48 {
     severity = F64(tenths) / 10.0
     truth = 0.5 * (severity / F64(2).sqrt()).erfc()
@@ -338,26 +276,21 @@ test "one run traces the normal distribution's tail, even past the failure thres
 }
 
 test "each typical case has the severity that's shown, and fails if failure was reached" (
-  shape: Shape,
-  seed: u32,
-  batch_size: BatchSize,
-  goal: Goal,
+  drawn: DrawnClimb,
   count: u8,
 ) {
-  var rng = random.new(seed)
   inputs = [Input.gumbel("a", 0.0, 1.0), Input.uniform("b", -1.0, 3.0)]
-  options = Options { batch_size, give_up_below: 1e-6 }
-  outcome = estimate(inputs, x => shape.severity(x), F64(goal), edit rng, options)
-  cases = outcome.report().typical_cases(count)
-  expect cases.size == min(Int(count), batch_size)
+  found = drawn.run_with(inputs, drawn.options())
+  cases = found.report().typical_cases(count)
+  expect cases.size == min(Int(count), drawn.batch_size)
   for case in cases {
-    expect shape.severity(case.values) == case.severity
-    if outcome.is_about_failures(F64(goal)) { expect case.severity >= F64(goal) }
+    expect drawn.severity(case.values) == case.severity
+    if found.is_about_failures(drawn.fails_at()) { expect case.severity >= drawn.fails_at() }
   }
 }
 
 test "typical cases are spread evenly from mild to severe" {
-  report = run(1, x => x[0], 3.0).report()
+  report = run(normals(1), x => x[0], 3.0, small).report()
   mildest_first = report.last_level().severities.reversed()
   expect report.typical_cases(1)[0].severity == mildest_first[500]
   expect report.typical_cases(2).map(case => case.severity)
@@ -365,17 +298,16 @@ test "typical cases are spread evenly from mild to severe" {
 }
 
 test "typical cases show each way to fail" {
-  cases = run(2, x => max(x[0], x[1]), 4.0, Options {}).report().typical_cases(100)
+  cases = run(normals(2), x => max(x[0], x[1]), 4.0).report().typical_cases(100)
   expect 30 <= cases.count(case => case.values[0] >= 4.0) <= 70
 }
 
 test "typical cases show each way to fail, even if every failure is as severe" {
   pump = Input.discrete("is broken", [(0.0, 0.99), (1.0, 0.01)])
-  var rng = random.new(15)
 
   // The plant stops if both pumps of either pair are broken.
-  outcome = estimate(List.filled(4, pump), x => max(x[0] + x[1], x[2] + x[3]), 2.0, edit rng)
-  cases = outcome.report().typical_cases(100)
+  found = run(List.filled(4, pump), x => max(x[0] + x[1], x[2] + x[3]), 2.0, rng: random.new(15))
+  cases = found.report().typical_cases(100)
   expect 30 <= cases.count(case => case.values[0] + case.values[1] == 2.0) <= 70
 }
 
@@ -401,21 +333,20 @@ test "each way to fail has about the same share of the typical cases as of all t
   spacing: Spacing,
   seed: u32,
 ) {
-  var rng = random.new(seed)
   options = Options { batch_size: 200 * spacing }
-  outcome = estimate(normals(2), x => verdict.severity(x[culprit].abs()), 2.6, edit rng, options)
-  report = outcome.report()
+  found = run(normals(2), x => verdict.severity(x[culprit].abs()), 2.6, options, random.new(seed))
+  report = found.report()
   for input in 0..2 {
-    found = report.typical_cases(200 * spacing).count(case => case.values[input] > 0.0)
+    all = report.typical_cases(200 * spacing).count(case => case.values[input] > 0.0)
     shown = report.typical_cases(200).count(case => case.values[input] > 0.0)
 
     // By Hoeffding's bound, a fair pick is this far out less than once in ten million times.
-    expect F64(shown).is_near(F64(found) / F64(spacing), 42.0)
+    expect F64(shown).is_near(F64(all) / F64(spacing), 42.0)
   }
 }
 
 test "the markers rank the inputs by how much they matter, and say which way they run" {
-  marks = run(3, x => 0.6 * x[1] - 0.8 * x[2], 4.0, Options {}).report().markers()
+  marks = run(normals(3), x => 0.6 * x[1] - 0.8 * x[2], 4.0).report().markers()
   expect marks.map(mark => (mark.name, mark.index)) == [("x2", 2), ("x1", 1), ("x0", 0)]
 
   // A standard normal number averages 4.2256, given that it's above 4.
@@ -424,19 +355,19 @@ test "the markers rank the inputs by how much they matter, and say which way the
 }
 
 test "an input that's bad at both extremes is a marker, though its mean is ordinary" {
-  marks = run(2, x => x[1].abs() + 0.2 * x[0], 4.0, Options {}).report().markers()
+  marks = run(normals(2), x => x[1].abs() + 0.2 * x[0], 4.0).report().markers()
   expect marks[0].name == "x1" and marks[0].spread > 3.0
   expect marks[0].low < -3.0 and marks[0].high > 3.0
 }
 
 test "an input that fails in a narrow band at its usual value outranks those that are ignored" {
-  marks = run(20, x => -x[0].abs(), -1e-6).report().markers()
+  marks = run(normals(20), x => -x[0].abs(), -1e-6, small).report().markers()
   expect marks[0].name == "x0"
 }
 
 test "a narrow band and a tail are the first two markers of ten" {
-  outcome = run(10, x => min(1.0 - 1000.0 * (x[7] - 1.0).abs(), x[2] - 3.0), 0.0, Options {})
-  expect outcome.report().markers()[..2].map(mark => mark.index).sorted() == [2, 7]
+  found = run(normals(10), x => min(1.0 - 1000.0 * (x[7] - 1.0).abs(), x[2] - 3.0), 0.0)
+  expect found.report().markers()[..2].map(mark => mark.index).sorted() == [2, 7]
 }
 
 // Failure needs an input to be in one of a few ranges, which are 10^-narrowness wide. Each center
@@ -453,44 +384,24 @@ test "an input that's held to a few unlikely ranges is a strong marker, wherever
   ranges: Ranges,
   seed: u32,
 ) {
-  var rng = random.new(seed)
   half_width = 0.5 * F64(10).powi(-ranges.narrowness)
-  outcome = estimate(normals(6), x => ranges.severity(x[3]), -half_width, edit rng, small)
-  :reached(report) = outcome else return
+  found = run(normals(6), x => ranges.severity(x[3]), -half_width, small, random.new(seed))
+  :reached(report) = found.outcome else return
   first = report.markers()[0]
   expect first.index == 3 and first.strength >= 2.0
 }
 
 test "a marker gives the failing range in the input's own units" {
-  var rng = random.new(1)
-  mark =
-    estimate([Input.uniform("x", 0.0, 1000.0)], x => x[0], 999.0, edit rng).report().markers()[0]
+  mark = run([Input.uniform("x", 0.0, 1000.0)], x => x[0], 999.0).report().markers()[0]
   expect mark.usual == 500.0 and mark.median.is_near(999.5, 0.04)
   expect mark.low.is_near(999.05, 0.02) and mark.high.is_near(999.95, 0.02)
 }
 
-// Returns the outcome, and how often the function was called.
-fn run_counted(
-  input_count: Size,
-  severity: fn([F64]) -> F64,
-  fails_at: F64,
-  options: Options,
-  seed: Int = 1,
-) -> (Outcome, Int) {
-  var rng = random.new(seed), calls = 0
-  outcome = estimate(normals(input_count), x => {
-    calls += 1
-    severity(x)
-  }, fails_at, edit rng, options)
-
-  (outcome, calls)
-}
-
 test "a climb that runs out of calls keeps the levels that it found" {
-  (outcome, calls) = run_counted(1, x => x[0], 50.0, Options { max_calls: 50_000 })
-  expect outcome is :out_of_calls(_) and calls == 45_998
-  report = outcome.report()
-  unlimited = run(1, x => x[0], 50.0, Options { give_up_below: 1e-7 }).report()
+  found = run(normals(1), x => x[0], 50.0, Options { max_calls: 50_000 })
+  expect found.outcome is :out_of_calls(_) and found.calls == 45_998
+  report = found.report()
+  unlimited = run(normals(1), x => x[0], 50.0, Options { give_up_below: 1e-7 }).report()
   expect report.levels() == unlimited.levels()[..5]
   last = report.last_level()
   expect last.threshold.is_near(3.70, 0.005) and last.probability.is_near(1.002e-4, 0.0005e-4)
@@ -498,40 +409,45 @@ test "a climb that runs out of calls keeps the levels that it found" {
 }
 
 test "a limit that's just enough changes nothing, and one call fewer loses the last level" {
-  (enough, calls) = run_counted(1, x => x[0], 4.75, Options { max_calls: 64_943 })
-  expect enough is :reached(_) and calls == 64_943 and enough.report().levels().size == 8
+  enough = run(normals(1), x => x[0], 4.75, Options { max_calls: 64_943 })
+  expect enough.outcome is :reached(_) and enough.calls == 64_943
+  expect enough.report().levels().size == 8
   expect enough.report().odds().probability.is_near(9.081e-7, 0.0005e-7)
-  expect enough == run(1, x => x[0], 4.75, Options {})
+  expect enough == run(normals(1), x => x[0], 4.75)
 
-  (short, fewer_calls) = run_counted(1, x => x[0], 4.75, Options { max_calls: 64_942 })
-  expect short is :out_of_calls(_) and fewer_calls == 63_997 and short.report().levels().size == 7
+  short = run(normals(1), x => x[0], 4.75, Options { max_calls: 64_942 })
+  expect short.outcome is :out_of_calls(_) and short.calls == 63_997
+  expect short.report().levels().size == 7
   expect short.report().last_level().threshold.is_near(4.732, 0.0005)
 }
 
 test "a limit of one batch gives the first level, which is enough for a certain failure" {
-  (rare, calls) = run_counted(1, x => x[0], 4.75, Options { max_calls: 10_000 })
-  expect rare is :out_of_calls(_) and calls == 10_000
-  expect rare.report().levels().map(level => level.probability) == [1.0]
-  expect run_counted(1, x => x[0], -10.0, Options { max_calls: 10_000 }) is (:reached(_), 10_000)
+  unlikely = run(normals(1), x => x[0], 4.75, Options { max_calls: 10_000 })
+  expect unlikely.outcome is :out_of_calls(_) and unlikely.calls == 10_000
+  expect unlikely.report().levels().map(level => level.probability) == [1.0]
+
+  certain = run(normals(1), x => x[0], -10.0, Options { max_calls: 10_000 })
+  expect certain.outcome is :reached(_) and certain.calls == 10_000
 }
 
 test "a limit below the batch size is refused before the function is called" {
   options = Options { max_calls: each(9999, 0, -1, Int.min_value()) }
-  expect run(1, _ => panic("it was called"), 4.75, options) fails InvalidSetting.max_calls
+  expect run(normals(1), _ => panic("it was called"), 4.75, options) fails InvalidSetting.max_calls
 }
 
 test "a climb stalls or gives up as usual, with calls to spare or with none left" {
-  capped = Options { max_calls: each(1_000_000, 36_696) }
-  expect run_counted(1, x => min(x[0], 3.0), 4.0, capped) is (:stalled(report), 36_696)
-    and report.last_level().threshold == 3.0
+  capped = run(normals(1), x => min(x[0], 3.0), 4.0, Options { max_calls: each(1_000_000, 36_696) })
+  expect capped.outcome is :stalled(_) and capped.calls == 36_696
+  expect capped.report().last_level().threshold == 3.0
 
-  impatient = Options { give_up_below: 1e-7, max_calls: each(1_000_000, 81_994) }
-  expect run_counted(1, x => x[0], 50.0, impatient) is (:too_rare(_), 81_994)
+  options = Options { give_up_below: 1e-7, max_calls: each(1_000_000, 81_994) }
+  impatient = run(normals(1), x => x[0], 50.0, options)
+  expect impatient.outcome is :too_rare(_) and impatient.calls == 81_994
 }
 
 test "a climb that's out of calls says so, even if its interval is too wide to go by" {
-  (outcome, _) = run_counted(1, x => x[0], 50.0, Options { batch_size: 20, max_calls: 200 })
-  expect outcome is :out_of_calls(_) and outcome.report().odds().low == 0.0
+  found = run(normals(1), x => x[0], 50.0, Options { batch_size: 20, max_calls: 200 })
+  expect found.outcome is :out_of_calls(_) and found.report().odds().low == 0.0
 }
 
 // The first level takes a whole batch, and each later one replaces the samples that weren't
@@ -544,30 +460,24 @@ fn calls_for(climbed: [Level]) -> Int {
 type Slack = Int where -1 <= it <= 1
 
 test "a limit keeps just the levels that fit, and changes nothing if they all do" (
-  shape: Shape,
-  seed: u32,
-  batch_size: BatchSize,
-  percent: Percent,
-  goal: Goal,
+  drawn: DrawnClimb,
   level_count: u8,
   slack: Slack,
 ) {
-  options = Options { batch_size, keep_fraction: F64(percent) / 100.0, give_up_below: 1e-6 }
-  (unlimited, needed) = run_counted(2, x => shape.severity(x), F64(goal), options, seed)
+  unlimited = drawn.run()
   all = unlimited.report().levels()
-  expect needed == calls_for(all)
+  expect unlimited.calls == calls_for(all)
 
   // The limit is at the end of some level, or one call to either side.
-  limit = max(calls_for(all[..1 + level_count % all.size]) + slack, batch_size)
-  limited = Options { ..options, max_calls: limit }
-  (outcome, calls) = run_counted(2, x => shape.severity(x), F64(goal), limited, seed)
-  expect calls <= limit
-  if needed <= limit {
-    expect outcome == unlimited and calls == needed
+  limit = max(calls_for(all[..1 + level_count % all.size]) + slack, drawn.batch_size)
+  limited = drawn.run_with(normals(2), Options { ..drawn.options(), max_calls: limit })
+  expect limited.calls <= limit
+  if unlimited.calls <= limit {
+    expect limited == unlimited
   } else {
-    climbed = outcome.report().levels()
-    expect outcome is :out_of_calls(_) and climbed == all[..climbed.size]
-    expect calls == calls_for(climbed) and calls_for(all[..climbed.size + 1]) > limit
+    climbed = limited.report().levels()
+    expect limited.outcome is :out_of_calls(_) and climbed == all[..climbed.size]
+    expect limited.calls == calls_for(climbed) and calls_for(all[..climbed.size + 1]) > limit
   }
 }
 
@@ -584,13 +494,12 @@ test "each failure of an estimate says what's wrong" {
 }
 
 // The three inputs share a name, and only the last one matters.
-fn last_of_three() -> Outcome {
-  var rng = random.new(1)
-  estimate(List.filled(3, Input.normal("x", 0.0, 1.0)), x => x[2], 4.75, edit rng)
+fn last_of_three() -> Run {
+  run(List.filled(3, Input.normal("x", 0.0, 1.0)), x => x[2], 4.75)
 }
 
 test "a report shows its odds, and answers for no cases and for infinite severities" {
-  :reached(report) = last_of_three() else panic("it isn't reached")
+  :reached(report) = last_of_three().outcome else panic("it isn't reached")
   expect "{report.odds()}" == "9.85e-7 (95% interval 7.72e-7 to 1.26e-6)"
   expect report.typical_cases(0).is_empty()
   expect report.odds_of(-F64.infinity())?.probability == 1.0
