@@ -1,159 +1,110 @@
 import random
+import ./drawn { DrawnDesign, Mode, SpareCalls, Threshold, WayCount }
+import ./test/helpers/problems { beam, beam_severities, bolt_severities, joint, normals }
+import ./test/helpers/runs { DesignRun, run, run_design, ways_at }
 
 const quick = Options { batch_size: 1000, give_up_below: 1e-12 }
-
-// The ways are named after their positions.
-fn ways_at(thresholds: [F64]) -> List<Way> {
-  List.filled_by(thresholds.size, at => Way { name: "way {at}", fails_at: thresholds[at] })
-}
-
-fn two_normals() -> List<Input> { [Input.normal("a", 0.0, 1.0), Input.normal("b", 0.0, 1.0)] }
-
-fn assess(
-  severities: fn([F64]) -> List<F64>,
-  thresholds: [F64],
-  options: Options = Options {},
-) -> DesignOutcome {
-  var rng = random.new(1)
-  estimate_ways(two_normals(), severities, ways_at(thresholds), edit rng, options)
-}
-
-// Returns the outcome, and how often the function was called.
-fn assess_counted(
-  severities: fn([F64]) -> List<F64>,
-  thresholds: [F64],
-  options: Options,
-  seed: Int = 1,
-) -> (DesignOutcome, Int) {
-  var rng = random.new(seed), calls = 0
-  outcome = estimate_ways(
-    two_normals(),
-    x => {
-      calls += 1
-      severities(x)
-    },
-    ways_at(thresholds),
-    edit rng,
-    options,
-  )
-
-  (outcome, calls)
-}
-
-fn DesignOutcome.report(self) -> DesignReport {
-  match self {
-    :reached(report) | :too_rare(report) | :stalled(report) | :unsure(report) => report
-  }
-}
-
-fn DesignOutcome.odds(self) -> Odds { @report().odds else panic("no way is settled") }
 
 test "each way gets what estimating them one after another gives, even if names repeat" {
   ways = [3.0, 400.0, 50.0].map(fails_at => Way { name: "same", fails_at })
   var rng = random.new(7), alone = random.new(7)
-  report =
-    estimate_ways(two_normals(), x => [x[0], 100.0 * x[1], x[0]], ways, edit rng, quick).report()
+  outcome = estimate_ways(normals(2), x => [x[0], 100.0 * x[1], x[0]], ways, edit rng, quick)
+  :reached(report) = outcome else panic("it isn't reached")
   expect report.ways.map(way => way.name) == ["same", "same", "same"]
-  expect report.ways[0].outcome == estimate(two_normals(), x => x[0], 3.0, edit alone, quick)
-  expect report.ways[1].outcome
-    == estimate(two_normals(), x => 100.0 * x[1], 400.0, edit alone, quick)
-  expect report.ways[2].outcome == estimate(two_normals(), x => x[0], 50.0, edit alone, quick)
+  expect report.ways[0].outcome == estimate(normals(2), x => x[0], 3.0, edit alone, quick)
+  expect report.ways[1].outcome == estimate(normals(2), x => 100.0 * x[1], 400.0, edit alone, quick)
+  expect report.ways[2].outcome == estimate(normals(2), x => x[0], 50.0, edit alone, quick)
   expect rng.next() == alone.next()
 }
 
 test "a way that's too rare is open, and has a ceiling" {
-  report = assess(x => [x[0], x[1]], [4.75, 50.0], Options { give_up_below: 1e-12 }).report()
+  options = Options { give_up_below: 1e-12 }
+  report = run_design(normals(2), x => [x[0], x[1]], [4.75, 50.0], options).report()
   expect report.ways[0].outcome is :reached(_) and report.ways[0].ceiling is none
   expect report.ways[1].outcome is :too_rare(_) and report.ways[1].shares is none
   expect report.ways[1].ceiling == report.total_ceiling and 0.0 < report.total_ceiling < 1e-11
 }
 
 test "a ceiling comes from an earlier level if the last one's interval says nothing" {
-  report = assess(x => [x[0]], [50.0], Options { batch_size: 1000 }).report()
+  report = run_design(normals(2), x => [x[0]], [50.0], Options { batch_size: 1000 }).report()
   expect report.ways[0].outcome is :too_rare(alone) and alone.odds().high == 1.0
   expect 0.0 < report.total_ceiling < 1e-12
 }
 
-test "with one way, the overall odds are those of today's estimate" {
-  var rng = random.new(1)
-  alone = estimate(two_normals(), x => x[0], 4.75, edit rng)
-  outcome = assess(x => [x[0]], [4.75])
-  expect outcome is :reached(_) and outcome.report().ways[0].outcome == alone
-  expect alone is :reached(report) and outcome.odds() == report.odds()
+test "with one way, the overall odds are those of estimating it alone" {
+  alone = run(normals(2), x => x[0], 4.75)
+  found = run_design(normals(2), x => [x[0]], [4.75])
+  expect found.outcome is :reached(_) and found.report().ways[0].outcome == alone.outcome
+  expect alone.outcome is :reached(report) and found.odds() == report.odds()
 }
 
 test "ways that are apart add up, and a case that fails in several ways counts once" {
-  apart = assess(x => [x[0], -x[0]], [3.0, 3.0]).odds()
-  same = assess(x => [x[0], x[0], x[0]], [3.0, 3.0, 3.0]).odds()
-  crossing = assess(x => [x[0], x[1]], [0.0, 0.0]).odds()
+  apart = run_design(normals(2), x => [x[0], -x[0]], [3.0, 3.0]).odds()
+  same = run_design(normals(2), x => [x[0], x[0], x[0]], [3.0, 3.0, 3.0]).odds()
+  crossing = run_design(normals(2), x => [x[0], x[1]], [0.0, 0.0]).odds()
   expect apart.probability.is_near(0.0027, 0.0004) and same.probability.is_near(0.00135, 0.0002)
   expect crossing.probability.is_near(0.75, 0.02)
 }
 
 test "ways that cover every case don't take the probability or its interval past 1" {
-  var rng = random.new(each(1..=8))
-  odds =
-    estimate_ways(two_normals(), x => [x[0], -x[0]], ways_at([0.0, 0.0]), edit rng, quick).odds()
+  rng = random.new(each(1..=8))
+  odds = run_design(normals(2), x => [x[0], -x[0]], [0.0, 0.0], quick, rng).odds()
   expect 0.9 < odds.probability <= 1.0 and odds.high <= 1.0
   expect 0.03 < odds.probability - odds.low < 0.06
 }
 
 test "if every way is too rare, there's only the sum of the ceilings" {
-  outcome = assess(x => [x[0], x[1]], [50.0, 50.0], Options { give_up_below: 1e-12 })
-  report = outcome.report()
-  expect outcome is :too_rare(_) and report.odds is none and report.typical_cases(10).is_empty()
+  found = run_design(normals(2), x => [x[0], x[1]], [50.0, 50.0], Options { give_up_below: 1e-12 })
+  report = found.report()
+  expect found.outcome is :too_rare(_)
+    and report.odds is none
+    and report.typical_cases(10).is_empty()
   expect report.total_ceiling
     == (report.ways[0].ceiling else 1.0) + (report.ways[1].ceiling else 1.0)
   expect report.total_ceiling < 1e-11
 }
 
 test "a way that stalls where it matters stalls the design, and raises the top of its interval" {
-  outcome = assess(x => [x[0], min(x[1], 3.0)], [4.75, 4.0])
-  ways = outcome.report().ways
-  expect outcome is :stalled(_)
+  found = run_design(normals(2), x => [x[0], min(x[1], 3.0)], [4.75, 4.0])
+  ways = found.report().ways
+  expect found.outcome is :stalled(_)
   expect ways[1].outcome is :stalled(second) and second.last_level().threshold == 3.0
-  expect ways[0].outcome is :reached(first)
-    and outcome.odds().probability == first.odds().probability
-  expect 0.001 < outcome.odds().high < 0.003
+  expect ways[0].outcome is :reached(first) and found.odds().probability == first.odds().probability
+  expect 0.001 < found.odds().high < 0.003
 }
 
 test "a way that stalls far beyond the others doesn't stall the design" {
-  outcome = assess(x => [x[0], min(x[1], 7.0)], [4.75, 8.0])
-  way = outcome.report().ways[1]
-  expect outcome is :reached(_)
+  found = run_design(normals(2), x => [x[0], min(x[1], 7.0)], [4.75, 8.0])
+  way = found.report().ways[1]
+  expect found.outcome is :reached(_)
   expect way.outcome is :stalled(second) and second.last_level().threshold == 7.0
   expect way.ceiling is some(ceiling) and ceiling < 1e-10
 }
 
 test "a way that's given up on too soon to rule it out makes the design unsure" {
-  outcome = assess(x => [x[0], x[1]], [3.0, 50.0], Options { ..quick, give_up_below: 0.005 })
-  ways = outcome.report().ways
+  options = Options { ..quick, give_up_below: 0.005 }
+  found = run_design(normals(2), x => [x[0], x[1]], [3.0, 50.0], options)
+  ways = found.report().ways
   expect ways[0].outcome is :reached(_) and ways[1].outcome is :too_rare(_)
-  expect outcome is :unsure(_)
+  expect found.outcome is :unsure(_)
 }
 
 test "a model that gives another answer when a case is run again still counts that case once" {
   var noise = random.new(2)
-  outcome = assess(x => [x[0] + 0.01 * noise.normal()], [3.0], quick)
-  expect outcome.report().ways[0].outcome is :reached(report) and outcome.odds() == report.odds()
-}
-
-fn DesignOutcome.shares(self, index: Size) -> Shares {
-  @report().ways[index].shares else panic("the way is open")
+  found = run_design(normals(2), x => [x[0] + 0.01 * noise.normal()], [3.0], quick)
+  expect found.report().ways[0].outcome is :reached(report) and found.odds() == report.odds()
 }
 
 test "ways that are the same have the whole share, and curing one saves nothing" {
-  outcome = assess(x => List.filled(5, x[0]), List.filled(5, 4.75), quick)
-  expect outcome.report().ways.all(way => way.shares == Shares { share: 1.0, sole_share: 0.0 })
+  found = run_design(normals(2), x => List.filled(5, x[0]), List.filled(5, 4.75), quick)
+  expect found.report().ways.all(way => way.shares == Shares { share: 1.0, sole_share: 0.0 })
 }
 
 // They fail in a half and a quarter of all cases, both in an eighth, and either in five eighths.
 test "a share counts the overlaps, and a sole share doesn't" {
-  outcome = assess(x => [x[0], x[1]], [0.0, 0.67449])
-  expect outcome.shares(0).share.is_near(0.8, 0.02)
-    and outcome.shares(0).sole_share.is_near(0.6, 0.02)
-  expect outcome.shares(1).share.is_near(0.4, 0.02)
-    and outcome.shares(1).sole_share.is_near(0.2, 0.02)
+  found = run_design(normals(2), x => [x[0], x[1]], [0.0, 0.67449])
+  expect found.shares(0).share.is_near(0.8, 0.02) and found.shares(0).sole_share.is_near(0.6, 0.02)
+  expect found.shares(1).share.is_near(0.4, 0.02) and found.shares(1).sole_share.is_near(0.2, 0.02)
 }
 
 // The second way gives no warning, so it stalls, though it fails in half of the first way's cases.
@@ -162,18 +113,19 @@ fn hidden_overlap(x: [F64]) -> List<F64> {
 }
 
 test "an open way takes nothing from the probability, but does count against a sole share" {
-  outcome = assess(hidden_overlap, [4.75, 1.0])
-  ways = outcome.report().ways
+  found = run_design(normals(2), hidden_overlap, [4.75, 1.0])
+  ways = found.report().ways
   expect ways[1].outcome is :stalled(_) and ways[1].ceiling == 1.0
-  expect ways[0].outcome is :reached(first)
-    and outcome.odds().probability == first.odds().probability
-  expect outcome.shares(0).share == 1.0 and outcome.shares(0).sole_share.is_near(0.5, 0.06)
+  expect ways[0].outcome is :reached(first) and found.odds().probability == first.odds().probability
+  expect found.shares(0).share == 1.0 and found.shares(0).sole_share.is_near(0.5, 0.06)
 }
 
 test "a way's units change no probability, interval or share" {
-  before = assess(x => [x[0], 100.0 * x[1]], [5.0, 450.0])
-  after = assess(x => [x[0], 100.0 * x[1] / 1024.0], [5.0, 450.0 / 1024.0])
-  expect before is :reached(_) and after is :reached(_) and before.odds() == after.odds()
+  before = run_design(normals(2), x => [x[0], 100.0 * x[1]], [5.0, 450.0])
+  after = run_design(normals(2), x => [x[0], 100.0 * x[1] / 1024.0], [5.0, 450.0 / 1024.0])
+  expect before.outcome is :reached(_)
+    and after.outcome is :reached(_)
+    and before.odds() == after.odds()
   for index in 0..2 {
     expect before.shares(index) == after.shares(index)
     expect before.report().ways[index].outcome is :reached(first)
@@ -183,79 +135,34 @@ test "a way's units change no probability, interval or share" {
 }
 
 test "each way has its own markers, and its part of the typical cases" {
-  report = assess(x => [x[0], 100.0 * x[1]], [5.0, 450.0]).report()
-  expect report.ways[0].outcome is :reached(first) and first.markers()[0].name == "a"
-  expect report.ways[1].outcome is :reached(second) and second.markers()[0].name == "b"
+  report = run_design(normals(2), x => [x[0], 100.0 * x[1]], [5.0, 450.0]).report()
+  expect report.ways[0].outcome is :reached(first) and first.markers()[0].name == "x0"
+  expect report.ways[1].outcome is :reached(second) and second.markers()[0].name == "x1"
   expect 3 <= report.typical_cases(100).count(case => case.failed[0]) <= 15
 }
 
 test "some typical beams only break, some only sag, and some do both" {
-  inputs = [
-    Input.gumbel("load", 40.0, 4.0),
-    Input.normal("strength", 100.0, 5.0),
-    Input.normal("stiffness", 5000.0, 300.0),
-  ]
-
-  var rng = random.new(1)
-  outcome = estimate_ways(inputs, x => [x[0] - x[1], x[0] / x[2]], ways_at([0.0, 0.02]), edit rng)
-  cases = outcome.report().typical_cases(100)
+  cases = run_design(beam(), beam_severities, [0.0, 0.02]).report().typical_cases(100)
   for (breaks, sags) in [(true, false), (false, true), (true, true)] {
     expect cases.any(case => case.failed == [breaks, sags])
   }
 }
 
 test "typical cases are spread over the failures, even if all of those are as severe" {
-  outcome = assess(x => [min(x[0].abs(), 2.0), min(x[1].abs(), 2.0)], [2.0, 2.0], quick)
-  cases = outcome.report().typical_cases(100)
+  found =
+    run_design(normals(2), x => [min(x[0].abs(), 2.0), min(x[1].abs(), 2.0)], [2.0, 2.0], quick)
+  cases = found.report().typical_cases(100)
   for input in 0..2 {
     expect 15 <= cases.count(case => case.values[input] >= 2.0) <= 35
   }
 }
 
-type Mode = first | second | opposite | stepped | capped | cliff | constant
-type Threshold = Int where -1 <= it <= 4
-type SmallBatch = Int where 2 <= it <= 150
-
-fn Mode.severity(self, x: [F64]) -> F64 {
-  match self {
-    :first => x[0]
-    :second => x[1]
-    :opposite => -x[0]
-    :stepped => (x[0] + x[1]).floor()
-    :capped => min(x[0], 2.0)
-    :cliff => if x[1] < 0.0 { -F64.infinity() } else if x[0] > 2.0 { F64.infinity() } else { x[0] }
-    :constant => 1.0
-  }
-}
-
-// A design with one to four ways.
-type Drawn { modes: [(Mode, Threshold); 4], way_count: WayCount, batch_size: SmallBatch, seed: u32 }
-type WayCount = Int where 1 <= it <= 4
-
-fn Drawn.severities(self, x: [F64]) -> List<F64> {
-  @modes[..@way_count].map(mode => mode.0.severity(x))
-}
-
-// Returns the outcome, and how often the function was called.
-fn Drawn.assess(self, max_calls: Int?) -> (DesignOutcome, Int) {
-  thresholds = @modes[..@way_count].map(mode => F64(mode.1))
-  options = Options { batch_size: @batch_size, give_up_below: 1e-3, max_calls }
-  assess_counted(x => @severities(x), thresholds, options, @seed)
-}
-
-type SpareCalls = Int where 0 <= it <= 1000
-
-// Returns the outcome with no limit, and then with one that may cut it short.
-fn Drawn.each_outcome(self, spare_calls: SpareCalls) -> DesignOutcome {
-  @assess(each(none, some(@batch_size + spare_calls))).0
-}
-
 test "each typical case is real, and each way appears as often as its shares say" (
-  drawn: Drawn,
+  drawn: DrawnDesign,
   count: u8,
   spare_calls: SpareCalls,
 ) {
-  report = drawn.each_outcome(spare_calls).report()
+  report = drawn.each_run(spare_calls).report()
   cases = report.typical_cases(count)
   expect cases.size == if report.odds is none { 0 } else { min(Int(count), drawn.batch_size) }
   for case in cases {
@@ -280,11 +187,11 @@ test "each typical case is real, and each way appears as often as its shares say
 }
 
 test "the overall figures and outcome are the ones that the ways call for" (
-  drawn: Drawn,
+  drawn: DrawnDesign,
   spare_calls: SpareCalls,
 ) {
-  outcome = drawn.each_outcome(spare_calls)
-  report = outcome.report()
+  found = drawn.each_run(spare_calls)
+  report = found.report()
   expect report.ways.size == drawn.way_count
   var estimates = 0.0, ceilings = 0.0
   for way in report.ways {
@@ -311,23 +218,23 @@ test "the overall figures and outcome are the ones that the ways call for" (
     expect 0.0 <= odds.low <= odds.probability <= min(estimates, 1.0)
     expect min(odds.probability + ceilings, 1.0) <= odds.high <= 1.0
     if 10.0 * ceilings <= odds.probability and odds.low > 0.0 and odds.high / odds.low <= 1000.0 {
-      expect outcome is :reached(_)
+      expect found.outcome is :reached(_)
       return
     }
   }
 
   if report.ways.all(way => way.outcome is :too_rare(_)) {
-    expect outcome is :too_rare(_)
+    expect found.outcome is :too_rare(_)
   } else if report.ways.any(way => way.outcome is :stalled(_)) {
-    expect outcome is :stalled(_)
+    expect found.outcome is :stalled(_)
   } else {
-    expect outcome is :unsure(_)
+    expect found.outcome is :unsure(_)
   }
 }
 
 test "bad ways and settings are refused before the function is called" {
   var rng = random.new(1), calls = 0
-  expect estimate_ways(two_normals(), _ => {
+  expect estimate_ways(normals(2), _ => {
     calls += 1
     []
   }, [], edit rng) fails NoWays {}
@@ -342,7 +249,7 @@ test "bad ways and settings are refused before the function is called" {
     (1.0, Options { max_calls: -1 }, InvalidSetting.max_calls),
   )
 
-  _ = assess(x => {
+  _ = run_design(normals(2), x => {
     calls += 1
     [x[0], x[1]]
   }, [1.0, threshold], options) catch InvalidSetting(setting) {
@@ -354,15 +261,19 @@ test "bad ways and settings are refused before the function is called" {
 }
 
 test "the wrong number of severities fails the estimate" {
-  expect assess(x => [x[0]], [1.0, 1.0]) fails WrongSeverityCount { expected: 2, actual: 1 }
-  expect assess(x => [x[0], x[1], x[1]], [1.0, 1.0]) fails WrongSeverityCount {
+  expect run_design(normals(2), x => [x[0]], [1.0, 1.0]) fails WrongSeverityCount {
+    expected: 2,
+    actual: 1,
+  }
+
+  expect run_design(normals(2), x => [x[0], x[1], x[1]], [1.0, 1.0]) fails WrongSeverityCount {
     expected: 2,
     actual: 3,
   }
 }
 
 test "a NaN fails the estimate, and is reported with its way and the inputs' values" {
-  _ = assess(x => [x[0], if x[1] > 2.0 { F64.nan() } else { x[1] }], [
+  _ = run_design(normals(2), x => [x[0], if x[1] > 2.0 { F64.nan() } else { x[1] }], [
     4.75, 4.75,
   ]) catch WayIsNan(e) {
     expect e.name == "way 1" and e.index == 1 and e.values[1] > 2.0
@@ -373,19 +284,18 @@ test "a NaN fails the estimate, and is reported with its way and the inputs' val
 }
 
 test "a NaN that's only met while another way is climbed is reported too" {
-  expect assess(
+  expect run_design(
+    normals(2),
     x => [x[0], if x[0] > 5.0 { F64.nan() } else { 0.0 }],
     [6.0, 1.0],
     quick,
   ) fails WayIsNan { index: 1, .. }
 }
 
-data Canceled {}
-
 test "the function's own failure ends the estimate of several ways" {
   last_call = each(1, 1500, 2500, 3500)
   var rng = random.new(1), calls = 0
-  expect estimate_ways(two_normals(), x => {
+  expect estimate_ways(normals(2), x => {
     calls += 1
     if calls == last_call { fail Canceled {} }
     [x[0], x[1]]
@@ -394,47 +304,45 @@ test "the function's own failure ends the estimate of several ways" {
   expect calls == last_call
 }
 
-// The first way's outcome with no limit is what estimating it alone gives.
-fn first_way_alone() -> Outcome {
-  var rng = random.new(1)
-  estimate(two_normals(), x => x[0], 4.75, edit rng)
-}
-
 test "a very safe way that runs out of calls can still be ruled out" {
-  (outcome, calls) = assess_counted(x => [x[0], x[1]], [4.75, 50.0], Options { max_calls: 200_000 })
-  ways = outcome.report().ways
-  expect calls <= 200_000
-  expect ways[0].outcome is :reached(_) and ways[0].outcome == first_way_alone()
+  found = run_design(normals(2), x => [x[0], x[1]], [4.75, 50.0], Options { max_calls: 200_000 })
+  ways = found.report().ways
+  expect found.calls <= 200_000
+  expect ways[0].outcome is :reached(_)
+    and ways[0].outcome == run(normals(2), x => x[0], 4.75).outcome
   expect ways[1].outcome is :out_of_calls(_)
     and ways[1].ceiling is some(ceiling)
     and ceiling < 1e-10
-  expect outcome is :reached(_) and outcome.odds().probability.is_near(9.430e-7, 0.0005e-7)
+  expect found.outcome is :reached(_) and found.odds().probability.is_near(9.430e-7, 0.0005e-7)
 }
 
 test "a way that runs out of calls too soon to rule it out makes the design unsure" {
-  (outcome, calls) = assess_counted(x => [x[0], x[1]], [4.75, 50.0], Options { max_calls: 115_000 })
-  ways = outcome.report().ways
-  expect calls <= 115_000
-  expect ways[0].outcome == first_way_alone() and ways[1].outcome is :out_of_calls(some(_))
-  expect outcome is :unsure(_)
+  found = run_design(normals(2), x => [x[0], x[1]], [4.75, 50.0], Options { max_calls: 115_000 })
+  ways = found.report().ways
+  expect found.calls <= 115_000
+  expect ways[0].outcome == run(normals(2), x => x[0], 4.75).outcome
+    and ways[1].outcome is :out_of_calls(some(_))
+  expect found.outcome is :unsure(_)
 }
 
 // A way that always fails takes one batch to climb, and another to be run again.
 test "a way that the calls don't stretch to has no report, and may always fail" {
   options = Options { ..quick, max_calls: each(2000, 2999) }
-  (outcome, calls) = assess_counted(x => [x[0], x[1], x[1]], [-10.0, 3.0, 3.0], options)
-  report = outcome.report()
-  expect calls == 2000 and report.ways[0].outcome is :reached(_)
+  found = run_design(normals(2), x => [x[0], x[1], x[1]], [-10.0, 3.0, 3.0], options)
+  report = found.report()
+  expect found.calls == 2000 and report.ways[0].outcome is :reached(_)
   expect report.ways[1..].all(way => way.outcome is :out_of_calls(none) and way.ceiling == 1.0)
-  expect outcome is :unsure(_) and report.total_ceiling == 2.0
+  expect found.outcome is :unsure(_) and report.total_ceiling == 2.0
 }
 
 test "a way that reaches failure stays open if its last batch can't be run again" {
-  (unlimited, needed) = assess_counted(x => [x[0]], [3.0], quick)
-  options = Options { ..quick, max_calls: needed - each(1, 1000) }
-  (outcome, calls) = assess_counted(x => [x[0]], [3.0], options)
-  way = outcome.report().ways[0]
-  expect calls == needed - 1000 and outcome is :unsure(_) and outcome.report().odds is none
+  unlimited = run_design(normals(2), x => [x[0]], [3.0], quick)
+  options = Options { ..quick, max_calls: unlimited.calls - each(1, 1000) }
+  found = run_design(normals(2), x => [x[0]], [3.0], options)
+  way = found.report().ways[0]
+  expect found.calls == unlimited.calls - 1000
+    and found.outcome is :unsure(_)
+    and found.report().odds is none
   expect unlimited.report().ways[0].outcome is :reached(report)
     and way.outcome == :out_of_calls(report)
     and way.ceiling == report.odds().high
@@ -460,18 +368,17 @@ fn steps_of(outcome: Outcome, batch_size: Int) -> List<Int> {
 }
 
 // How a way's own climb ended. A limit can keep another way from contradicting it.
-fn Drawn.own_outcome(self, outcome: DesignOutcome, at: Size) -> Outcome {
-  way = outcome.report().ways[at]
+fn own_outcome(way: WayReport, fails_at: F64) -> Outcome {
   :unsure(report) = way.outcome else return way.outcome
   if way.contradicted_by is none { return way.outcome }
-  if report.last_level().threshold < F64(@modes[at].1) { return outcome_of_giving_up(report) }
+  if report.last_level().threshold < fails_at { return outcome_of_giving_up(report) }
   if is_too_wide(report.odds()) { way.outcome } else { :reached(report) }
 }
 
 type StepSlack = Int where -1 <= it <= 1
 
 test "the ways use up one limit in order, and it changes nothing if they don't need it" (
-  drawn: Drawn,
+  drawn: DrawnDesign,
   step_count: u8,
   slack: StepSlack,
 ) {
@@ -481,30 +388,33 @@ test "the ways use up one limit in order, and it changes nothing if they don't n
 // Here chance contradicts the third way, as it does for about one seed in a thousand.
 test "a contradicted way uses up the limit just as it would if it were settled" {
   modes = [(Mode.first, Threshold(2)), (:second, 0), (:capped, 0), (:cliff, 0)]
-  drawn = Drawn { modes, way_count: 4, batch_size: 100, seed: 1 }
-  expect drawn.assess(none).0.report().ways[2].contradicted_by == 3
+  drawn = DrawnDesign { modes, way_count: 4, batch_size: 100, seed: 1 }
+  expect drawn.run(none).witnesses()[2] == 3
   check_limit(drawn, u8(each(0..16)), each(-1, 0))
 }
 
-fn check_limit(drawn: Drawn, step_count: u8, slack: StepSlack) {
-  (unlimited, needed) = drawn.assess(none)
-  climbs = List.filled_by(drawn.way_count, at => drawn.own_outcome(unlimited, at))
+fn check_limit(drawn: DrawnDesign, step_count: u8, slack: StepSlack) {
+  unlimited = drawn.run(none)
+  thresholds = drawn.thresholds()
+  climbs =
+    List.filled_by(drawn.way_count, at => own_outcome(unlimited.report().ways[at], thresholds[at]))
   steps = climbs.flat_map(full => steps_of(full, drawn.batch_size))
-  expect needed == steps.sum()
+  expect unlimited.calls == steps.sum()
 
   // The limit is at the end of some step, or one call to either side.
   limit = max(steps[..1 + step_count % steps.size].sum() + slack, drawn.batch_size)
-  (outcome, calls) = drawn.assess(limit)
-  expect calls <= limit and (outcome == unlimited) == (needed <= limit)
+  found = drawn.run(limit)
+  expect found.calls <= limit
+  expect (found.outcome == unlimited.outcome) == (unlimited.calls <= limit)
 
   var steps_left =
     List.filled_by(steps.size, at => steps[..at + 1].sum()).count(total => total <= limit)
-  expect calls == steps[..steps_left].sum()
-  for at, way in outcome.report().ways {
+  expect found.calls == steps[..steps_left].sum()
+  for at, way in found.report().ways {
     full = climbs[at]
     own_steps = steps_of(full, drawn.batch_size).size
     if own_steps <= steps_left {
-      expect drawn.own_outcome(outcome, at) == full
+      expect own_outcome(way, thresholds[at]) == full
     } else {
       expect way.outcome is :out_of_calls(_)
       expect levels_of(way.outcome) == levels_of(full)[..steps_left]
@@ -525,53 +435,54 @@ fn bolted_beam(x: [F64], stiffness_if_snapped: F64) -> List<F64> {
 const snaps_and_sags: List<F64> = [-52.5, 0.0128]
 
 test "a failure that sets off another still counts in full" {
-  outcome = assess(x => bolted_beam(x, 500.0), snaps_and_sags)
-  expect outcome.odds().probability.is_near(1.146e-6, 0.002e-6)
+  found = run_design(normals(2), x => bolted_beam(x, 500.0), snaps_and_sags)
+  expect found.odds().probability.is_near(1.146e-6, 0.002e-6)
 }
 
 test "ways that don't set each other off just add up" {
-  outcome = assess(x => bolted_beam(x, 5000.0), snaps_and_sags)
-  expect outcome is :reached(_) and outcome.odds().probability.is_near(1.147e-6, 0.0005e-6)
-  expect outcome.report().ways.all(way => way.contradicted_by is none)
+  found = run_design(normals(2), x => bolted_beam(x, 5000.0), snaps_and_sags)
+  expect found.outcome is :reached(_) and found.odds().probability.is_near(1.147e-6, 0.0005e-6)
+  expect found.report().ways.all(way => way.contradicted_by is none)
 }
 
 test "a way that fails in far more of another's cases than it allows isn't settled or too rare" {
   options = each(Options {}, Options { give_up_below: 2e-8 })
-  outcome = assess(x => bolted_beam(x, 500.0), snaps_and_sags, options)
-  [snaps, sags] = outcome.report().ways else panic("there are two ways")
+  found = run_design(normals(2), x => bolted_beam(x, 500.0), snaps_and_sags, options)
+  [snaps, sags] = found.report().ways else panic("there are two ways")
   expect snaps.outcome is :reached(own) and own.odds().probability.is_near(1.146e-6, 0.0005e-6)
   expect sags.outcome is :unsure(_) and sags.ceiling == 1.0 and sags.shares is none
   expect sags.contradicted_by == 0 and snaps.contradicted_by is none
-  expect outcome is :unsure(_) and outcome.odds().high == 1.0
-  expect outcome.odds().probability.is_near(1.146e-6, 0.0005e-6)
+  expect found.outcome is :unsure(_) and found.odds().high == 1.0
+  expect found.odds().probability.is_near(1.146e-6, 0.0005e-6)
 }
 
 test "a contradicted way keeps its report, and finding that out takes no calls" {
-  (outcome, calls) = assess_counted(x => bolted_beam(x, 500.0), snaps_and_sags, Options {})
-  expect calls == 174_783
-  expect outcome.report().ways[1].outcome is :unsure(own)
+  found = run_design(normals(2), x => bolted_beam(x, 500.0), snaps_and_sags)
+  expect found.calls == 174_783
+  expect found.report().ways[1].outcome is :unsure(own)
     and own.odds().probability.is_near(1.071e-9, 0.0005e-9)
 }
 
 test "a way can be contradicted by a later one" {
-  outcome = assess(x => bolted_beam(x, 500.0).reversed(), snaps_and_sags.reversed())
-  expect outcome.report().ways.map(way => way.contradicted_by) == [some(1), none]
+  found = run_design(normals(2), x => bolted_beam(x, 500.0).reversed(), snaps_and_sags.reversed())
+  expect found.witnesses() == [some(1), none]
 }
 
 test "a way that several contradict names the first, though a later one is likelier" {
-  outcome = assess(
+  found = run_design(
+    normals(2),
     x => [-x[0], if x[0] >= 4.75 { 20.0 } else { x[1] }, x[0], x[0]],
     [3.0, 7.0, 5.0, 4.75],
     Options { batch_size: 2000 },
   )
 
-  expect outcome.report().ways.map(way => way.contradicted_by) == [none, some(2), none, none]
+  expect found.witnesses() == [none, some(2), none, none]
 }
 
 // Its interval holds either half of its chance, but its own climb found none of the other half.
 test "a way is contradicted if it's set off as often as it fails by itself" {
-  outcome = assess(x => [x[0], if x[0] >= 4.75 { 20.0 } else { x[1] }], [4.75, 4.75])
-  expect outcome.report().ways[1].contradicted_by == 0
+  found = run_design(normals(2), x => [x[0], if x[0] >= 4.75 { 20.0 } else { x[1] }], [4.75, 4.75])
+  expect found.report().ways[1].contradicted_by == 0
 }
 
 // How the climb of a way ends, if it never sees what sets that way off.
@@ -585,7 +496,7 @@ fn SetOff.cause(self) -> Size {
   if @is_cause_first or @ending is :out_of_calls { 0 } else { 1 }
 }
 
-fn SetOff.assess(self) -> DesignOutcome {
+fn SetOff.run(self) -> DesignRun {
   trigger = if @is_always { 4.75 } else { 4.85 }
   cap = if @ending is :stalled { 7.0 } else { F64.infinity() }
   fails_at = if @ending is :reached { 7.0 } else { 50.0 }
@@ -596,16 +507,22 @@ fn SetOff.assess(self) -> DesignOutcome {
   }
 
   thresholds = if @cause() == 0 { [4.75, fails_at] } else { [fails_at, 4.75] }
-  assess_counted(x => {
-    effect = if x[0] >= trigger { 99.0 } else { min(x[1], cap) }
-    if @cause() == 0 { [x[0], effect] } else { [effect, x[0]] }
-  }, thresholds, options, @seed).0
+  run_design(
+    normals(2),
+    x => {
+      effect = if x[0] >= trigger { 99.0 } else { min(x[1], cap) }
+      if @cause() == 0 { [x[0], effect] } else { [effect, x[0]] }
+    },
+    thresholds,
+    options,
+    random.new(@seed),
+  )
 }
 
 test "however its climb ends, a way isn't said to be far rarer than what sets it off" (
   drawn: SetOff,
 ) {
-  ways = drawn.assess().report().ways
+  ways = drawn.run().report().ways
   if ways[drawn.cause()].outcome is not :reached(_) { return }
   effect = ways[1 - drawn.cause()]
   allowed = if effect.outcome is :reached(own) { some(own.odds().high) } else { effect.ceiling }
@@ -617,48 +534,22 @@ test "however its climb ends, a way isn't said to be far rarer than what sets it
   }
 }
 
-// Takes a load and then each bolt's strength. A bolt's severity is multiplied by this factor if
-// another has snapped.
-fn bolt_severities(x: [F64], factor: F64) -> List<F64> {
-  snapped = x[1..].count(strength => x[0] >= strength)
-  x[1..].map(strength => {
-    has_another_snapped = snapped > if x[0] >= strength { 1 } else { 0 }
-    x[0] / strength * if has_another_snapped { factor } else { 1.0 }
-  })
-}
-
-fn four_bolts() -> List<Input> {
-  [Input.normal("load", 40.0, 4.0)] + List.filled(4, Input.normal("bolt", 100.0, 10.0))
-}
-
-// Returns the outcome, and how often the function was called.
-fn assess_joint(factor: F64, max_calls: Int? = none) -> (DesignOutcome, Int) {
-  var rng = random.new(1), calls = 0
-  outcome = estimate_ways(
-    four_bolts(),
-    x => {
-      calls += 1
-      bolt_severities(x, factor)
-    },
-    ways_at([1.0; 4]),
-    edit rng,
-    Options { max_calls },
-  )
-
-  (outcome, calls)
+// Four bolts share a load, and each one's severity is multiplied by this factor if another snaps.
+fn run_joint(factor: F64, options: Options = Options {}) -> DesignRun {
+  run_design(joint(4), x => bolt_severities(x, factor), [1.0; 4], options)
 }
 
 test "bolts that shed no load just add up" {
-  outcome = assess_joint(1.0).0
-  expect outcome is :reached(_) and outcome.odds().probability.is_near(5.89e-8, 0.005e-8)
+  found = run_joint(1.0)
+  expect found.outcome is :reached(_) and found.odds().probability.is_near(5.89e-8, 0.005e-8)
 }
 
 test "bolts that set each other off contradict each other, though their climbs are the same" {
-  (outcome, calls) = assess_joint(3.0)
-  ways = outcome.report().ways
-  expect outcome is :unsure(_) and calls == 366_115
-  expect ways.map(way => way.contradicted_by) == [some(1), some(0), some(0), some(0)]
-  for at, sound in assess_joint(1.0).0.report().ways {
+  found = run_joint(3.0)
+  ways = found.report().ways
+  expect found.outcome is :unsure(_) and found.calls == 366_115
+  expect found.witnesses() == [some(1), some(0), some(0), some(0)]
+  for at, sound in run_joint(1.0).report().ways {
     expect sound.outcome is :reached(own) and ways[at].outcome == :unsure(own)
   }
 }
@@ -692,12 +583,11 @@ data Linked {
   seed: u32,
 }
 
-fn Linked.assess(self) -> DesignOutcome {
+fn Linked.run(self) -> DesignRun {
   var rng = random.new(@seed), causes = copy Cause.all
   rng.shuffle(edit causes)
-  inputs = List.filled(11, Input.normal("x", 0.0, 1.0))
-  estimate_ways(
-    inputs,
+  run_design(
+    normals(11),
     x => {
       margins = List.filled_by(@way_count, at => {
         causes[at].deviations(x) - 6.0 - F64(@extra_tenths[at]) / 10.0
@@ -714,9 +604,9 @@ fn Linked.assess(self) -> DesignOutcome {
         if @is_capped { min(severity, 0.0) } else { severity }
       })
     },
-    ways_at(List.filled(@way_count, 0.0)),
-    edit rng,
+    List.filled(@way_count, 0.0),
     Options { batch_size: 5000 },
+    rng,
   )
 }
 
@@ -725,13 +615,13 @@ test "if a design is reached, what its climbs found counts in full, whatever set
   drawn: Linked,
 ) {
   set_time_limit(120s)
-  outcome = drawn.assess()
-  if outcome is not :reached(_) { return }
-  found = outcome.report().ways.filter_map(way => {
+  found = drawn.run()
+  if found.outcome is not :reached(_) { return }
+  estimates = found.report().ways.filter_map(way => {
     if way.outcome is :reached(own) { own.odds().probability } else { none }
   })
 
-  expect 0.9 * found.sum() <= outcome.odds().probability <= found.sum()
+  expect 0.9 * estimates.sum() <= found.odds().probability <= estimates.sum()
 }
 
 // The first way's climb found far less of the overlap, so it gives way. But the second's found none
@@ -739,7 +629,7 @@ test "if a design is reached, what its climbs found counts in full, whatever set
 test "a way that gives way is contradicted if that would lose the cases that it alone found" {
   links = [[Link.never_does, :half, :never_does], [:always; 3], [:always; 3]]
   drawn = Linked { way_count: 2, links, extra_tenths: [2, 1, 0], is_capped: false, seed: 0 }
-  expect drawn.assess().report().ways.map(way => way.contradicted_by) == [some(1), none]
+  expect drawn.run().witnesses() == [some(1), none]
 }
 
 // Takes two margins that fail at 0. If either does, both ways do, and their severities stop there.
@@ -748,39 +638,37 @@ fn collapsed(margins: [F64; 2]) -> List<F64> {
 }
 
 test "causes that are close together are told apart, among many inputs that don't matter" {
-  var rng = random.new(1)
-  outcome = estimate_ways(
-    List.filled(20, Input.normal("x", 0.0, 1.0)),
+  found = run_design(
+    normals(20),
     x => collapsed([1e-7 - (x[7] - 0.1).abs(), 1e-7 - (x[7] + 0.1).abs()]),
-    ways_at([0.0, 0.0]),
-    edit rng,
+    [0.0, 0.0],
   )
 
-  expect outcome.report().ways.map(way => way.contradicted_by) == [some(1), some(0)]
+  expect found.witnesses() == [some(1), some(0)]
 }
 
 test "causes that are spread over many inputs are told apart" {
-  var rng = random.new(1)
-  outcome = estimate_ways(
-    List.filled(50, Input.normal("x", 0.0, 1.0)),
+  found = run_design(
+    normals(50),
     x => collapsed([x[..25].sum() - 30.0, x[25..].sum() - 30.0]),
-    ways_at([0.0, 0.0]),
-    edit rng,
+    [0.0, 0.0],
     Options { batch_size: 5000 },
   )
 
-  expect outcome.report().ways.map(way => way.contradicted_by) == [some(1), some(0)]
+  expect found.witnesses() == [some(1), some(0)]
 }
 
 // The second way's own figure is only about a quarter too low.
 test "if just one climb missed a part of their overlap, just that way is contradicted" {
-  outcome = assess(x => collapsed([max(x[0] - 4.75, x[1] - 4.95), x[0] - 4.75]), [0.0, 0.0])
-  expect outcome.report().ways.map(way => way.contradicted_by) == [none, some(0)]
+  found =
+    run_design(normals(2), x => collapsed([max(x[0] - 4.75, x[1] - 4.95), x[0] - 4.75]), [0.0, 0.0])
+  expect found.witnesses() == [none, some(0)]
 }
 
 test "ways that set each other off are contradicted in any units" {
   scale = each(1.0, 1e-9, 1e200)
-  outcome = assess(
+  found = run_design(
+    normals(2),
     x => {
       severities = collapsed([x[0] - 5.5, x[1] - 5.5])
       [severities[0], scale * severities[1]]
@@ -789,7 +677,7 @@ test "ways that set each other off are contradicted in any units" {
     Options { batch_size: 3000 },
   )
 
-  expect outcome.report().ways.map(way => way.contradicted_by) == [some(1), some(0)]
+  expect found.witnesses() == [some(1), some(0)]
 }
 
 // Thresholds in tenths of a deviation.
@@ -804,9 +692,9 @@ test "a share times the overall probability is near that way's own chance, howev
 ) {
   var thresholds = likelier.map(tenths => F64(tenths) / 10.0)
   thresholds.insert(place - 1, F64(rare) / 10.0)
-  outcome = assess_counted(x => List.filled(4, x[0]), thresholds, quick, seed).0
-  :reached(own) = outcome.report().ways[place - 1].outcome else return
-  chance = outcome.shares(place - 1).share * outcome.odds().probability
+  found = run_design(normals(2), x => List.filled(4, x[0]), thresholds, quick, random.new(seed))
+  :reached(own) = found.report().ways[place - 1].outcome else return
+  chance = found.shares(place - 1).share * found.odds().probability
 
   // Where its own estimate is off by chance, the other ways' cases may pull it toward the truth.
   truth = 0.5 * (F64(rare) / 10.0 / F64(2).sqrt()).erfc()
@@ -821,14 +709,11 @@ test "over many seeds, each way appears as its share says, however few cases are
   count: FewCases,
 ) {
   thresholds = tenths.map(each => F64(each) / 20.0)
+  options = Options { batch_size: 30 }
   var surplus = List.filled(3, 0.0)
   for seed in 1..=200 {
-    report = assess_counted(
-      x => [x[0], x[1], -x[0]],
-      thresholds,
-      Options { batch_size: 30 },
-      seed,
-    ).0.report()
+    found = run_design(normals(2), x => [x[0], x[1], -x[0]], thresholds, options, random.new(seed))
+    report = found.report()
     cases = report.typical_cases(count)
     expect cases == report.typical_cases(count)
     for at, way in report.ways {
@@ -859,71 +744,50 @@ test "each failure of a design says what's wrong, and names just the first NaN" 
 }
 
 test "a bolt whose last batch can't be run again isn't contradicted, though the others are" {
-  (outcome, calls) = assess_joint(3.0, max_calls: 366_114)
-  ways = outcome.report().ways
-  expect calls == 356_115 and outcome is :unsure(_) and outcome.report().odds is none
-  expect ways.map(way => way.contradicted_by) == [some(1), some(0), some(0), none]
+  found = run_joint(3.0, Options { max_calls: 366_114 })
+  ways = found.report().ways
+  expect found.calls == 356_115 and found.outcome is :unsure(_) and found.report().odds is none
+  expect found.witnesses() == [some(1), some(0), some(0), none]
   expect ways[..3].all(way => way.outcome is :unsure(_)) and ways[3].outcome is :out_of_calls(_)
   expect ways[3].ceiling is some(ceiling) and ceiling.is_near(1.844e-8, 0.0005e-8)
 }
 
 test "a way that's settled beside contradicted ones has the whole of the overall probability" {
-  var rng = random.new(1), calls = 0
-  outcome = estimate_ways(
-    four_bolts() + [Input.normal("x", 0.0, 1.0)],
-    x => {
-      calls += 1
-      bolt_severities(x[..5], 3.0) + [x[5]]
-    },
-    ways_at([1.0, 1.0, 1.0, 1.0, 4.75]),
-    edit rng,
-  )
-
-  ways = outcome.report().ways
-  expect calls == 441_725 and outcome is :unsure(_)
+  found = run_design(joint(4) + normals(1), x => bolt_severities(x[..5], 3.0) + [x[5]], [
+    1.0, 1.0, 1.0, 1.0, 4.75,
+  ])
+  ways = found.report().ways
+  expect found.calls == 441_725 and found.outcome is :unsure(_)
   expect ways[..4].all(way => way.contradicted_by is not none)
-  expect outcome.report().total_ceiling == 4.0 and outcome.odds().high == 1.0
-  expect outcome.shares(4) == Shares { share: 1.0, sole_share: 1.0 }
-  expect ways[4].outcome is :reached(own) and outcome.odds().probability == own.odds().probability
-  expect outcome.odds().probability.is_near(1.091e-6, 0.0005e-6)
+  expect found.report().total_ceiling == 4.0 and found.odds().high == 1.0
+  expect found.shares(4) == Shares { share: 1.0, sole_share: 1.0 }
+  expect ways[4].outcome is :reached(own) and found.odds().probability == own.odds().probability
+  expect found.odds().probability.is_near(1.091e-6, 0.0005e-6)
 }
 
 test "a very safe way that's listed first leaves no calls for a likely one" {
   options = Options { max_calls: 1_000_000 }
-  (safe_first, calls) = assess_counted(x => [x[1], x[0]], [50.0, 3.0], options)
-  expect calls == 999_966 and safe_first is :unsure(_)
+  safe_first = run_design(normals(2), x => [x[1], x[0]], [50.0, 3.0], options)
+  expect safe_first.calls == 999_966 and safe_first.outcome is :unsure(_)
   expect safe_first.report().ways[1].outcome is :out_of_calls(none)
 
-  (safe_last, other_calls) = assess_counted(x => [x[0], x[1]], [3.0, 50.0], options)
-  expect other_calls == 992_595 and safe_last is :reached(_)
+  safe_last = run_design(normals(2), x => [x[0], x[1]], [3.0, 50.0], options)
+  expect safe_last.calls == 992_595 and safe_last.outcome is :reached(_)
   expect safe_last.odds().probability.is_near(1.377e-3, 0.0005e-3)
 }
 
 // The second way is very safe, and the third is NaN if the stiffness is below 0.
-fn assess_beam_with_a_root(options: Options) -> (DesignOutcome, Int) {
-  inputs = [
-    Input.gumbel("load", 40.0, 4.0),
-    Input.normal("strength", 100.0, 5.0),
-    Input.normal("stiffness", 5000.0, 300.0),
-  ]
-
-  var rng = random.new(1), calls = 0
-  outcome = estimate_ways(
-    inputs,
-    x => {
-      calls += 1
-      [x[0] - x[1], -x[2], -(x[2] / 10.0).sqrt()]
-    },
-    ways_at([0.0, 10_000.0, -18.5]),
-    edit rng,
+fn run_beam_with_a_root(options: Options) -> DesignRun {
+  run_design(
+    beam(),
+    x => [x[0] - x[1], -x[2], -(x[2] / 10.0).sqrt()],
+    [0.0, 10_000.0, -18.5],
     options,
   )
-
-  (outcome, calls)
 }
 
 test "a very safe way's climb can take the inputs to where another way is NaN" {
-  _ = assess_beam_with_a_root(Options {}) catch WayIsNan(e) {
+  _ = run_beam_with_a_root(Options {}) catch WayIsNan(e) {
     expect e.index == 2 and e.values[2] < 0.0
     return
   }
@@ -932,17 +796,17 @@ test "a very safe way's climb can take the inputs to where another way is NaN" {
 }
 
 test "giving up sooner keeps a very safe way's climb from another way's NaN" {
-  (outcome, calls) = assess_beam_with_a_root(Options { give_up_below: 1e-15 })
-  expect calls == 316_150 and outcome is :reached(_)
-  expect outcome.odds().probability.is_near(7.637e-7, 0.0005e-7)
-  expect outcome.report().ways[1].outcome is :too_rare(_)
+  found = run_beam_with_a_root(Options { give_up_below: 1e-15 })
+  expect found.calls == 316_150 and found.outcome is :reached(_)
+  expect found.odds().probability.is_near(7.637e-7, 0.0005e-7)
+  expect found.report().ways[1].outcome is :too_rare(_)
 }
 
 test "a way that always fails and one that never does make a certain failure" {
   thresholds = [-F64.infinity(), F64.infinity()]
-  (outcome, calls) = assess_counted(x => [x[0], x[1]], thresholds, Options { give_up_below: 1e-12 })
-  [certain, safe] = outcome.report().ways else panic("there are two ways")
+  found = run_design(normals(2), x => [x[0], x[1]], thresholds, Options { give_up_below: 1e-12 })
+  [certain, safe] = found.report().ways else panic("there are two ways")
   expect certain.outcome is :reached(own) and own.levels().size == 1
   expect safe.outcome is :too_rare(_)
-  expect calls == 146_996 and outcome is :reached(_) and outcome.odds().probability == 1.0
+  expect found.calls == 146_996 and found.outcome is :reached(_) and found.odds().probability == 1.0
 }
