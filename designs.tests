@@ -1,9 +1,7 @@
 import random
 import ./drawn { DrawnDesign, Mode, SpareCalls, Threshold, WayCount }
 import ./test/helpers/problems { beam, beam_severities, bolt_severities, joint, normals }
-import ./test/helpers/runs { DesignRun, run, run_design, ways_at }
-
-const quick = Options { batch_size: 1000, give_up_below: 1e-12 }
+import ./test/helpers/runs { DesignRun, quick, run, run_design, ways_at }
 
 test "each way gets what estimating them one after another gives, even if names repeat" {
   ways = [3.0, 400.0, 50.0].map(fails_at => Way { name: "same", fails_at })
@@ -302,126 +300,6 @@ test "the function's own failure ends the estimate of several ways" {
   }, ways_at([1.0, 1.0]), edit rng, quick) fails Canceled {}
 
   expect calls == last_call
-}
-
-test "a very safe way that runs out of calls can still be ruled out" {
-  found = run_design(normals(2), x => [x[0], x[1]], [4.75, 50.0], Options { max_calls: 200_000 })
-  ways = found.report().ways
-  expect found.calls <= 200_000
-  expect ways[0].outcome is :reached(_)
-    and ways[0].outcome == run(normals(2), x => x[0], 4.75).outcome
-  expect ways[1].outcome is :out_of_calls(_)
-    and ways[1].ceiling is some(ceiling)
-    and ceiling < 1e-10
-  expect found.outcome is :reached(_) and found.odds().probability.is_near(9.430e-7, 0.0005e-7)
-}
-
-test "a way that runs out of calls too soon to rule it out makes the design unsure" {
-  found = run_design(normals(2), x => [x[0], x[1]], [4.75, 50.0], Options { max_calls: 115_000 })
-  ways = found.report().ways
-  expect found.calls <= 115_000
-  expect ways[0].outcome == run(normals(2), x => x[0], 4.75).outcome
-    and ways[1].outcome is :out_of_calls(some(_))
-  expect found.outcome is :unsure(_)
-}
-
-// A way that always fails takes one batch to climb, and another to be run again.
-test "a way that the calls don't stretch to has no report, and may always fail" {
-  options = Options { ..quick, max_calls: each(2000, 2999) }
-  found = run_design(normals(2), x => [x[0], x[1], x[1]], [-10.0, 3.0, 3.0], options)
-  report = found.report()
-  expect found.calls == 2000 and report.ways[0].outcome is :reached(_)
-  expect report.ways[1..].all(way => way.outcome is :out_of_calls(none) and way.ceiling == 1.0)
-  expect found.outcome is :unsure(_) and report.total_ceiling == 2.0
-}
-
-test "a way that reaches failure stays open if its last batch can't be run again" {
-  unlimited = run_design(normals(2), x => [x[0]], [3.0], quick)
-  options = Options { ..quick, max_calls: unlimited.calls - each(1, 1000) }
-  found = run_design(normals(2), x => [x[0]], [3.0], options)
-  way = found.report().ways[0]
-  expect found.calls == unlimited.calls - 1000
-    and found.outcome is :unsure(_)
-    and found.report().odds is none
-  expect unlimited.report().ways[0].outcome is :reached(report)
-    and way.outcome == :out_of_calls(report)
-    and way.ceiling == report.odds().high
-}
-
-fn levels_of(outcome: Outcome) -> List<Level> {
-  match outcome {
-    :out_of_calls(none) => []
-    :reached(report)
-      | :stalled(report)
-      | :too_rare(report)
-      | :unsure(report)
-      | :out_of_calls(some(report)) => copy report.levels()
-  }
-}
-
-// The calls for each level of a way, and then for running its last batch again if it's settled.
-fn steps_of(outcome: Outcome, batch_size: Int) -> List<Int> {
-  var steps: List<Int> = [batch_size]
-  for level in levels_of(outcome)[1..] { steps.push(batch_size - level.counted) }
-  if outcome is :reached(_) { steps.push(batch_size) }
-  steps
-}
-
-// How a way's own climb ended. A limit can keep another way from contradicting it.
-fn own_outcome(way: WayReport, fails_at: F64) -> Outcome {
-  :unsure(report) = way.outcome else return way.outcome
-  if way.contradicted_by is none { return way.outcome }
-  if report.last_level().threshold < fails_at { return outcome_of_giving_up(report) }
-  if is_too_wide(report.odds()) { way.outcome } else { :reached(report) }
-}
-
-type StepSlack = Int where -1 <= it <= 1
-
-test "the ways use up one limit in order, and it changes nothing if they don't need it" (
-  drawn: DrawnDesign,
-  step_count: u8,
-  slack: StepSlack,
-) {
-  check_limit(drawn, step_count, slack)
-}
-
-// Here chance contradicts the third way, as it does for about one seed in a thousand.
-test "a contradicted way uses up the limit just as it would if it were settled" {
-  modes = [(Mode.first, Threshold(2)), (:second, 0), (:capped, 0), (:cliff, 0)]
-  drawn = DrawnDesign { modes, way_count: 4, batch_size: 100, seed: 1 }
-  expect drawn.run(none).witnesses()[2] == 3
-  check_limit(drawn, u8(each(0..16)), each(-1, 0))
-}
-
-fn check_limit(drawn: DrawnDesign, step_count: u8, slack: StepSlack) {
-  unlimited = drawn.run(none)
-  thresholds = drawn.thresholds()
-  climbs =
-    List.filled_by(drawn.way_count, at => own_outcome(unlimited.report().ways[at], thresholds[at]))
-  steps = climbs.flat_map(full => steps_of(full, drawn.batch_size))
-  expect unlimited.calls == steps.sum()
-
-  // The limit is at the end of some step, or one call to either side.
-  limit = max(steps[..1 + step_count % steps.size].sum() + slack, drawn.batch_size)
-  found = drawn.run(limit)
-  expect found.calls <= limit
-  expect (found.outcome == unlimited.outcome) == (unlimited.calls <= limit)
-
-  var steps_left =
-    List.filled_by(steps.size, at => steps[..at + 1].sum()).count(total => total <= limit)
-  expect found.calls == steps[..steps_left].sum()
-  for at, way in found.report().ways {
-    full = climbs[at]
-    own_steps = steps_of(full, drawn.batch_size).size
-    if own_steps <= steps_left {
-      expect own_outcome(way, thresholds[at]) == full
-    } else {
-      expect way.outcome is :out_of_calls(_)
-      expect levels_of(way.outcome) == levels_of(full)[..steps_left]
-    }
-
-    steps_left -= min(own_steps, steps_left)
-  }
 }
 
 // The bolt snaps with a chance of 1.017e-6, and leaves the beam this stiff. A sound beam has a
@@ -763,17 +641,6 @@ test "a way that's settled beside contradicted ones has the whole of the overall
   expect found.shares(4) == Shares { share: 1.0, sole_share: 1.0 }
   expect ways[4].outcome is :reached(own) and found.odds().probability == own.odds().probability
   expect found.odds().probability.is_near(1.091e-6, 0.0005e-6)
-}
-
-test "a very safe way that's listed first leaves no calls for a likely one" {
-  options = Options { max_calls: 1_000_000 }
-  safe_first = run_design(normals(2), x => [x[1], x[0]], [50.0, 3.0], options)
-  expect safe_first.calls == 999_966 and safe_first.outcome is :unsure(_)
-  expect safe_first.report().ways[1].outcome is :out_of_calls(none)
-
-  safe_last = run_design(normals(2), x => [x[0], x[1]], [3.0, 50.0], options)
-  expect safe_last.calls == 992_595 and safe_last.outcome is :reached(_)
-  expect safe_last.odds().probability.is_near(1.377e-3, 0.0005e-3)
 }
 
 // The second way is very safe, and the third is NaN if the stiffness is below 0.

@@ -2,9 +2,7 @@ import math
 import random
 import ./drawn { DrawnClimb }
 import ./test/helpers/problems { normals }
-import ./test/helpers/runs { Run, run }
-
-const small = Options { batch_size: 1000 }
+import ./test/helpers/runs { Run, run, small }
 
 test "it finds a one-in-a-million chance in under 70,000 calls" {
   found = run(normals(2), x => 0.6 * x[0] + 0.8 * x[1], 4.753424)
@@ -397,90 +395,6 @@ test "a marker gives the failing range in the input's own units" {
   expect mark.low.is_near(999.05, 0.02) and mark.high.is_near(999.95, 0.02)
 }
 
-test "a climb that runs out of calls keeps the levels that it found" {
-  found = run(normals(1), x => x[0], 50.0, Options { max_calls: 50_000 })
-  expect found.outcome is :out_of_calls(_) and found.calls == 45_998
-  report = found.report()
-  unlimited = run(normals(1), x => x[0], 50.0, Options { give_up_below: 1e-7 }).report()
-  expect report.levels() == unlimited.levels()[..5]
-  last = report.last_level()
-  expect last.threshold.is_near(3.70, 0.005) and last.probability.is_near(1.002e-4, 0.0005e-4)
-  expect report.typical_cases(10_000).count(case => case.values[0] >= last.threshold) == 10_000
-}
-
-test "a limit that's just enough changes nothing, and one call fewer loses the last level" {
-  enough = run(normals(1), x => x[0], 4.75, Options { max_calls: 64_943 })
-  expect enough.outcome is :reached(_) and enough.calls == 64_943
-  expect enough.report().levels().size == 8
-  expect enough.report().odds().probability.is_near(9.081e-7, 0.0005e-7)
-  expect enough == run(normals(1), x => x[0], 4.75)
-
-  short = run(normals(1), x => x[0], 4.75, Options { max_calls: 64_942 })
-  expect short.outcome is :out_of_calls(_) and short.calls == 63_997
-  expect short.report().levels().size == 7
-  expect short.report().last_level().threshold.is_near(4.732, 0.0005)
-}
-
-test "a limit of one batch gives the first level, which is enough for a certain failure" {
-  unlikely = run(normals(1), x => x[0], 4.75, Options { max_calls: 10_000 })
-  expect unlikely.outcome is :out_of_calls(_) and unlikely.calls == 10_000
-  expect unlikely.report().levels().map(level => level.probability) == [1.0]
-
-  certain = run(normals(1), x => x[0], -10.0, Options { max_calls: 10_000 })
-  expect certain.outcome is :reached(_) and certain.calls == 10_000
-}
-
-test "a limit below the batch size is refused before the function is called" {
-  options = Options { max_calls: each(9999, 0, -1, Int.min_value()) }
-  expect run(normals(1), _ => panic("it was called"), 4.75, options) fails InvalidSetting.max_calls
-}
-
-test "a climb stalls or gives up as usual, with calls to spare or with none left" {
-  capped = run(normals(1), x => min(x[0], 3.0), 4.0, Options { max_calls: each(1_000_000, 36_696) })
-  expect capped.outcome is :stalled(_) and capped.calls == 36_696
-  expect capped.report().last_level().threshold == 3.0
-
-  options = Options { give_up_below: 1e-7, max_calls: each(1_000_000, 81_994) }
-  impatient = run(normals(1), x => x[0], 50.0, options)
-  expect impatient.outcome is :too_rare(_) and impatient.calls == 81_994
-}
-
-test "a climb that's out of calls says so, even if its interval is too wide to go by" {
-  found = run(normals(1), x => x[0], 50.0, Options { batch_size: 20, max_calls: 200 })
-  expect found.outcome is :out_of_calls(_) and found.report().odds().low == 0.0
-}
-
-// The first level takes a whole batch, and each later one replaces the samples that weren't
-// counted.
-fn calls_for(climbed: [Level]) -> Int {
-  batch_size = climbed[0].counted
-  batch_size + climbed[1..].sum(level => batch_size - level.counted)
-}
-
-type Slack = Int where -1 <= it <= 1
-
-test "a limit keeps just the levels that fit, and changes nothing if they all do" (
-  drawn: DrawnClimb,
-  level_count: u8,
-  slack: Slack,
-) {
-  unlimited = drawn.run()
-  all = unlimited.report().levels()
-  expect unlimited.calls == calls_for(all)
-
-  // The limit is at the end of some level, or one call to either side.
-  limit = max(calls_for(all[..1 + level_count % all.size]) + slack, drawn.batch_size)
-  limited = drawn.run_with(normals(2), Options { ..drawn.options(), max_calls: limit })
-  expect limited.calls <= limit
-  if unlimited.calls <= limit {
-    expect limited == unlimited
-  } else {
-    climbed = limited.report().levels()
-    expect limited.outcome is :out_of_calls(_) and climbed == all[..climbed.size]
-    expect limited.calls == calls_for(climbed) and calls_for(all[..climbed.size + 1]) > limit
-  }
-}
-
 test "each failure of an estimate says what's wrong" {
   var rng = random.new(1), messages = List<Text>()
   seven = [Input.discrete("only", [(7.0, 1.0)])]
@@ -511,4 +425,13 @@ test "a marker's index tells apart inputs that share a name" {
   expect marks.map(mark => mark.name) == ["x", "x", "x"]
   expect marks[0].index == 2 and marks[0].strength.is_near(5.25, 0.005)
   expect marks[1..].all(mark => mark.strength < 0.2)
+}
+
+// How a way's own climb ended. It's here for budgets.tests, since it needs rare's private rules.
+// A limit can keep another way from contradicting it.
+pub fn own_outcome(way: WayReport, fails_at: F64) -> Outcome {
+  :unsure(report) = way.outcome else return way.outcome
+  if way.contradicted_by is none { return way.outcome }
+  if report.last_level().threshold < fails_at { return outcome_of_giving_up(report) }
+  if is_too_wide(report.odds()) { way.outcome } else { :reached(report) }
 }

@@ -2,6 +2,10 @@
 import random { Rng }
 import rare { DesignOutcome, DesignReport, Input, Odds, Options, Outcome, Report, Shares, Way }
 
+// These settings are for tests that don't need the accuracy of a full batch.
+pub const small = Options { batch_size: 1000 }
+pub const quick = Options { batch_size: 1000, give_up_below: 1e-12 }
+
 pub data Run { outcome: Outcome, calls: Int }
 
 pub data DesignRun { outcome: DesignOutcome, calls: Int }
