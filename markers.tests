@@ -1,3 +1,7 @@
+import random
+import ./test/helpers/problems { normals }
+import ./test/helpers/runs { run, small }
+
 test "a marker gives the figures of its own input's scores" {
   inputs = [Input.normal("idle", 0.0, 1.0), Input.normal("load", 100.0, 10.0)]
 
@@ -72,4 +76,63 @@ test "an input that's held to a rarer range is a stronger marker, wherever the r
   other: Band,
 ) {
   if one.rarity > other.rarity { expect one.strength() > other.strength() }
+}
+
+test "the markers rank the inputs by how much they matter, and say which way they run" {
+  marks = run(normals(3), x => 0.6 * x[1] - 0.8 * x[2], 4.0).report().markers()
+  expect marks.map(mark => (mark.name, mark.index)) == [("x2", 2), ("x1", 1), ("x0", 0)]
+
+  // A standard normal number averages 4.2256, given that it's above 4.
+  expect marks[0].shift.is_near(-0.8 * 4.2256, 0.15) and marks[1].shift.is_near(0.6 * 4.2256, 0.15)
+  expect marks[2].strength < 0.2
+}
+
+test "a marker gives the failing range in the input's own units" {
+  mark = run([Input.uniform("x", 0.0, 1000.0)], x => x[0], 999.0).report().markers()[0]
+  expect mark.usual == 500.0 and mark.median.is_near(999.5, 0.04)
+  expect mark.low.is_near(999.05, 0.02) and mark.high.is_near(999.95, 0.02)
+}
+
+test "a marker's index tells apart inputs that share a name" {
+  marks = run(List.filled(3, Input.normal("x", 0.0, 1.0)), x => x[2], 4.75).report().markers()
+  expect marks.map(mark => mark.name) == ["x", "x", "x"]
+  expect marks[0].index == 2 and marks[0].strength.is_near(5.25, 0.005)
+  expect marks[1..].all(mark => mark.strength < 0.2)
+}
+
+test "an input that's bad at both extremes is a marker, though its mean is ordinary" {
+  marks = run(normals(2), x => x[1].abs() + 0.2 * x[0], 4.0).report().markers()
+  expect marks[0].name == "x1" and marks[0].spread > 3.0
+  expect marks[0].low < -3.0 and marks[0].high > 3.0
+}
+
+test "an input that fails in a narrow band at its usual value outranks those that are ignored" {
+  marks = run(normals(20), x => -x[0].abs(), -1e-6, small).report().markers()
+  expect marks[0].name == "x0"
+}
+
+test "a narrow band and a tail are the first two markers of ten" {
+  found = run(normals(10), x => min(1.0 - 1000.0 * (x[7] - 1.0).abs(), x[2] - 3.0), 0.0)
+  expect found.report().markers()[..2].map(mark => mark.index).sorted() == [2, 7]
+}
+
+// Failure needs an input to be in one of a few ranges, which are 10^-narrowness wide. Each center
+// is in halves of a deviation, and may repeat.
+data Ranges { centers: [HalfScore; 4], narrowness: Narrowness }
+type HalfScore = Int where -4 <= it <= 4
+type Narrowness = Int where 2 <= it <= 4
+
+fn Ranges.severity(self, score: F64) -> F64 {
+  -(@centers.map(center => (score - F64(center) / 2.0).abs()).min() else never)
+}
+
+test "an input that's held to a few unlikely ranges is a strong marker, wherever they lie" (
+  ranges: Ranges,
+  seed: u32,
+) {
+  half_width = 0.5 * F64(10).powi(-ranges.narrowness)
+  found = run(normals(6), x => ranges.severity(x[3]), -half_width, small, random.new(seed))
+  :reached(report) = found.outcome else return
+  first = report.markers()[0]
+  expect first.index == 3 and first.strength >= 2.0
 }
