@@ -1,6 +1,8 @@
 import random
 import ./drawn { DrawnDesign, Mode, SpareCalls, Threshold, WayCount }
-import ./test/helpers/problems { beam, beam_severities, bolt_severities, joint, normals }
+import ./test/helpers/problems {
+  beam, bolted_beam, snaps_and_sags, beam_severities, bolt_severities, joint, normals,
+}
 import ./test/helpers/runs { DesignRun, quick, run, run_design, ways_at }
 
 test "each way gets what estimating them one after another gives, even if names repeat" {
@@ -193,16 +195,6 @@ test "the function's own failure ends the estimate of several ways" {
   expect calls == last_call
 }
 
-// The bolt snaps with a chance of 1.017e-6, and leaves the beam this stiff. A sound beam has a
-// stiffness of 5,000, and sags with a chance of 1e-9.
-fn bolted_beam(x: [F64], stiffness_if_snapped: F64) -> List<F64> {
-  strength = 100.0 + 10.0 * x[0]
-  load = 40.0 + 4.0 * x[1]
-  [-strength, load / if strength <= 52.5 { stiffness_if_snapped } else { 5000.0 }]
-}
-
-const snaps_and_sags: List<F64> = [-52.5, 0.0128]
-
 test "a failure that sets off another still counts in full" {
   found = run_design(normals(2), x => bolted_beam(x, 500.0), snaps_and_sags)
   expect found.odds().probability.is_near(1.146e-6, 0.002e-6)
@@ -212,263 +204,6 @@ test "ways that don't set each other off just add up" {
   found = run_design(normals(2), x => bolted_beam(x, 5000.0), snaps_and_sags)
   expect found.outcome is :reached(_) and found.odds().probability.is_near(1.147e-6, 0.0005e-6)
   expect found.report().ways.all(way => way.contradicted_by is none)
-}
-
-test "a way that fails in far more of another's cases than it allows isn't settled or too rare" {
-  options = each(Options {}, Options { give_up_below: 2e-8 })
-  found = run_design(normals(2), x => bolted_beam(x, 500.0), snaps_and_sags, options)
-  [snaps, sags] = found.report().ways else panic("there are two ways")
-  expect snaps.outcome is :reached(own) and own.odds().probability.is_near(1.146e-6, 0.0005e-6)
-  expect sags.outcome is :unsure(_) and sags.ceiling == 1.0 and sags.shares is none
-  expect sags.contradicted_by == 0 and snaps.contradicted_by is none
-  expect found.outcome is :unsure(_) and found.odds().high == 1.0
-  expect found.odds().probability.is_near(1.146e-6, 0.0005e-6)
-}
-
-test "a contradicted way keeps its report, and finding that out takes no calls" {
-  found = run_design(normals(2), x => bolted_beam(x, 500.0), snaps_and_sags)
-  expect found.calls == 174_783
-  expect found.report().ways[1].outcome is :unsure(own)
-    and own.odds().probability.is_near(1.071e-9, 0.0005e-9)
-}
-
-test "a way can be contradicted by a later one" {
-  found = run_design(normals(2), x => bolted_beam(x, 500.0).reversed(), snaps_and_sags.reversed())
-  expect found.witnesses() == [some(1), none]
-}
-
-test "a way that several contradict names the first, though a later one is likelier" {
-  found = run_design(
-    normals(2),
-    x => [-x[0], if x[0] >= 4.75 { 20.0 } else { x[1] }, x[0], x[0]],
-    [3.0, 7.0, 5.0, 4.75],
-    Options { batch_size: 2000 },
-  )
-
-  expect found.witnesses() == [none, some(2), none, none]
-}
-
-// Its interval holds either half of its chance, but its own climb found none of the other half.
-test "a way is contradicted if it's set off as often as it fails by itself" {
-  found = run_design(normals(2), x => [x[0], if x[0] >= 4.75 { 20.0 } else { x[1] }], [4.75, 4.75])
-  expect found.report().ways[1].contradicted_by == 0
-}
-
-// How the climb of a way ends, if it never sees what sets that way off.
-type Ending = reached | too_rare | stalled | out_of_calls
-
-// A cause fails once in a million, and most or all of its failures set off another way. By itself
-// that way fails at most once in a trillion.
-data SetOff { ending: Ending, is_cause_first: Bool, is_always: Bool, seed: u32 }
-
-fn SetOff.cause(self) -> Size {
-  if @is_cause_first or @ending is :out_of_calls { 0 } else { 1 }
-}
-
-fn SetOff.run(self) -> DesignRun {
-  trigger = if @is_always { 4.75 } else { 4.85 }
-  cap = if @ending is :stalled { 7.0 } else { F64.infinity() }
-  fails_at = if @ending is :reached { 7.0 } else { 50.0 }
-  options = Options {
-    batch_size: 2000,
-    give_up_below: if @ending is :too_rare { 1e-13 } else { 1e-300 },
-    max_calls: if @ending is :out_of_calls { 42_000 } else { none },
-  }
-
-  thresholds = if @cause() == 0 { [4.75, fails_at] } else { [fails_at, 4.75] }
-  run_design(
-    normals(2),
-    x => {
-      effect = if x[0] >= trigger { 99.0 } else { min(x[1], cap) }
-      if @cause() == 0 { [x[0], effect] } else { [effect, x[0]] }
-    },
-    thresholds,
-    options,
-    random.new(@seed),
-  )
-}
-
-test "however its climb ends, a way isn't said to be far rarer than what sets it off" (
-  drawn: SetOff,
-) {
-  ways = drawn.run().report().ways
-  if ways[drawn.cause()].outcome is not :reached(_) { return }
-  effect = ways[1 - drawn.cause()]
-  allowed = if effect.outcome is :reached(own) { some(own.odds().high) } else { effect.ceiling }
-  expect allowed is some(top) and top > 1e-8
-  if effect.contradicted_by is some(witness) {
-    expect witness == drawn.cause() and effect.ceiling == 1.0
-    expect (effect.outcome is :stalled(_)) == (drawn.ending is :stalled)
-    expect (effect.outcome is :out_of_calls(_)) == (drawn.ending is :out_of_calls)
-  }
-}
-
-// Four bolts share a load, and each one's severity is multiplied by this factor if another snaps.
-fn run_joint(factor: F64, options: Options = Options {}) -> DesignRun {
-  run_design(joint(4), x => bolt_severities(x, factor), [1.0; 4], options)
-}
-
-test "bolts that shed no load just add up" {
-  found = run_joint(1.0)
-  expect found.outcome is :reached(_) and found.odds().probability.is_near(5.89e-8, 0.005e-8)
-}
-
-test "bolts that set each other off contradict each other, though their climbs are the same" {
-  found = run_joint(3.0)
-  ways = found.report().ways
-  expect found.outcome is :unsure(_) and found.calls == 366_115
-  expect found.witnesses() == [some(1), some(0), some(0), some(0)]
-  for at, sound in run_joint(1.0).report().ways {
-    expect sound.outcome is :reached(own) and ways[at].outcome == :unsure(own)
-  }
-}
-
-// What makes a way fail by itself. At six deviations, no two of these come together.
-type Cause = high | low | either | sum | difference | many_high | many_low
-
-fn Cause.deviations(self, x: [F64]) -> F64 {
-  match self {
-    :high => x[0]
-    :low => -x[0]
-    :either => x[1].abs()
-    :sum => (x[2] + x[3]).abs() / F64(2).sqrt()
-    :difference => (x[2] - x[3]).abs() / F64(2).sqrt()
-    :many_high => x[4..10].sum() / F64(6).sqrt()
-    :many_low => -x[4..10].sum() / F64(6).sqrt()
-  }
-}
-
-// How often one way's failure sets off another.
-type Link = always | half | never_does
-type ExtraTenths = Int where 0 <= it <= 3
-type LinkedCount = Int where 2 <= it <= 3
-
-// A design whose ways each have a cause of their own, and set each other off in any pattern.
-data Linked {
-  way_count: LinkedCount,
-  links: [[Link; 3]; 3],
-  extra_tenths: [ExtraTenths; 3],
-  is_capped: Bool,
-  seed: u32,
-}
-
-fn Linked.run(self) -> DesignRun {
-  var rng = random.new(@seed), causes = copy Cause.all
-  rng.shuffle(edit causes)
-  run_design(
-    normals(11),
-    x => {
-      margins = List.filled_by(@way_count, at => {
-        causes[at].deviations(x) - 6.0 - F64(@extra_tenths[at]) / 10.0
-      })
-
-      List.filled_by(@way_count, at => {
-        var severity = margins[at]
-        for from, margin in margins {
-          link = @links[from][at]
-          is_linked = link is :always or (link is :half and x[10] > 0.0)
-          if from != at and margin >= 0.0 and is_linked { severity += 20.0 }
-        }
-
-        if @is_capped { min(severity, 0.0) } else { severity }
-      })
-    },
-    List.filled(@way_count, 0.0),
-    Options { batch_size: 5000 },
-    rng,
-  )
-}
-
-// Each climb finds just its own way's cause, so together they found the sum of their estimates.
-test "if a design is reached, what its climbs found counts in full, whatever sets off what" (
-  drawn: Linked,
-) {
-  set_time_limit(120s)
-  found = drawn.run()
-  if found.outcome is not :reached(_) { return }
-  estimates = found.report().ways.filter_map(way => {
-    if way.outcome is :reached(own) { own.odds().probability } else { none }
-  })
-
-  expect 0.9 * estimates.sum() <= found.odds().probability <= estimates.sum()
-}
-
-// The first way's climb found far less of the overlap, so it gives way. But the second's found none
-// of those cases, and too few were due to show that it missed them.
-test "a way that gives way is contradicted if that would lose the cases that it alone found" {
-  links = [[Link.never_does, :half, :never_does], [:always; 3], [:always; 3]]
-  drawn = Linked { way_count: 2, links, extra_tenths: [2, 1, 0], is_capped: false, seed: 0 }
-  expect drawn.run().witnesses() == [some(1), none]
-}
-
-// Takes two margins that fail at 0. If either does, both ways do, and their severities stop there.
-fn collapsed(margins: [F64; 2]) -> List<F64> {
-  if margins.any(margin => margin >= 0.0) { [0.0, 0.0] } else { copy margins[..] }
-}
-
-test "causes that are close together are told apart, among many inputs that don't matter" {
-  found = run_design(
-    normals(20),
-    x => collapsed([1e-7 - (x[7] - 0.1).abs(), 1e-7 - (x[7] + 0.1).abs()]),
-    [0.0, 0.0],
-  )
-
-  expect found.witnesses() == [some(1), some(0)]
-}
-
-test "causes that are spread over many inputs are told apart" {
-  found = run_design(
-    normals(50),
-    x => collapsed([x[..25].sum() - 30.0, x[25..].sum() - 30.0]),
-    [0.0, 0.0],
-    Options { batch_size: 5000 },
-  )
-
-  expect found.witnesses() == [some(1), some(0)]
-}
-
-// The second way's own figure is only about a quarter too low.
-test "if just one climb missed a part of their overlap, just that way is contradicted" {
-  found =
-    run_design(normals(2), x => collapsed([max(x[0] - 4.75, x[1] - 4.95), x[0] - 4.75]), [0.0, 0.0])
-  expect found.witnesses() == [none, some(0)]
-}
-
-test "ways that set each other off are contradicted in any units" {
-  scale = each(1.0, 1e-9, 1e200)
-  found = run_design(
-    normals(2),
-    x => {
-      severities = collapsed([x[0] - 5.5, x[1] - 5.5])
-      [severities[0], scale * severities[1]]
-    },
-    [0.0, 0.0],
-    Options { batch_size: 3000 },
-  )
-
-  expect found.witnesses() == [some(1), some(0)]
-}
-
-test "a bolt whose last batch can't be run again isn't contradicted, though the others are" {
-  found = run_joint(3.0, Options { max_calls: 366_114 })
-  ways = found.report().ways
-  expect found.calls == 356_115 and found.outcome is :unsure(_) and found.report().odds is none
-  expect found.witnesses() == [some(1), some(0), some(0), none]
-  expect ways[..3].all(way => way.outcome is :unsure(_)) and ways[3].outcome is :out_of_calls(_)
-  expect ways[3].ceiling is some(ceiling) and ceiling.is_near(1.844e-8, 0.0005e-8)
-}
-
-test "a way that's settled beside contradicted ones has the whole of the overall probability" {
-  found = run_design(joint(4) + normals(1), x => bolt_severities(x[..5], 3.0) + [x[5]], [
-    1.0, 1.0, 1.0, 1.0, 4.75,
-  ])
-  ways = found.report().ways
-  expect found.calls == 441_725 and found.outcome is :unsure(_)
-  expect ways[..4].all(way => way.contradicted_by is not none)
-  expect found.report().total_ceiling == 4.0 and found.odds().high == 1.0
-  expect found.shares(4) == Shares { share: 1.0, sole_share: 1.0 }
-  expect ways[4].outcome is :reached(own) and found.odds().probability == own.odds().probability
-  expect found.odds().probability.is_near(1.091e-6, 0.0005e-6)
 }
 
 test "a way that always fails and one that never does make a certain failure" {

@@ -41,3 +41,14 @@ pub fn beam() -> List<Input> {
 
 // The beam breaks if the first reaches 0, and sags if the second reaches 0.02.
 pub fn beam_severities(x: [F64]) -> List<F64> { [x[0] - x[1], x[0] / x[2]] }
+
+// The bolt snaps with a chance of 1.017e-6, and leaves the beam this stiff. A sound beam has a
+// stiffness of 5,000, and sags with a chance of 1e-9.
+pub fn bolted_beam(x: [F64], stiffness_if_snapped: F64) -> List<F64> {
+  strength = 100.0 + 10.0 * x[0]
+  load = 40.0 + 4.0 * x[1]
+  [-strength, load / if strength <= 52.5 { stiffness_if_snapped } else { 5000.0 }]
+}
+
+// These are the thresholds of the bolted beam.
+pub const snaps_and_sags: List<F64> = [-52.5, 0.0128]
