@@ -1,13 +1,16 @@
 #!/bin/sh
 # Adds the package to an empty project, and proves and runs each of README.md's examples there.
+# They have to print what README.md shows.
 # An importer proves some claims again in its own way, which can fail though the gate passes.
 set -eu
 package=$(cd "$(dirname "$0")/.." && pwd)
 folder=$(mktemp -d)
 trap 'rm -rf "$folder"' EXIT
 cd "$folder"
-awk '/^```/ { is_code = /stet/; count += is_code; next } is_code { print > "example" count }' \
-  "$package/README.md"
+awk '
+  /^```/ { count += /stet/; file = /stet/ ? "example" : /text/ ? "expected" : ""; next }
+  file { print > (file count) }
+' "$package/README.md"
 
 # A function that builds its list in a loop has failed where the examples passed.
 cat > example_loop <<'END'
@@ -54,5 +57,8 @@ stet add "$package" odds/rare
 for example in ../example*; do
   cp "$example" src/main.stet
   stet prove
-  stet run src/main.stet
+  stet run src/main.stet > ../printed
+  cat ../printed
+  expected="../expected${example#../example}"
+  if [ -f "$expected" ]; then diff "$expected" ../printed; fi
 done
