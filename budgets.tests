@@ -1,8 +1,9 @@
 // Tests the limit on calls, first for one severity and then for several ways.
 import ./drawn { DrawnClimb, DrawnDesign, Mode, Threshold }
 import ./rare { InvalidSetting, Level, Options, Outcome, own_outcome }
+import ./test/helpers/one_way { run }
 import ./test/helpers/problems { normals }
-import ./test/helpers/runs { quick, run, run_design }
+import ./test/helpers/several_ways { quick, run_design }
 
 test "a climb that runs out of calls keeps the levels that it found" {
   found = run(normals(1), x => x[0], 50.0, Options { max_calls: 50_000 })

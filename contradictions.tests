@@ -2,7 +2,8 @@
 import random
 import ./rare { Options }
 import ./test/helpers/problems { bolted_beam, normals, snaps_and_sags }
-import ./test/helpers/runs { DesignRun, run_design }
+import ./test/helpers/runs { DesignRun }
+import ./test/helpers/several_ways { run_design }
 
 test "a way that fails in far more of another's cases than it allows isn't settled or too rare" {
   options = each(Options {}, Options { give_up_below: 2e-8 })

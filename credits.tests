@@ -1,7 +1,8 @@
 // Tests that the overall odds count each failure once.
 import random
+import ./test/helpers/one_way { run }
 import ./test/helpers/problems { bolted_beam, normals, snaps_and_sags }
-import ./test/helpers/runs { quick, run, run_design }
+import ./test/helpers/several_ways { quick, run_design }
 
 test "with one way, the overall odds are those of estimating it alone" {
   alone = run(normals(2), x => x[0], 4.75)

@@ -1,7 +1,7 @@
 // Tests the ceilings, and the figures that a design's report holds.
 import ./drawn { DrawnDesign, SpareCalls }
 import ./test/helpers/problems { normals }
-import ./test/helpers/runs { run_design }
+import ./test/helpers/several_ways { run_design }
 
 test "a way that's too rare is open, and has a ceiling" {
   options = Options { give_up_below: 1e-12 }

@@ -1,7 +1,7 @@
 // Tests `estimate_ways`: how it climbs each way, then its outcome and its failures.
 import random
 import ./test/helpers/problems { normals }
-import ./test/helpers/runs { quick, run_design, ways_at }
+import ./test/helpers/several_ways { quick, run_design, ways_at }
 
 test "each way gets what estimating them one after another gives, even if names repeat" {
   ways = [3.0, 400.0, 50.0].map(fails_at => Way { name: "same", fails_at })

@@ -1,8 +1,10 @@
 // The problems that generated tests draw: a climb of one severity, and a design of several ways.
 import random
 import ./rare { Input, Options }
+import ./test/helpers/one_way { run }
 import ./test/helpers/problems { normals }
-import ./test/helpers/runs { DesignRun, Run, run, run_design }
+import ./test/helpers/runs { DesignRun, Run }
+import ./test/helpers/several_ways { run_design }
 
 pub type Shape = smooth | stepped | capped | plateau | two_sided | cliff
 pub type BatchSize = Int where 2 <= it <= 40

@@ -1,6 +1,6 @@
 import random
+import ./test/helpers/one_way { run, small }
 import ./test/helpers/problems { normals }
-import ./test/helpers/runs { run, small }
 
 test "a marker gives the figures of its own input's scores" {
   inputs = [Input.normal("idle", 0.0, 1.0), Input.normal("load", 100.0, 10.0)]

@@ -2,7 +2,8 @@
 import random
 import ./rare { Options, Shares }
 import ./test/helpers/problems { bolt_severities, joint, normals }
-import ./test/helpers/runs { DesignRun, run_design }
+import ./test/helpers/runs { DesignRun }
+import ./test/helpers/several_ways { run_design }
 
 // Four bolts share a load, and each one's severity is multiplied by this factor if another snaps.
 fn run_joint(factor: F64, options: Options = Options {}) -> DesignRun {

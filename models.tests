@@ -2,7 +2,8 @@
 import random
 import ./rare { Options }
 import ./test/helpers/problems { beam, normals }
-import ./test/helpers/runs { DesignRun, quick, run_design }
+import ./test/helpers/runs { DesignRun }
+import ./test/helpers/several_ways { quick, run_design }
 
 test "the wrong number of severities fails the estimate" {
   expect run_design(normals(2), x => [x[0]], [1.0, 1.0]) fails WrongSeverityCount {

@@ -3,7 +3,7 @@ import random
 import ./drawn { DrawnDesign, SpareCalls, WayCount }
 import ./rare { Options }
 import ./test/helpers/problems { beam, beam_severities, normals }
-import ./test/helpers/runs { quick, run_design }
+import ./test/helpers/several_ways { quick, run_design }
 
 test "ways that are the same have the whole share, and curing one saves nothing" {
   found = run_design(normals(2), x => List.filled(5, x[0]), List.filled(5, 4.75), quick)

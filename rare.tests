@@ -2,8 +2,8 @@
 import math
 import random
 import ./drawn { DrawnClimb }
+import ./test/helpers/one_way { run, small }
 import ./test/helpers/problems { normals }
-import ./test/helpers/runs { run, small }
 
 test "it finds a one-in-a-million chance in under 70,000 calls" {
   found = run(normals(2), x => 0.6 * x[0] + 0.8 * x[1], 4.753424)

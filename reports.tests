@@ -1,8 +1,8 @@
 import random
 import ./drawn { DrawnClimb }
 import ./rare { Options }
+import ./test/helpers/one_way { run, small }
 import ./test/helpers/problems { normals }
-import ./test/helpers/runs { run, small }
 
 test "a report shows its odds, and answers for no cases and for infinite severities" {
   found = run(List.filled(3, Input.normal("x", 0.0, 1.0)), x => x[2], 4.75)

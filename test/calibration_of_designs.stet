@@ -4,7 +4,7 @@ import math
 import rare { Options }
 import ./helpers/calibration { check_calibration }
 import ./helpers/problems { around_circle, chance_above, normals }
-import ./helpers/runs { run_design }
+import ./helpers/several_ways { run_design }
 
 fn check(
   problem: Str,

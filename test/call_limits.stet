@@ -1,8 +1,10 @@
 // Tries a limit on calls at sizes that are too slow for an unoptimized test.
 import rare { Options }
 import ./helpers/checks { check, check_count }
+import ./helpers/one_way { run }
 import ./helpers/problems { beam, beam_severities, normals }
-import ./helpers/runs { run, run_design, seeds }
+import ./helpers/runs { seeds }
+import ./helpers/several_ways { run_design }
 
 fn check_beam() {
   for at, rng in seeds(20) {

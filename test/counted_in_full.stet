@@ -1,6 +1,6 @@
 // Repeats estimates of designs whose failures can be counted in full, so they have to be reached.
 import ./helpers/problems { joint, normals }
-import ./helpers/tallies { tally_design }
+import ./helpers/several_ways { tally_design }
 
 // The first way sets off the second, and its own climb finds all of those failures.
 fn check_one_sets_off(problem: Str, severities: fn([F64]) -> List<F64>, fails_at: F64, truth: F64) {

@@ -2,7 +2,8 @@
 import rare { Input, Options }
 import ./helpers/checks { check }
 import ./helpers/problems { beam, beam_severities, normals }
-import ./helpers/tallies { Tally, tally_design }
+import ./helpers/several_ways { tally_design }
+import ./helpers/tallies { Tally }
 
 // Whatever their outcomes, most of a hundred runs' intervals have to hold the truth.
 fn tally_covered(

@@ -2,7 +2,8 @@
 import rare { Options }
 import ./helpers/checks { check_count }
 import ./helpers/problems { normals }
-import ./helpers/runs { run_design, seeds }
+import ./helpers/runs { seeds }
+import ./helpers/several_ways { run_design }
 
 fn count_false_alarms(
   problem: Str,

@@ -1,7 +1,7 @@
 // Repeats estimates of a design whose twelve ways are all the same.
 import rare { Shares }
 import ./helpers/problems { normals }
-import ./helpers/tallies { tally_design }
+import ./helpers/several_ways { tally_design }
 
 // Their estimates differ only by chance, so going by the highest would overstate the odds.
 fn main() {

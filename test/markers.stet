@@ -1,8 +1,9 @@
 // Repeats estimates in which failure holds an input to a few unlikely ranges.
 import rare { Input, Marker }
 import ./helpers/checks { check_count }
+import ./helpers/one_way { run }
 import ./helpers/problems { normals }
-import ./helpers/runs { run, seeds }
+import ./helpers/runs { seeds }
 
 // Returns the markers of each run that's reached or unsure, of those with seeds 1 to 100.
 fn markers_of_runs(

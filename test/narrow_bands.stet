@@ -1,9 +1,10 @@
 // Checks problems in which failure holds an input to a narrow band.
 import random
 import rare { Input, Options }
+import ./helpers/one_way { run, tally_runs }
 import ./helpers/problems { chance_above, normals }
-import ./helpers/runs { run, seeds }
-import ./helpers/tallies { Tally, tally_runs }
+import ./helpers/runs { seeds }
+import ./helpers/tallies { Tally }
 
 fn check_accuracy(tally: Tally) {
   tally.check_at_least("close", tally.close, (95 * tally.runs).ceil_div(100))

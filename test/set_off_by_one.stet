@@ -1,7 +1,7 @@
 // Repeats estimates of designs in which one failure sets off others, with no warning.
 import rare { Input, Options }
 import ./helpers/problems { chance_above, normals }
-import ./helpers/tallies { tally_design }
+import ./helpers/several_ways { tally_design }
 
 // Tries ways that fail by themselves far more often than they're set off, about as often, and far
 // less. The way that sets them off is at this index.

@@ -1,6 +1,6 @@
 // Repeats estimates of pairs of ways that set each other off, with no warning.
 import ./helpers/problems { normals }
-import ./helpers/tallies { tally_design }
+import ./helpers/several_ways { tally_design }
 
 fn check_pair(second_fails_at: F64, truth: F64) {
   tally_design(

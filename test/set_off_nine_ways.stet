@@ -1,6 +1,6 @@
 // Repeats estimates of a design in which one failure sets off nine others, with no warning.
 import ./helpers/problems { chance_above, normals }
-import ./helpers/tallies { tally_design }
+import ./helpers/several_ways { tally_design }
 
 // The first way is a, and nine more are each b, but fail whenever the first does.
 fn check_nine_set_off(fails_at: F64) {

@@ -2,7 +2,8 @@
 import rare { DesignCase }
 import ./helpers/checks { check_count }
 import ./helpers/problems { chance_above, normals }
-import ./helpers/runs { run_design, seeds }
+import ./helpers/runs { seeds }
+import ./helpers/several_ways { run_design }
 
 // Each way is a damage state of one input, and the last is far the rarest.
 fn check_damage_states(thresholds: [F64], last_share: F64) {

@@ -2,9 +2,8 @@
 import random
 import rare { Options }
 import ./helpers/checks { Wrong, check }
+import ./helpers/one_way { run, tally_runs }
 import ./helpers/problems { normals }
-import ./helpers/runs { run }
-import ./helpers/tallies { tally_runs }
 
 // The method can't follow these bands, so it has to be right or else say that it's unsure.
 fn check_owns_up(problem: Str, input_count: Size, severity: fn([F64]) -> F64, truth: F64) {

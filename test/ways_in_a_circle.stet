@@ -1,6 +1,6 @@
 // Repeats estimates of a design whose twelve ways each overlap their neighbors, and set off none.
 import ./helpers/problems { around_circle, normals }
-import ./helpers/tallies { tally_design }
+import ./helpers/several_ways { tally_design }
 
 fn main() {
   tally_design(

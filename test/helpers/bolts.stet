@@ -1,6 +1,6 @@
 // Repeats the estimate of a joint whose bolts take each other's load, and so set each other off.
 import ./problems { bolt_severities, joint }
-import ./tallies { tally_design }
+import ./several_ways { tally_design }
 
 // A bolt's severity is multiplied by this factor if another has snapped, and stops at the cap.
 pub fn check_joint(bolt_count: Size, factor: F64, cap: F64, truth: F64) {

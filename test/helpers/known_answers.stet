@@ -3,8 +3,8 @@ import math
 import rare { Input, Options }
 import ./calibration { check_calibration }
 import ./checks
+import ./one_way { run }
 import ./problems { chance_above, normals }
-import ./runs { run }
 
 fn check(
   problem: Str,

@@ -1,7 +1,7 @@
 // Counts how repeated runs stand to the true chance of failing, and checks those counts.
-import rare { Input, Odds, Options, Shares }
+import rare { Odds, Shares }
 import ./checks { check, check_count }
-import ./runs { DesignRun, Run, run, run_design, seeds }
+import ./runs { DesignRun, Run }
 
 // Every run is counted, so one that isn't reached is neither close nor right.
 pub data Tally {
@@ -25,41 +25,6 @@ pub data Tally {
   shares: List<List<Shares?>> = [],
 }
 
-// Counts the runs with seeds 1 to 100.
-pub fn tally_runs(
-  problem: Str,
-  inputs: [Input],
-  severity: fn([F64]) -> F64,
-  fails_at: F64,
-  truth: F64,
-  options: Options = Options {},
-) -> Tally {
-  var tally = Tally { problem }
-  for rng in seeds(100) {
-    tally.add(run(inputs, severity, fails_at, options, rng), truth)
-  }
-
-  tally
-}
-
-// Counts a design's runs, from seed 1 up.
-pub fn tally_design(
-  problem: Str,
-  inputs: [Input],
-  severities: fn([F64]) -> List<F64>,
-  thresholds: [F64],
-  truth: F64,
-  options: Options = Options {},
-  run_count: Size = 100,
-) -> Tally {
-  var tally = Tally { problem }
-  for rng in seeds(run_count) {
-    tally.add_design(run_design(inputs, severities, thresholds, options, rng), truth)
-  }
-
-  tally
-}
-
 pub fn Tally.add(edit self, found: Run, truth: F64) {
   @runs += 1
   @calls += found.calls
@@ -71,7 +36,7 @@ pub fn Tally.add(edit self, found: Run, truth: F64) {
   }
 }
 
-fn Tally.add_design(edit self, found: DesignRun, truth: F64) {
+pub fn Tally.add_design(edit self, found: DesignRun, truth: F64) {
   design = found.report()
   @runs += 1
   @calls += found.calls
