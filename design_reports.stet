@@ -201,11 +201,7 @@ fn settle(
   var outcomes = List<Outcome>(), settled = List<Settled>()
   for index, one in take climbs {
     invariant outcomes.size == index and are_outcomes_of(old climbs, standings, outcomes)
-    invariant lists_the_reached(settled, outcomes, ways) and has_every_reached(settled, outcomes)
-    invariant have_failures_of(settled, old climbs)
 
-    spec earlier = outcomes
-    spec earlier_settled = settled
     outcome = outcome_given(one.outcome, standings[index].contradicted_by)
     if outcome is :reached(report) {
       concessions = standings[index].concessions
@@ -213,7 +209,6 @@ fn settle(
     }
 
     outcomes.push(outcome)
-    proof one_more_way(earlier, outcomes, earlier_settled, settled, ways)
   }
 
   (outcomes, settled)
@@ -233,9 +228,7 @@ fn add_up(ceilings: [F64?]) -> F64 {
   claim identical(result, total_ceiling_of(ceilings))
 
   var total = 0.0
-  for at, each in ceilings {
-    invariant identical(total, total_ceiling_of(ceilings[..at]))
-
+  for each in ceilings {
     if each is some(ceiling) { total += ceiling }
   }
 

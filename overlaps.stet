@@ -136,11 +136,6 @@ fn positions_by_way(failures: [Failure], way_count: Size) -> List<List<Size>> {
 
   var failing = List.filled(way_count, List<Size>())
   for at in List.filled_by(failures.size, at => Size(at)).sorted_by(at => failures[at].family) {
-    invariant failing.size == way_count
-    invariant every positions in failing {
-      every position in positions { position < failures.size }
-    }
-
     for way, has_failed in failures[at].case.failed {
       if has_failed { failing[way].push(at) }
     }

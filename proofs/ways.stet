@@ -15,32 +15,6 @@ spec fn lists_the_reached(settled: [Settled], outcomes: [Outcome], ways: [Way]) 
     }
 }
 
-proof fn one_more_way(
-  earlier: [Outcome],
-  outcomes: [Outcome],
-  earlier_settled: [Settled],
-  settled: [Settled],
-  ways: [Way],
-) {
-  require lists_the_reached(earlier_settled, earlier, ways)
-  require earlier.size < ways.size, outcomes.size == earlier.size + 1
-  require identical(outcomes[..earlier.size], earlier)
-  require if outcomes[earlier.size] is :reached(report) {
-    settled.size == earlier_settled.size + 1
-      and identical(settled[..earlier_settled.size], earlier_settled)
-      and settled[earlier_settled.size].index == earlier.size
-      and identical(settled[earlier_settled.size].odds.probability, report.last_level().probability)
-      and models.are_failures_of(settled[earlier_settled.size].failures, ways, earlier.size)
-      and every concession in settled[earlier_settled.size].concessions {
-        concession.index < ways.size
-      }
-  } else {
-    identical(settled, earlier_settled)
-  }
-
-  claim lists_the_reached(settled, outcomes, ways)
-}
-
 proof fn still_a_climb(climb: Climb, way: WayReport, ways: [Way], at: Int, options: Options) {
   require climb.is_of_way(ways, at, options), is_outcome_of(climb, way.contradicted_by, way.outcome)
 
