@@ -38,6 +38,18 @@ pub spec fn total_estimate(settled: [Settled]) -> F64 {
   total_estimate(settled[..settled.size - 1]) + last.odds.probability
 }
 
+// There are odds just if some way is settled. No failure counts twice, and failing in any way isn't
+// surely rarer than failing in one.
+pub spec fn are_odds_of_any(overall: Odds?, settled: [Settled]) -> Bool {
+  opaque
+  (overall is none) == settled.is_empty()
+    and if overall is some(found) {
+      0.0 <= found.probability <= 1.0
+        and found.probability <= total_estimate(settled)
+        and every way in settled { not (found.high < way.odds.low) }
+    }
+}
+
 // Returns the overlaps in which the climb at this index gives way. A contradicted way gets no
 // credit, so nothing is conceded to it.
 pub fn concessions_of(
@@ -88,14 +100,7 @@ fn stake_in_overlap(whole: Odds, own: Overlap, other: Overlap) -> F64 {
 pub fn odds_of_any(settled: [Settled], total_ceiling: F64) -> Odds? {
   proved require can_be_merged(settled)
 
-  claim (result is none) == settled.is_empty()
-  claim if result is some(overall) {
-    0.0 <= overall.probability <= 1.0 and overall.probability <= total_estimate(settled)
-  }
-
-  claim if result is some(overall) {
-    every way in settled { not (overall.high < way.odds.low) }
-  }
+  claim are_odds_of_any(result, settled)
 
   var total = credited_odds(try settled.first(), settled)
   for at in 1..settled.size {

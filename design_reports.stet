@@ -60,6 +60,8 @@ pub type DesignReport {
 // How a climb stands once it's been compared with the others.
 data Standing { contradicted_by: Size?, ceiling: F64?, concessions: List<Concession> }
 
+// An importer proves what this and its helpers require again, with a briefer search. So each helper
+// claims all that's needed of it. Run slow/importer.sh after a change.
 fn DesignReport.new(
   input_count: Size,
   ways: [Way],
@@ -86,6 +88,8 @@ fn DesignReport.new(
     still_a_climb((old climbs)[at], way, ways, at, options)
   }
 
+  // An importer's search doesn't find this by itself.
+  proof odds_fit_the_reports(overall, reports, all_settled, all_outcomes, ways)
   proof pooled_cases_are_true(pooled, reports, all_settled, all_outcomes, ways)
   DesignReport {
     ways: reports,
@@ -245,6 +249,15 @@ fn way_reports(
   proved require outcomes.size == ways.size
     and standings.size == ways.size
     and shares.size == ways.size
+
+  claim result.size == ways.size
+  claim every at, way in result {
+    way.name == ways[at].name
+      and identical(way.outcome, (old outcomes)[at])
+      and (way.shares is not none) == (way.outcome is :reached(_))
+      and identical(way.ceiling, standings[at].ceiling)
+      and way.contradicted_by == standings[at].contradicted_by
+  }
 
   var reports = List<WayReport>()
   for index, outcome in take outcomes {

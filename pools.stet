@@ -53,7 +53,15 @@ fn weights_of(settled: [Settled]) -> List<List<F64>> {
   claim result.size == settled.size
   claim every at, row in result { row.size == settled[at].failures.size }
 
-  settled.map(way => way.failures.map(failure => weight_of(failure.case, way, settled)))
+  // With `map`, an importer's `stet prove` can lose track of what weight_of requires.
+  var rows = List<List<F64>>()
+  for way in settled {
+    var row = List<F64>()
+    for failure in way.failures { row.push(weight_of(failure.case, way, settled)) }
+    rows.push(row)
+  }
+
+  rows
 }
 
 // Here a climb's part is in proportion to how densely it samples the case, so a rare way's share

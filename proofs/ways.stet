@@ -51,6 +51,31 @@ spec fn has_every_reached(settled: [Settled], outcomes: [Outcome]) -> Bool {
   }
 }
 
+// The overall odds stand to the ways' reports as they do to the settled ways.
+proof fn odds_fit_the_reports(
+  overall: Odds?,
+  reports: [WayReport],
+  settled: [Settled],
+  outcomes: [Outcome],
+  ways: [Way],
+) {
+  require lists_the_reached(settled, outcomes, ways), has_every_reached(settled, outcomes)
+  require reports.size == outcomes.size
+  require every at, way in reports { identical(way.outcome, outcomes[at]) }
+  require credits.are_odds_of_any(overall, settled)
+
+  claim (overall is not none) == reports.any(way => way.outcome is :reached(_))
+  claim (overall is none) == settled.is_empty()
+  claim if overall is some(found) {
+    0.0 <= found.probability <= 1.0
+      and found.probability <= total_estimate_of(reports.map(way => way.outcome))
+  }
+
+  claim every way in reports {
+    if way.outcome is :reached(own) and overall is some(found) { not (found.high < own.odds().low) }
+  }
+}
+
 proof fn pooled_cases_are_true(
   pooled: [WeightedCase],
   reports: [WayReport],
